@@ -1,0 +1,37 @@
+import ./helpers { model_area, model_meters_home, plain_town }
+
+fn town_from(seed: Int) -> Town {
+  var rng = random.new(seed)
+  found_town(edit rng)
+}
+
+test "a lane's footprint is the ground between its two squares" {
+  town = plain_town([], 0, 1)
+  expect town.footprint(0).middle() == Point { x: -640, y: -720 }
+  expect town.footprint(90).middle() == Point { x: -720, y: -640 }
+  expect town.footprint(0).area() == 120 * 40 and town.footprint(90).area() == 120 * 40
+}
+
+test "a town with two equal ways home isn't good enough" {
+  along_the_top: List<Int> = [0, 1, 2, 3, 4, 5, 6, 7, 8]
+  down_the_side: List<Int> = [99, 109, 119]
+  expect has_one_good_way_home(plain_town(along_the_top + down_the_side, 0, 39))
+  expect not has_one_good_way_home(plain_town(along_the_top + down_the_side + [98, 17], 0, 39))
+}
+
+test "the way home is as long as a plain search finds it to be" {
+  town = town_from(each(0..20))
+  way = town.way_home(town.plan) else panic("there's no way home")
+  expect routes.length(way) == model_meters_home(town, town.plan)
+  expect 12 <= way.size <= 20
+}
+
+test "every lane is on the map, the right way out, and large enough to see" {
+  town = town_from(each(0..20))
+  for lane in 0..lane_count {
+    corners = town.footprint(lane).corners()
+    expect corners.all(corner => max(corner.x.abs(), corner.y.abs()) < 900)
+    expect model_area(corners) > 1200.0
+    expect model_area(corners).is_near(F64(town.footprint(lane).area()), 0.5)
+  }
+}

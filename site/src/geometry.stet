@@ -1,0 +1,45 @@
+// Shapes on the map. Coordinates are whole decimeters from the center of the town, with y pointing
+// south, so that areas and distances can be compared exactly.
+
+pub const units_per_meter = 10
+
+// The map is a square, which reaches this far from the center on each side.
+pub const map_radius = 1000
+
+pub data Point { x: Int = 0, y: Int = 0 }
+
+pub const center = Point {}
+
+pub fn Point.plus(self, other: Point) -> Point { Point { x: @x + other.x, y: @y + other.y } }
+pub fn Point.minus(self, other: Point) -> Point { Point { x: @x - other.x, y: @y - other.y } }
+
+// The point that's `percent` of the way from this one to the other. It may be beyond either.
+pub fn Point.toward(self, other: Point, percent: Int) -> Point {
+  Point { x: @x + (other.x - @x) * percent / 100, y: @y + (other.y - @y) * percent / 100 }
+}
+
+// The straight distance, rounded down.
+pub fn Point.distance_to(self, other: Point) -> Int {
+  spec squared = (@x - other.x) * (@x - other.x) + (@y - other.y) * (@y - other.y)
+  claim result >= 0 and result * result <= squared < (result + 1) * (result + 1)
+
+  gap = @minus(other)
+  (gap.x * gap.x + gap.y * gap.y).isqrt()
+}
+
+// Four corners, in clockwise order.
+pub data Quad { a: Point, b: Point, c: Point, d: Point }
+
+pub fn Quad.corners(self) -> List<Point> { [@a, @b, @c, @d] }
+
+pub fn Quad.middle(self) -> Point {
+  Point { x: (@a.x + @b.x + @c.x + @d.x) / 4, y: (@a.y + @b.y + @c.y + @d.y) / 4 }
+}
+
+// This is half the cross product of the diagonals.
+pub fn Quad.area(self) -> Int {
+  (first, second) = (@c.minus(@a), @d.minus(@b))
+  (first.x * second.y - first.y * second.x).abs() / 2
+}
+
+pub fn whole_meters(units: Int) -> Int { (units + units_per_meter / 2) / units_per_meter }

@@ -1,0 +1,60 @@
+// What several test files share. These work things out in their own way, and must not call the code
+// that they check.
+import ./geometry { Point, Quad }
+import ./grid { junction_count, lane_count, side }
+import ./town { Plan, Town }
+
+// A town of straight streets, 16 m apart and 4 m wide, in which only the given lanes are open.
+pub fn plain_town(open: [Int], gate: Int, home: Int) -> Town {
+  squares = List.filled_by(junction_count, junction => {
+    (x, y) = (junction % side * 160 - 720, junction / side * 160 - 720)
+    Quad {
+      a: Point { x: x - 20, y: y - 20 },
+      b: Point { x: x + 20, y: y - 20 },
+      c: Point { x: x + 20, y: y + 20 },
+      d: Point { x: x - 20, y: y + 20 },
+    }
+  })
+
+  Town(squares, List.filled_by(lane_count, lane => open.has(lane)), gate, home)
+}
+
+// The meters from the gate to home, by Dijkstra's method.
+pub fn model_meters_home(town: Town, plan: Plan) -> Int? {
+  var frontier = Map<Int, Int>(), done = Set<Int>()
+  frontier[town.gate] = 0
+  while frontier.keys().min_by(junction => frontier.get(junction) else 0) is some(here) {
+    meters = frontier.swap_remove(here) else panic("it was just found")
+    if here == town.home { return meters }
+    done.add(here)
+    for next in model_neighbors(plan, here) {
+      if done.has(next) { continue }
+      gap = town.position(here).minus(town.position(next))
+      step = (F64(gap.x).hypot(F64(gap.y)) / 10.0).round().to_int_clamped()
+      frontier[next] = min(meters + step, frontier.get(next) else meters + step)
+    }
+  }
+
+  none
+}
+
+fn model_neighbors(plan: Plan, here: Int) -> List<Int> {
+  (column, row) = (here % 10, here / 10)
+  var found = List<Int>()
+  if column > 0 and plan[row * 9 + column - 1] { found.push(here - 1) }
+  if column < 9 and plan[row * 9 + column] { found.push(here + 1) }
+  if row > 0 and plan[80 + here] { found.push(here - 10) }
+  if row < 9 and plan[90 + here] { found.push(here + 10) }
+  found
+}
+
+// A polygon's area, by the shoelace formula.
+pub fn model_area(corners: [Point]) -> F64 {
+  var twice = 0
+  for i, corner in corners {
+    next = corners[(i + 1) % corners.size]
+    twice += corner.x * next.y - corner.y * next.x
+  }
+
+  F64(twice) / 2.0
+}
