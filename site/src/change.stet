@@ -1,0 +1,84 @@
+// What can happen to one passage between day and dusk.
+import ./geometry { center }
+import ./grid { Lane, lane_count }
+import ./town { Plan, Town }
+
+pub type Kind = opened | closed | shifted
+
+// A passage that shifts leaves its lane, and runs along the other side of the same block.
+pub type Change = opened(Lane) | closed(Lane) | shifted(from: Lane, to: Lane)
+
+pub fn Change.kind(self) -> Kind {
+  match self {
+    :opened(_) => :opened
+    :closed(_) => :closed
+    :shifted(_, _) => :shifted
+  }
+}
+
+// The lanes that look different afterward.
+pub fn Change.lanes(self) -> List<Lane> {
+  match self {
+    :opened(lane) | :closed(lane) => [lane]
+    :shifted(from, to) => [from, to]
+  }
+}
+
+// Whether going from `day` to `dusk` makes this change, and no other.
+pub spec fn is_only_difference(change: Change, day: Plan, dusk: Plan) -> Bool {
+  match change {
+    :opened(lane) => not day[lane]
+      and dusk[lane]
+      and every other in 0..lane_count { other == lane or dusk[other] == day[other] }
+    :closed(lane) => day[lane]
+      and not dusk[lane]
+      and every other in 0..lane_count { other == lane or dusk[other] == day[other] }
+    :shifted(from, to) => grid.are_side_by_side(from, to)
+      and day[from]
+      and not dusk[from]
+      and not day[to]
+      and dusk[to]
+      and every other in 0..lane_count { other == from or other == to or dusk[other] == day[other] }
+  }
+}
+
+// The plan at dusk. It's none if the change makes no sense, such as opening what's already open.
+pub fn Change.applied_to(self, day: Plan) -> Plan? {
+  claim if result is some(dusk) { is_only_difference(self, day, dusk) }
+  claim if result is none {
+    every dusk: Plan { not is_only_difference(self, day, dusk) }
+  }
+
+  var dusk = day
+  match self {
+    :opened(lane) if not day[lane] => dusk[lane] = true
+    :closed(lane) if day[lane] => dusk[lane] = false
+    :shifted(from, to) if day[from] and not day[to] and grid.are_side_by_side(from, to) => {
+      dusk[from] = false
+      dusk[to] = true
+    }
+    else => return none
+  }
+
+  dusk
+}
+
+// How much of the map looks different.
+pub fn Change.area(self, town: Town) -> Int {
+  match self {
+    :opened(lane) | :closed(lane) => town.footprint(lane).area()
+    :shifted(from, to) => town.footprint(from).area() + town.footprint(to).area()
+  }
+}
+
+// For a shift, this is the average of its two lanes.
+pub fn Change.distance_from_center(self, town: Town) -> Int {
+  match self {
+    :opened(lane) | :closed(lane) => lane_distance(town, lane)
+    :shifted(from, to) => (lane_distance(town, from) + lane_distance(town, to)) / 2
+  }
+}
+
+fn lane_distance(town: Town, lane: Lane) -> Int {
+  town.footprint(lane).middle().distance_to(center)
+}
