@@ -35,3 +35,13 @@ test "every lane is on the map, the right way out, and large enough to see" {
     expect model_area(corners).is_near(F64(town.footprint(lane).area()), 0.5)
   }
 }
+
+test "turning a town keeps each lane's area and its distance from the center" {
+  town = town_from(1)
+  turned = town.turned(each(1, 2, 3))
+  for lane in 0..lane_count {
+    (before, after) = (town.footprint(lane), turned.footprint(lane))
+    expect after != before and after.area() == before.area()
+    expect after.middle().distance_to(Point {}) == before.middle().distance_to(Point {})
+  }
+}

@@ -8,6 +8,8 @@ pub const map_radius = 1000
 
 pub data Point { x: Int = 0, y: Int = 0 }
 
+pub type Quarters = Int where 0 <= it < 4
+
 pub const center = Point {}
 
 pub fn Point.plus(self, other: Point) -> Point { Point { x: @x + other.x, y: @y + other.y } }
@@ -16,6 +18,16 @@ pub fn Point.minus(self, other: Point) -> Point { Point { x: @x - other.x, y: @y
 // The point that's `percent` of the way from this one to the other. It may be beyond either.
 pub fn Point.toward(self, other: Point, percent: Int) -> Point {
   Point { x: @x + (other.x - @x) * percent / 100, y: @y + (other.y - @y) * percent / 100 }
+}
+
+// Where this point goes when the map is turned clockwise about its center.
+pub fn Point.turned(self, quarters: Quarters) -> Point {
+  match quarters {
+    0 => self
+    1 => Point { x: -@y, y: @x }
+    2 => Point { x: -@x, y: -@y }
+    else => Point { x: @y, y: -@x }
+  }
 }
 
 // The straight distance, rounded down.
@@ -34,6 +46,24 @@ pub fn Quad.corners(self) -> List<Point> { [@a, @b, @c, @d] }
 
 pub fn Quad.middle(self) -> Point {
   Point { x: (@a.x + @b.x + @c.x + @d.x) / 4, y: (@a.y + @b.y + @c.y + @d.y) / 4 }
+}
+
+pub fn Quad.turned(self, quarters: Quarters) -> Quad {
+  Quad {
+    a: @a.turned(quarters),
+    b: @b.turned(quarters),
+    c: @c.turned(quarters),
+    d: @d.turned(quarters),
+  }
+}
+
+// A point inside, given in percent of the way from `a` toward `b`, and from `a` toward `d`.
+pub fn Quad.at(self, across: Int, down: Int) -> Point {
+  @a.toward(@b, across).toward(@d.toward(@c, across), down)
+}
+
+pub fn Quad.part(self, left: Int, top: Int, right: Int, bottom: Int) -> Quad {
+  Quad { a: @at(left, top), b: @at(right, top), c: @at(right, bottom), d: @at(left, bottom) }
 }
 
 // This is half the cross product of the diagonals.

@@ -1,5 +1,5 @@
 // A town, as it stands by day.
-import ./geometry { Point, Quad, whole_meters }
+import ./geometry { Point, Quad, Quarters, whole_meters }
 import ./grid { Junction, Lane, junction_count, lane_count }
 import ./routes { Leg }
 
@@ -28,6 +28,11 @@ pub fn Town.new(take squares: Squares, take plan: Plan, gate: Junction, home: Ju
   }
 
   Town { squares, plan, gate, home, legs }
+}
+
+// The same town, with its map turned clockwise.
+pub fn Town.turned(self, quarters: Quarters) -> Town {
+  Town { ..self, squares: @squares.map(square => square.turned(quarters)) }
 }
 
 pub fn Town.position(self, junction: Junction) -> Point { @squares[junction].middle() }
