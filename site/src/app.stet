@@ -1,29 +1,10 @@
-import random
-import ./founding
-import ./picture { Gradients, Light, Quarter }
-import ./scenery { Scenery }
-import ./town { Town }
-
-var town = any_town()
-live scenery = Scenery.of(@town, 1)
-
-fn any_town() -> Town {
-  var rng = random.new(Random.below(1_000_000))
-  founding.found_town(edit rng)
-}
+import ./picture { Gradients }
+import ./tracing { Tracing }
 
 view Page() {
-  <main>
+  <div class="page dark">
     <Gradients/>
-    for light in Light.all {
-      <svg
-        viewBox="-1000 -1000 2000 2000"
-        width="48%"
-        role="img"
-        aria-label="The town at {light.name}"
-      >
-        <Quarter town={@town} plan={@town.plan} scenery={@scenery} light={light}/>
-      </svg>
-    }
-  </main>
+    <header class="masthead"><h1>"The Alleys " <em>"at Dusk"</em></h1></header>
+    <main class="stage"><Tracing/></main>
+  </div>
 }

@@ -1,0 +1,18 @@
+.route { fill: none; stroke-linecap: round; stroke-linejoin: round; }
+.casing { stroke: white; stroke-width: 28; }
+.line { stroke: var(--way); stroke-width: 18; }
+
+.route-shortest polyline { stroke-dasharray: 1; animation: unroll 1.4s ease-in-out; }
+.route-former .casing { display: none; }
+.route-former .line { stroke: #1b1733; stroke-width: 13; stroke-dasharray: 0 0.009; }
+
+.home circle, .walker .disc { fill: var(--way); stroke: white; stroke-width: 7; }
+.home, .walker { fill: white; }
+.next-stop { fill: var(--way); animation: beckon 1.2s ease-in-out infinite alternate; }
+
+@keyframes unroll { from { stroke-dashoffset: 1; } }
+@keyframes beckon { to { opacity: 0.35; } }
+
+@media (prefers-reduced-motion: reduce) {
+  .route-shortest polyline, .next-stop { animation: none; }
+}

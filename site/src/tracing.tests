@@ -1,0 +1,89 @@
+import random
+import test_tabs { BrowserTab, css, open_tab, role }
+import ./geometry { Point }
+import ./matchmaker
+import ./player { click_at, drawn_route, meters_along, point_at, walk_by_keys }
+import ./round { Round, waypoints }
+
+with test_tabs
+
+fn start() -> BrowserTab { open_tab("/?evening=7") }
+
+fn first_round() -> Round {
+  var rng = random.new(7)
+  Round { trial: matchmaker.find_pair(edit rng, :closed).meaningful, turn: 1, look: 7 }
+}
+
+fn best_way() -> List<Point> {
+  waypoints(first_round().town(), first_round().trial.day_route)
+}
+
+// The shortest way that avoids one of the best way's lanes.
+fn longer_way() -> List<Point> {
+  town = first_round().town()
+  detours = first_round().trial.day_route.filter_map(leg => {
+    var plan = town.plan
+    plan[leg.lane] = false
+    town.way_home(plan)
+  })
+
+  waypoints(town, detours[0])
+}
+
+test "the arrow keys walk home, and the meters are those of the line that's drawn" {
+  (tab, way) = (start(), best_way())
+  expect tab.texts(css(".figure")) == ["0 m walked"] and tab.is_disabled("Step back")
+  walk_by_keys(tab, way[..4])
+  expect drawn_route(tab, "walked") == way[..4]
+  expect tab.texts(css(".figure")) == ["{meters_along(way[..4])} m walked"]
+
+  walk_by_keys(tab, way[3..])
+  expect tab.texts(css("h2")) == ["Home in {meters_along(way)} m"]
+  expect tab.is_visible("That's the shortest way there is. Keep it in mind.")
+}
+
+test "someone who goes a longer way is shown the shortest" {
+  tab = start()
+  walk_by_keys(tab, longer_way())
+  expect drawn_route(tab, "former") == longer_way() and drawn_route(tab, "shortest") == best_way()
+  saved = meters_along(longer_way()) - meters_along(best_way())
+  expect tab.has_text(role(:status), "The blue way is {saved} m shorter than yours.")
+}
+
+test "steps can be taken back, one at a time or all at once" {
+  (tab, way) = (start(), best_way())
+  walk_by_keys(tab, way[..5])
+  tab.press("backspace")
+  tab.click("Step back")
+  expect drawn_route(tab, "walked") == way[..3]
+
+  // The keys still work after a button has been pressed.
+  walk_by_keys(tab, way[2..4])
+  expect drawn_route(tab, "walked") == way[..4]
+  tab.click("Start over")
+  expect drawn_route(tab, "walked") == way[..1]
+}
+
+test "a drag traces the way, and the pointer does nothing once it's let go" {
+  (tab, way) = (start(), best_way())
+  point_at(tab, way[0])
+  tab.pointer_down()
+  for point in way[..6] { point_at(tab, point) }
+  point_at(tab, way[4])
+  tab.pointer_up()
+  point_at(tab, way[5])
+  expect drawn_route(tab, "walked") == way[..5]
+}
+
+test "a tap walks a few corners on, or back, but won't find the whole way for you" {
+  (tab, way) = (start(), best_way())
+  click_at(tab, way[way.size - 1])
+  expect drawn_route(tab, "walked") == way[..1]
+    and tab.has_text(role(:status), "You can't get there")
+  click_at(tab, way[3])
+  click_at(tab, way[6])
+  expect drawn_route(tab, "walked") == way[..7]
+    and not tab.has_text(role(:status), "You can't get there")
+  click_at(tab, way[1])
+  expect drawn_route(tab, "walked") == way[..2]
+}
