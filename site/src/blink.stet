@@ -1,0 +1,24 @@
+// The rhythm of the hunt: a blank, the day, a blank, the dusk, and round again.
+
+pub table Pace | view_ms: Int | label: Str {
+  brisk        | 650          | "Brisk"
+  gentle       | 1500         | "Gentle"
+}
+
+pub const blank_ms = 250
+
+pub type Glimpse = blank | day | dusk
+
+pub fn glimpse_at(ms: Int, pace: Pace) -> Glimpse {
+  require ms >= 0
+
+  into_cycle = ms % (2 * (blank_ms + pace.view_ms))
+  if into_cycle < blank_ms { return :blank }
+  if into_cycle < blank_ms + pace.view_ms { return :day }
+  if into_cycle < first_dusk_ms(pace) { :blank } else { :dusk }
+}
+
+pub fn first_dusk_ms(pace: Pace) -> Int { 2 * blank_ms + pace.view_ms }
+
+expect [0, 249, 250, 899, 900, 1149, 1150, 1799, 1800].map(ms => glimpse_at(ms, :brisk).name)
+  == ["blank", "blank", "day", "day", "blank", "blank", "dusk", "dusk", "blank"]
