@@ -49,6 +49,11 @@ h1 em, h2 em { color: var(--lamp); }
 /* The marks have a layer of their own, so that moving one doesn't repaint every roof. */
 .marks { will-change: transform; }
 
+/* The blank is about as bright as the maps, which makes the blinking easier on the eyes. */
+.blank { display: grid; place-items: center; background: #8a7480; font: 2.5rem var(--font-heading); }
+.glimpse { opacity: 0; will-change: opacity; }
+.glimpse[data-showing="true"] { opacity: 1; }
+
 .panel { display: flex; flex-direction: column; gap: 1.1rem; min-width: 0; }
 .panel h2 { font-size: 2.2rem; line-height: 1.1; }
 .panel button.primary { min-height: 3rem; font-size: 1.05rem; }

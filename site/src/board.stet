@@ -3,7 +3,7 @@
 import widgets/shortcuts
 import ./geometry { Point, map_radius }
 
-type Key = up | down | left | right | confirm | undo
+type Key = up | down | left | right | confirm | undo | pause
 
 const commands: List<shortcuts.Command<Key>> = [
   shortcuts.Command { id: Key.up, label: "Go up", keys: "up" },
@@ -12,6 +12,7 @@ const commands: List<shortcuts.Command<Key>> = [
   shortcuts.Command { id: Key.right, label: "Go right", keys: "right" },
   shortcuts.Command { id: Key.confirm, label: "Choose this place", keys: "enter" },
   shortcuts.Command { id: Key.undo, label: "Step back", keys: "backspace" },
+  shortcuts.Command { id: Key.pause, label: "Pause", keys: "escape" },
 ]
 
 pub view Board(
@@ -22,6 +23,7 @@ pub view Board(
   on.arrow: Point,
   on.confirm,
   on.undo,
+  on.pause,
 ) {
   var listener = shortcuts.Listener()
   var held_pointer: Int? = none
@@ -34,6 +36,7 @@ pub view Board(
       :right => on.arrow(Point { x: 1 })
       :confirm => on.confirm()
       :undo => on.undo()
+      :pause => on.pause()
     }
   }
 

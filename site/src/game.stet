@@ -2,6 +2,7 @@
 import random
 import router
 import ./geometry { Point }
+import ./hunt { Hunt }
 import ./matchmaker
 import ./round { Round, nearest_junction }
 import ./scenery { Scenery }
@@ -17,6 +18,18 @@ pub var walk = Walk(@current.trial.town)
 
 // Whether the latest move was toward somewhere that couldn't be walked to.
 pub var is_stuck = false
+
+// There's no hunt until the player has got home, and asked for dusk.
+pub var hunt: Hunt? = none
+pub var is_paused = false
+
+pub type Phase = tracing | hunting | revealing
+
+pub live phase: Phase = match @hunt {
+  none => :tracing
+  some(hunt) if hunt.outcome is none => :hunting
+  else => :revealing
+}
 
 pub live town = @current.town()
 pub live scenery = Scenery.of(@town, @current.look)
@@ -51,4 +64,32 @@ pub fn step_back() {
 pub fn start_over() {
   @walk = Walk(@current.trial.town)
   @is_stuck = false
+}
+
+pub fn begin_hunt() {
+  if @phase != :tracing or not @walk.is_home() { return }
+  @hunt = Hunt(@town, @current.trial.change, :brisk)
+  @is_paused = false
+}
+
+task run_clock {
+  run while @phase == :hunting and not @is_paused
+
+  // Rounding each frame's time, and not each gap, keeps the errors from adding up.
+  var last_frame = (await Window.next_frame()).to_int_clamped()
+  loop {
+    now = (await Window.next_frame()).to_int_clamped()
+    if edit @hunt is some(hunt) { hunt.advance(now - last_frame) }
+    last_frame = now
+  }
+}
+
+pub fn set_paused(is_paused: Bool) { @is_paused = is_paused }
+
+pub fn guess(point: Point) {
+  if not @is_paused and edit @hunt is some(hunt) { hunt.guess(point) }
+}
+
+pub fn give_up() {
+  if edit @hunt is some(hunt) { hunt.give_up() }
 }

@@ -10,6 +10,10 @@
 .home, .walker { fill: white; }
 .next-stop { fill: var(--way); animation: beckon 1.2s ease-in-out infinite alternate; }
 
+.miss { fill: #1b1733; stroke: white; stroke-width: 6; stroke-linecap: round; }
+.sight { fill: none; stroke: white; stroke-width: 7; }
+.sight .edge { stroke: #1b1733; stroke-width: 15; }
+
 @keyframes unroll { from { stroke-dashoffset: 1; } }
 @keyframes beckon { to { opacity: 0.35; } }
 

@@ -1,5 +1,6 @@
 // What's drawn on top of a town.
 import ./geometry { Point }
+import ./hunt { guess_radius }
 import ./paths
 import ./round { waypoints }
 import ./routes { Leg }
@@ -34,4 +35,19 @@ pub view Walker(at: Point) {
 // A dot on a junction that can be walked to next.
 pub view NextStop(at: Point) {
   <circle class="next-stop" cx={at.x} cy={at.y} r="12"/>
+}
+
+pub view Miss(at: Point) {
+  <g class="miss" transform="translate({at.x} {at.y})">
+    <circle r="30"/>
+    <path d="M-12-12 12 12M12-12-12 12"/>
+  </g>
+}
+
+// Where the keyboard is pointing.
+pub view Sight(at: Point) {
+  <g class="sight" transform="translate({at.x} {at.y})">
+    <circle class="edge" r={guess_radius}/>
+    <circle r={guess_radius}/>
+  </g>
 }

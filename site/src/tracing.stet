@@ -90,4 +90,8 @@ view Arrival() {
       "The blue way is {@walked - @shortest} m shorter than yours. That's your way home, so keep it in mind."
     }
   </p>
+  <p>"Next, the map will blink between day and dusk. Click the one alley that changes."</p>
+  <button class="primary" autofocus on.click={game.begin_hunt()}>
+    <Icon name={icons.sunset}/>"Wait for dusk"
+  </button>
 }

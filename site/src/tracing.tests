@@ -1,22 +1,11 @@
-import random
-import test_tabs { BrowserTab, css, open_tab, role }
+import test_tabs { css, role }
 import ./geometry { Point }
-import ./matchmaker
-import ./player { click_at, drawn_route, meters_along, point_at, walk_by_keys }
-import ./round { Round, waypoints }
+import ./player {
+  best_way, first_round, start, click_at, drawn_route, meters_along, point_at, walk_by_keys,
+}
+import ./round { waypoints }
 
 with test_tabs
-
-fn start() -> BrowserTab { open_tab("/?evening=7") }
-
-fn first_round() -> Round {
-  var rng = random.new(7)
-  Round { trial: matchmaker.find_pair(edit rng, :closed).meaningful, turn: 1, look: 7 }
-}
-
-fn best_way() -> List<Point> {
-  waypoints(first_round().town(), first_round().trial.day_route)
-}
 
 // The shortest way that avoids one of the best way's lanes.
 fn longer_way() -> List<Point> {

@@ -1,0 +1,87 @@
+import test_tabs { BrowserTab, css, role, wait }
+import ./player { click_at, drawn_difference, guess_by_keys, middle_of, start_hunting }
+
+with test_tabs
+
+fn showing(tab: BrowserTab) -> Text {
+  is_day = tab.count(css("[data-showing=true] .by-day")) == 1
+  is_dusk = tab.count(css("[data-showing=true] .by-dusk")) == 1
+  if is_day and is_dusk {
+    "both"
+  } else if is_day {
+    "day"
+  } else if is_dusk {
+    "dusk"
+  } else {
+    "blank"
+  }
+}
+
+test "day and dusk take turns, with a blank between them, and no route to give a hint" {
+  tab = start_hunting()
+  var seen: List<Text> = [showing(tab)]
+  for _ in 0..40 {
+    wait(100ms)
+    if seen.last() != showing(tab) { seen.push(showing(tab)) }
+  }
+
+  expect seen == ["blank", "day", "blank", "dusk", "blank", "day", "blank", "dusk", "blank", "day"]
+  expect tab.count(css(".route")) == 0
+}
+
+test "clicking the house that only one map has wins the round" {
+  tab = start_hunting()
+  change = middle_of(drawn_difference(tab)[0])
+  click_at(tab, change)
+  expect tab.is_visible("Which alley changes?")
+  wait(4230ms)
+  click_at(tab, change)
+  expect tab.texts(css("h2")) == ["Spotted in 4.2 s"]
+}
+
+test "wrong guesses are marked and counted, and the third ends the round" {
+  tab = start_hunting()
+  wait(2s)
+  guess_by_keys(tab, Point { x: -910, y: -910 })
+  tab.press("enter")
+  expect tab.texts(role(:status)) == ["Not there. You have 2 guesses left."]
+  guess_by_keys(tab, Point { x: 140 })
+  expect tab.texts(role(:status)) == ["Not there. You have 1 guess left."]
+  expect tab.count(css(".miss")) == 2
+  guess_by_keys(tab, Point { x: 140 })
+  expect tab.texts(css("h2")) == ["Out of guesses"]
+}
+
+test "a pause hides the map, stops the clock and takes no guesses" {
+  tab = start_hunting()
+  wait(2230ms)
+  tab.press("escape")
+  guess_by_keys(tab, middle_of(drawn_difference(tab)[0]))
+  wait(2m)
+  expect showing(tab) == "blank" and tab.texts(role(:timer)) == ["58 s left"]
+  tab.click("Resume")
+  wait(1s)
+  tab.press("enter")
+  expect tab.texts(css("h2")) == ["Spotted in 3.2 s"]
+}
+
+test "time in another tab doesn't count, and the round ends after a minute in this one" {
+  tab = start_hunting()
+  tab.set_frame_rate(5)
+  wait(1500ms)
+  tab.hide()
+  wait(5m)
+  tab.show()
+  wait(57s)
+  expect tab.texts(role(:timer)) == ["2 s left"]
+  wait(2s)
+  expect tab.texts(css("h2")) == ["Time ran out"]
+}
+
+test "giving up has to wait until dusk has been seen" {
+  tab = start_hunting()
+  expect tab.is_disabled("Give up")
+  wait(2s)
+  tab.click("Give up")
+  expect tab.texts(css("h2")) == ["Here it is"]
+}
