@@ -1,6 +1,6 @@
 @import "stet/look";
 
-@palette { color: #f3b562 }
+@palette { color: #7a5fd0 }
 
 :root {
   --font-heading: "Iowan Old Style", "Palatino Linotype", Palatino, Georgia, "Liberation Serif", serif;
@@ -23,10 +23,16 @@ body {
   color: var(--ink);
 }
 
-h1, h2, h3 { font-weight: 400; letter-spacing: 0; }
+h1, h2, h3 { font-family: var(--font-heading); font-weight: 400; letter-spacing: 0; }
 h1 em, h2 em { color: var(--lamp); }
 
-.page { width: calc(var(--map-size) + 24rem); max-width: 100%; margin-inline: auto; }
+.page { width: calc(var(--map-size) + 24rem); max-width: 100%; margin-inline: auto; background: none; color: inherit; }
+
+button { background-color: #ffffff1a; color: var(--ink); }
+button:hover { background-color: #ffffff2b; }
+button.ghost:not(:hover) { background-color: transparent; }
+button.primary { background-color: var(--lamp); color: var(--night); font-weight: 600; }
+button.primary:hover { background-color: #ffd494; }
 
 .masthead { display: flex; align-items: center; justify-content: space-between; gap: 1rem; height: 4.25rem; }
 .masthead h1 { font-size: 1.6rem; white-space: nowrap; }
@@ -56,12 +62,16 @@ h1 em, h2 em { color: var(--lamp); }
 
 .panel { display: flex; flex-direction: column; gap: 1.1rem; min-width: 0; }
 .panel h2 { font-size: 2.2rem; line-height: 1.1; }
+.panel > * { margin-block: 0; }
 .panel button.primary { min-height: 3rem; font-size: 1.05rem; }
 .figure { font: 2.6rem/1 var(--font-heading); font-variant-numeric: lining-nums tabular-nums; }
 .figure small { font: 1rem var(--font-sans); color: var(--soft-ink); }
 .hint { color: var(--soft-ink); font-size: 0.9rem; }
 .hint[role="status"] { min-height: 3em; }
 .nudge { color: var(--lamp); }
+.meaningful { color: var(--meaningful); }
+.idle { color: var(--idle); }
+h2:focus-visible { outline: none; }
 
 @media (max-width: 46rem), (max-aspect-ratio: 1) {
   .page { width: max(18rem, min(100vw, 68dvh)); padding: 0 0.5rem 2rem; }

@@ -1,5 +1,5 @@
 // What can happen to one passage between day and dusk.
-import ./geometry { center }
+import ./geometry { Point, center }
 import ./grid { Lane, lane_count }
 import ./town { Plan, Town }
 
@@ -61,6 +61,13 @@ pub fn Change.applied_to(self, day: Plan) -> Plan? {
   }
 
   dusk
+}
+
+pub fn Change.middle(self, town: Town) -> Point {
+  match self {
+    :opened(lane) | :closed(lane) => town.footprint(lane).middle()
+    :shifted(from, to) => town.footprint(from).middle().toward(town.footprint(to).middle(), 50)
+  }
 }
 
 // How much of the map looks different.

@@ -28,7 +28,7 @@ pub fn Hunt.new(town: Town, change: Change, pace: Pace) -> Hunt {
   var targets = footprints.flat_map(lane => [lane.at(15, 50), lane.at(50, 50), lane.at(85, 50)])
 
   // Someone who sees a passage shift may well point between its two places.
-  if footprints is [from, to] { targets.push(from.middle().toward(to.middle(), 50)) }
+  targets.push(change.middle(town))
   Hunt { targets, pace }
 }
 

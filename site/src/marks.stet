@@ -51,3 +51,9 @@ pub view Sight(at: Point) {
     <circle r={guess_radius}/>
   </g>
 }
+
+// Dims all of the map but a circle.
+pub view Spotlight(at: Point, radius: Int) {
+  <path class="gloom" d="M-1000-1000H1000V1000H-1000Z{paths.disc(at, radius)}"/>
+  <circle class="spotlight" cx={at.x} cy={at.y} r={radius}/>
+}

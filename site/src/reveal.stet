@@ -1,17 +1,66 @@
-// The end of a round, which shows what changed.
+// The end of a round, which shows what changed and what that did to the way home.
+import ./board { Sheet }
+import ./game
 import ./hunt { Outcome }
+import ./marks { Home, RouteLine, Spotlight, Walker }
+import ./picture { Light, Quarter }
+import ./wording
+
+live trial = game.current.trial
+live spot = @trial.change.middle(game.town)
 
 pub view Reveal(outcome: Outcome) {
+  <div class="map" role="img" aria-label="The town at dusk, with a ring round the change">
+    <Sheet>
+      <Quarter town={game.town} plan={@trial.dusk_plan} scenery={game.scenery} light={:dusk}/>
+    </Sheet>
+    <Sheet class="marks">
+      <Spotlight at={@spot} radius={if @trial.change is :shifted(_, _) { 175 } else { 130 }}/>
+      if @trial.matters() {
+        <RouteLine town={game.town} route={@trial.day_route} style={:former}/>
+      }
+      <RouteLine
+        town={game.town}
+        route={if @trial.matters() { @trial.dusk_route } else { @trial.day_route }}
+        style={:shortest}
+      />
+      <Home at={game.town.position(game.town.home)}/>
+      <Walker at={game.town.position(game.town.gate)}/>
+    </Sheet>
+  </div>
   <section class="panel">
-    <h2>{headline(outcome)}</h2>
+    // The focus comes here, and not to a button, so that a second Enter can't skip the answer.
+    <h2 tabindex="-1" autofocus>{wording.headline(outcome)}</h2>
+    <p class="story">{wording.what_happened(game.current)}</p>
+    <div class="close-ups">
+      <CloseUp light={:day} caption="By day"/>
+      <CloseUp light={:dusk} caption="At dusk"/>
+    </div>
+    <p class="effect">
+      if @trial.matters() {
+        <strong class="meaningful">"It altered your way home."</strong>
+      } else {
+        <strong class="idle">"It left your way home alone."</strong>
+      }
+      " {wording.what_it_did(@trial)}"
+    </p>
+    if @trial.matters() {
+      <p class="hint">"The dots show the way that you had by day."</p>
+    }
   </section>
 }
 
-fn headline(outcome: Outcome) -> Text {
-  match outcome {
-    :found(ms) => "Spotted in {(F64(ms) / 1000.0).to_fixed(1)} s"
-    :out_of_time => "Time ran out"
-    :out_of_guesses => "Out of guesses"
-    :gave_up => "Here it is"
-  }
+view CloseUp(light: Light, caption: Str) {
+  live plan = if light == :day { game.town.plan } else { @trial.dusk_plan }
+
+  <figure>
+    <svg
+      viewBox="{@spot.x - 170} {@spot.y - 150} 340 300"
+      role="img"
+      aria-label="The passage, close up"
+    >
+      <Quarter town={game.town} plan={@plan} scenery={game.scenery} light={light}/>
+    </svg>
+    <figcaption>{caption}</figcaption>
+  </figure>
 }

@@ -1,0 +1,42 @@
+// Sentences and figures that the page has to work out.
+import ./hunt { Outcome }
+import ./round { Round }
+import ./routes
+import ./trial { Trial }
+
+const alley_names: List<Text> = [
+  "Candle Row", "Cat's Elbow", "Dyers' Passage", "Eel Lane", "Fig Tree Alley", "Glovers' Gap",
+  "Half Moon Passage", "Lantern Lane", "Magpie Alley", "Needle's Eye", "Old Pump Lane",
+  "Pepper Alley", "Quince Walk", "Ropemakers' Row", "Saffron Passage", "Thimble Lane",
+  "Three Keys Alley", "Vinegar Walk", "Whisper Lane",
+]
+
+// Times are shown, compared and saved in tenths of a second.
+pub fn seconds(tenths: Int) -> Text { "{tenths / 10}.{tenths % 10} s" }
+
+pub fn headline(outcome: Outcome) -> Text {
+  match outcome {
+    :found(ms) => "Spotted in {seconds(ms / 100)}"
+    :out_of_time => "Time ran out"
+    :out_of_guesses => "Out of guesses"
+    :gave_up => "Here it is"
+  }
+}
+
+pub fn what_happened(round: Round) -> Text {
+  name = alley_names[(round.look + round.trial.change.lanes()[0]) % alley_names.size]
+  match round.trial.change {
+    :opened(_) => "{name} opened where two houses had stood."
+    :closed(_) => "{name} was built over."
+    :shifted(_, _) => "{name} shifted to the other side of its block."
+  }
+}
+
+pub fn what_it_did(trial: Trial) -> Text {
+  (by_day, at_dusk) = (routes.length(trial.day_route), routes.length(trial.dusk_route))
+  if not trial.matters() { return "The shortest way is still {by_day} m." }
+  direction = if at_dusk < by_day { "shorter" } else { "longer" }
+  "The shortest way is {trial.extra_meters().abs()} m {direction}: {at_dusk} m, where it was {by_day} m."
+}
+
+expect seconds(5) == "0.5 s" and seconds(600) == "60.0 s"
