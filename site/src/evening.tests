@@ -1,0 +1,44 @@
+fn rounds_of(evening: Evening) -> List<Round> { List.filled_by(6, index => evening.round(index)) }
+
+test "each town comes twice, never in a row, turned another way and with its other change" {
+  rounds = rounds_of(Evening(each(0..25)))
+  expect Set.of(rounds.map(round => round.trial.change.kind())).size == 3
+  for i, first in rounds[..3] {
+    twin =
+      rounds.find_last_where(round => round.trial.town == first.trial.town) else panic("no twin")
+    expect twin >= 3 and twin > i + 1
+    expect rounds[twin].turn != first.turn and rounds[twin].trial.matters() != first.trial.matters()
+  }
+
+  expect 1 <= rounds[..3].count(round => round.trial.matters()) <= 2
+}
+
+test "the change that matters comes first about half the time" {
+  var first = 0
+  for seed in 0..400 {
+    var rng = random.new(seed)
+    first += plan_visits(edit rng)[..3].count(visit => visit.is_meaningful)
+  }
+
+  expect 570 <= first <= 630
+}
+
+test "each time is filed under its own pair, and its own sort of change" {
+  var evening = Evening(each(0..5))
+  for round in rounds_of(evening) {
+    expect not evening.is_over()
+    ms = 1000 * Int(round.trial.change.kind()) + if round.trial.matters() { 100 } else { 200 }
+    evening.finish_round(:found(ms))
+  }
+
+  evening.finish_round(:gave_up)
+  expect evening.is_over()
+  for i, score in evening.scores {
+    expect score.kind == evening.pairs[i].idle.change.kind()
+    expect score.meaningful == 10 * Int(score.kind) + 1 and score.idle == 10 * Int(score.kind) + 2
+  }
+}
+
+test "a number always gives the same evening, and another gives another" {
+  expect Evening(12) == Evening(12) and Evening(12).pairs != Evening(13).pairs
+}
