@@ -31,10 +31,16 @@ h1 em, h2 em { color: var(--lamp); }
 button { background-color: #ffffff1a; color: var(--ink); }
 button:hover { background-color: #ffffff2b; }
 button.ghost:not(:hover) { background-color: transparent; }
+button[aria-pressed="true"] { background-color: var(--ink); color: var(--night); }
 button.primary { background-color: var(--lamp); color: var(--night); font-weight: 600; }
 button.primary:hover { background-color: #ffd494; }
 
 .masthead { display: flex; align-items: center; justify-content: space-between; gap: 1rem; height: 4.25rem; }
+.lanterns { display: flex; align-items: center; gap: 0.45rem; color: var(--soft-ink); font-size: 0.9rem; }
+.lanterns span { margin-inline-end: 0.3rem; white-space: nowrap; }
+.lanterns i { width: 0.6rem; height: 0.6rem; border: 1px solid var(--soft-ink); border-radius: 50%; }
+.lanterns i.lit { border-color: var(--lamp); background: var(--lamp); box-shadow: 0 0 0.5rem var(--lamp); }
+.masthead .row { flex-wrap: nowrap; }
 .masthead h1 { font-size: 1.6rem; white-space: nowrap; }
 
 /* A stage has a square map, and a panel beside it. */
@@ -73,10 +79,11 @@ button.primary:hover { background-color: #ffd494; }
 .idle { color: var(--idle); }
 h2:focus-visible { outline: none; }
 
-@media (max-width: 46rem), (max-aspect-ratio: 1) {
+@media (max-width: 46rem), (orientation: portrait) {
   .page { width: max(18rem, min(100vw, 68dvh)); padding: 0 0.5rem 2rem; }
   .masthead { height: 3.25rem; padding-inline: 0.5rem; }
   .masthead h1 { font-size: 1.2rem; }
+  .lanterns i { display: none; }
   .stage { grid-template-columns: 1fr; gap: 1rem; }
   .panel { gap: 0.75rem; padding-inline: 0.5rem; }
   .panel h2 { font-size: 1.6rem; }

@@ -1,19 +1,59 @@
+// The frame of the page, and which screen is in it.
+import widgets/dialog
+import ./evening { round_count }
 import ./game
 import ./hunting { Hunting }
 import ./picture { Gradients }
+import ./results { Results }
 import ./reveal { Reveal }
 import ./tracing { Tracing }
+import ./welcome { Welcome }
 
 view Page() {
   <div class="page dark">
     <Gradients/>
-    <header class="masthead"><h1>"The Alleys " <em>"at Dusk"</em></h1></header>
-    <main class="stage">
+    <Masthead/>
+    <main class.stage={game.phase != :results}>
       match game.phase {
+        :welcome => <Welcome/>
         :tracing => <Tracing/>
         :hunting => <Hunting/>
         :revealing => if game.hunt?.outcome is some(outcome) { <Reveal outcome={outcome}/> }
+        :results => <Results/>
       }
     </main>
+    <dialog.ConfirmDialog/>
   </div>
+}
+
+view Masthead() {
+  <header id="top" class="masthead">
+    <h1>"The Alleys " <em>"at Dusk"</em></h1>
+    match game.phase {
+      :welcome => {}
+      :results => <button class="ghost small" on.click={game.leave_evening()}>
+        "Back to the start"
+      </button>
+      else => <div class="row">
+        <p class="lanterns">
+          <span>"Round {game.round_index + 1} of {round_count}"</span>
+          for index in 0..round_count { <i class.lit={index <= game.round_index}></i> }
+        </p>
+        <button class="ghost small" on.click={ask_to_leave()}>"Leave"</button>
+      </div>
+    }
+  </header>
+}
+
+action ask_to_leave() {
+  skip if running
+
+  game.set_paused(true)
+  is_sure = await dialog.confirm(
+    "Leave this evening?",
+    detail: "Its rounds so far won't be counted.",
+    accept: "Leave the evening",
+    decline: "Stay",
+  )
+  if is_sure { game.leave_evening() }
 }

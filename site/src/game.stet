@@ -1,10 +1,10 @@
 // The state of the game, and all that the player can do to it.
-import random
 import router
+import ./blink { Pace }
+import ./evening { Evening, Number, number_limit, round_count }
 import ./geometry { Point }
 import ./hunt { Hunt }
-import ./matchmaker
-import ./round { Round, nearest_junction }
+import ./round { nearest_junction }
 import ./scenery { Scenery }
 import ./walk { Walk }
 
@@ -13,8 +13,16 @@ import ./walk { Walk }
 const tap_reach = 3
 const drag_reach = 2
 
-pub var current = first_round()
-pub var walk = Walk(@current.trial.town)
+pub var pace: Pace = if Window.matches_media("(prefers-reduced-motion: reduce)") {
+  :gentle
+} else {
+  :brisk
+}
+
+pub var evening = Evening(linked_number() else any_number())
+var has_begun = false
+
+pub var walk = Walk(@evening.round(0).trial.town)
 
 // Whether the latest move was toward somewhere that couldn't be walked to.
 pub var is_stuck = false
@@ -23,21 +31,50 @@ pub var is_stuck = false
 pub var hunt: Hunt? = none
 pub var is_paused = false
 
-pub type Phase = tracing | hunting | revealing
+pub type Phase = welcome | tracing | hunting | revealing | results
 
 pub live phase: Phase = match @hunt {
+  _ if not @has_begun => :welcome
+  _ if @evening.is_over() => :results
   none => :tracing
   some(hunt) if hunt.outcome is none => :hunting
   else => :revealing
 }
 
+pub live round_index = min(@evening.rounds_played, round_count - 1)
+pub live current = @evening.round(@round_index)
 pub live town = @current.town()
 pub live scenery = Scenery.of(@town, @current.look)
 
-fn first_round() -> Round {
-  seed = router.query("evening")?.to_int() else Random.below(1_000_000)
-  var rng = random.new(seed)
-  Round { trial: matchmaker.find_pair(edit rng, :closed).meaningful, turn: 1, look: seed }
+fn linked_number() -> Number? { Number.of(try router.query("evening")?.to_int()) }
+fn any_number() -> Number { Random.below(number_limit) }
+
+// The pace is fixed for an evening, since both changes of a pair have to be seen alike.
+pub fn set_pace(pace: Pace) {
+  if @phase == :welcome { @pace = pace }
+}
+
+pub fn begin_evening() {
+  @has_begun = true
+  begin_round()
+}
+
+// Goes back to the first screen. The next evening has new towns, since these have been seen.
+pub fn leave_evening() {
+  @evening = Evening(any_number())
+  @has_begun = false
+  router.replace("/")
+}
+
+fn begin_round() {
+  @hunt = none
+  start_over()
+  Window.scroll_into_view("top")
+}
+
+pub fn finish_round() {
+  @evening.finish_round(@hunt?.outcome else return)
+  begin_round()
 }
 
 pub fn tap_toward(point: Point) {
@@ -68,7 +105,7 @@ pub fn start_over() {
 
 pub fn begin_hunt() {
   if @phase != :tracing or not @walk.is_home() { return }
-  @hunt = Hunt(@town, @current.trial.change, :brisk)
+  @hunt = Hunt(@town, @current.trial.change, @pace)
   @is_paused = false
 }
 

@@ -1,19 +1,21 @@
 // A player for page tests.
-import random
-import test_tabs { BrowserTab, css, open_tab }
+import test_tabs { BrowserTab, css, open_tab, wait }
+import ./evening { Evening }
 import ./geometry { Point }
-import ./matchmaker
 import ./round { Round, waypoints }
 
-pub fn start() -> BrowserTab { open_tab("/?evening=7") }
+// Evening 7 has an idle opening, a shift and a closing that matter, and then the other three.
+pub fn round_at(index: Int) -> Round { Evening(7).round(index) }
 
-pub fn first_round() -> Round {
-  var rng = random.new(7)
-  Round { trial: matchmaker.find_pair(edit rng, :closed).meaningful, turn: 1, look: 7 }
+pub fn best_way(index: Int = 0) -> List<Point> {
+  round = round_at(index)
+  waypoints(round.town(), round.trial.day_route)
 }
 
-pub fn best_way() -> List<Point> {
-  waypoints(first_round().town(), first_round().trial.day_route)
+pub fn start() -> BrowserTab {
+  tab = open_tab("/?evening=7")
+  tab.click("Begin the evening")
+  tab
 }
 
 pub fn read_points(text: Str) -> List<Point> {
@@ -61,9 +63,30 @@ pub fn meters_along(points: [Point]) -> Int {
 
 pub fn start_hunting() -> BrowserTab {
   tab = start()
-  walk_by_keys(tab, best_way())
-  tab.click("Wait for dusk")
+  walk_home(tab, 0)
   tab
+}
+
+pub fn walk_home(tab: BrowserTab, index: Int) {
+  walk_by_keys(tab, best_way(index: index))
+  tab.click("Wait for dusk")
+}
+
+// Plays a round, in which the change is found after so many seconds, or else given up on.
+pub fn play_round(tab: BrowserTab, index: Int, seconds: Int?) {
+  walk_home(tab, index)
+  wait(1s * (seconds else 2) + 60ms)
+  if seconds is none {
+    tab.click("Give up")
+  } else {
+    guess_by_keys(tab, middle_of(drawn_difference(tab)[0]))
+  }
+
+  tab.click(if index < 5 { "Next town" } else { "See what caught your eye" })
+}
+
+pub fn play_evening(tab: BrowserTab, times: List<Int?>) {
+  for index, seconds in times { play_round(tab, index, seconds) }
 }
 
 // The outlines of the houses that only one of the two maps has.

@@ -1,5 +1,6 @@
 // The end of a round, which shows what changed and what that did to the way home.
 import ./board { Sheet }
+import ./evening { round_count }
 import ./game
 import ./hunt { Outcome }
 import ./marks { Home, RouteLine, Spotlight, Walker }
@@ -47,6 +48,10 @@ pub view Reveal(outcome: Outcome) {
     if @trial.matters() {
       <p class="hint">"The dots show the way that you had by day."</p>
     }
+    // A double click on Give up would otherwise land here.
+    <button class="primary" on.click={if event.click_count < 2 { game.finish_round() }}>
+      if game.round_index + 1 < round_count { "Next town" } else { "See what caught your eye" }
+    </button>
   </section>
 }
 

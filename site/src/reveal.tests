@@ -1,10 +1,14 @@
 import test_tabs { css, wait }
-import ./player { best_way, drawn_difference, drawn_route, meters_along, middle_of, start_hunting }
+import ./player {
+  best_way, drawn_difference, drawn_route, meters_along, middle_of, play_evening, start, walk_home,
+}
 
 with test_tabs
 
 test "the change is ringed, and both ways home are drawn and measured" {
-  tab = start_hunting()
+  tab = start()
+  play_evening(tab, [none, none])
+  walk_home(tab, 2)
   change = middle_of(drawn_difference(tab)[0])
   wait(2s)
   tab.click("Give up")
@@ -13,9 +17,33 @@ test "the change is ringed, and both ways home are drawn and measured" {
   expect tab.has_text(css(".story"), "was built over.")
   expect tab.count(css("figure .by-dusk .infill")) == tab.count(css("figure .by-day .infill")) + 1
 
-  expect drawn_route(tab, "former") == best_way()
-  (by_day, at_dusk) = (meters_along(best_way()), meters_along(drawn_route(tab, "shortest")))
+  expect drawn_route(tab, "former") == best_way(index: 2)
+  (by_day, at_dusk) = (meters_along(best_way(index: 2)), meters_along(drawn_route(tab, "shortest")))
   expect tab.texts(css(".effect")) == [
     "It altered your way home. The shortest way is {at_dusk - by_day} m longer: {at_dusk} m, where it was {by_day} m.",
   ]
+}
+
+test "an idle change leaves one way home, and a shortcut is called shorter" {
+  tab = start()
+  walk_home(tab, 0)
+  wait(2s)
+  tab.click("Give up")
+  expect tab.has_text(css(".story"), "opened where two houses had stood.")
+  expect tab.count(css(".route")) == 1 and drawn_route(tab, "shortest") == best_way()
+  meters = meters_along(best_way())
+  expect tab.texts(css(".effect"))
+    == ["It left your way home alone. The shortest way is still {meters} m."]
+
+  // The fifth round is in the same town.
+  tab.click("Next town")
+  for index in 1..4 { player.play_round(tab, index, none) }
+  walk_home(tab, 4)
+  wait(2s)
+  tab.click("Give up")
+  at_dusk = meters_along(drawn_route(tab, "shortest"))
+  expect tab.has_text(
+    css(".effect"),
+    "{meters - at_dusk} m shorter: {at_dusk} m, where it was {meters} m.",
+  )
 }

@@ -1,7 +1,7 @@
 import test_tabs { css, role }
 import ./geometry { Point }
 import ./player {
-  best_way, first_round, start, click_at, drawn_route, meters_along, point_at, walk_by_keys,
+  best_way, round_at, start, click_at, drawn_route, meters_along, point_at, walk_by_keys,
 }
 import ./round { waypoints }
 
@@ -9,8 +9,8 @@ with test_tabs
 
 // The shortest way that avoids one of the best way's lanes.
 fn longer_way() -> List<Point> {
-  town = first_round().town()
-  detours = first_round().trial.day_route.filter_map(leg => {
+  town = round_at(0).town()
+  detours = round_at(0).trial.day_route.filter_map(leg => {
     var plan = town.plan
     plan[leg.lane] = false
     town.way_home(plan)

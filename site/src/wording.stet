@@ -2,6 +2,7 @@
 import ./hunt { Outcome }
 import ./round { Round }
 import ./routes
+import ./score { Tally }
 import ./trial { Trial }
 
 const alley_names: List<Text> = [
@@ -37,6 +38,19 @@ pub fn what_it_did(trial: Trial) -> Text {
   if not trial.matters() { return "The shortest way is still {by_day} m." }
   direction = if at_dusk < by_day { "shorter" } else { "longer" }
   "The shortest way is {trial.extra_meters().abs()} m {direction}: {at_dusk} m, where it was {by_day} m."
+}
+
+pub fn evening_headline(tally: Tally) -> Text {
+  if tally.meaningful > tally.idle { return "Tonight, meaning caught your eye." }
+  if tally.idle > tally.meaningful { return "Tonight, meaning gave you no head start." }
+  "Tonight, it was a draw."
+}
+
+pub fn who_won(tally: Tally) -> Text {
+  pairs = (tally.meaningful + tally.idle + tally.ties).with_noun("pair", "pairs")
+  ties = if tally.ties > 0 { " That leaves {tally.ties} tied." } else { "" }
+  "You were quicker on the change that altered your way in {tally.meaningful} of {pairs}, "
+    + "and on the other change in {tally.idle}.{ties}"
 }
 
 expect seconds(5) == "0.5 s" and seconds(600) == "60.0 s"

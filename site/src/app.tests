@@ -1,0 +1,75 @@
+import test_tabs { css, open_blank_tab, open_tab, role, wait }
+import ./helpers { model_area }
+import ./player {
+  best_way, drawn_difference, drawn_route, play_round, start, start_hunting, walk_home,
+}
+
+with test_tabs
+
+test "in every round, the drawn maps differ in one passage, as large and as central as its twin" {
+  tab = start()
+  var areas = List<F64>(), distances = List<F64>(), counts = List<Int>()
+  for index in 0..6 {
+    expect tab.is_visible("Round {index + 1} of 6") and drawn_route(tab, "walked").size == 1
+    walk_home(tab, index)
+    houses = drawn_difference(tab)
+    middles = houses.map(house => player.middle_of(house))
+    counts.push(houses.size)
+    areas.push(houses.sum(house => model_area(house)))
+    distances.push(middles.sum(it => F64(it.x).hypot(F64(it.y))) / F64(houses.size))
+    wait(2s)
+    tab.click("Give up")
+    tab.click(css(".primary"))
+  }
+
+  // A shift takes the houses from one lane, and puts some on the next.
+  expect counts == [1, 2, 1, 2, 1, 1]
+  for (first, second) in [(0, 4), (1, 3), (2, 5)] {
+    expect (areas[first] / areas[second]).is_near(1.0, 0.02)
+    expect distances[first].is_near(distances[second], 10.0)
+  }
+}
+
+test "leaving asks first, and pauses the hunt meanwhile" {
+  tab = start_hunting()
+  wait(2500ms)
+  tab.click("Leave")
+  wait(2m)
+  tab.click("Stay")
+  tab.click("Resume")
+  expect tab.texts(role(:timer)) == ["58 s left"]
+
+  tab.click("Leave")
+  tab.click("Leave the evening")
+  tab.click("Begin the evening")
+  expect tab.is_visible("Round 1 of 6") and tab.is_visible("Find your way home")
+  expect tab.address() == "/" and drawn_route(tab, "walked") != best_way()[..1]
+}
+
+test "staying after all doesn't leave the next hunt paused" {
+  tab = start()
+  tab.click("Leave")
+  tab.click("Stay")
+  tab.focus(css(".board"))
+  play_round(tab, 0, 3)
+  expect tab.is_visible("Round 2 of 6")
+}
+
+test "the blinks are gentle for someone who asks for less motion, unless they choose otherwise" {
+  tab = open_blank_tab()
+  tab.set_reduced_motion(true)
+  tab.visit("/?evening=7")
+  expect tab.attribute("Gentle", "aria-pressed") == "true"
+  is_brisk = each(false, true)
+  if is_brisk { tab.click("Brisk") }
+  tab.click("Begin the evening")
+  walk_home(tab, 0)
+  wait(1500ms)
+  expect tab.count(css("[data-showing=true] .by-{if is_brisk { "dusk" } else { "day" }}")) == 1
+}
+
+test "a link with a bad number starts an ordinary evening" {
+  tab = open_tab("/?evening={each("-1", "soon", "1000000000", "")}")
+  tab.click("Begin the evening")
+  expect tab.is_visible("Find your way home")
+}

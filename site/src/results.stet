@@ -1,0 +1,46 @@
+// What an evening showed.
+import ./game
+import ./score { Tally, Tenths, average }
+import ./wording
+
+live scores = game.evening.scores
+
+pub view Results() {
+  <section class="summary">
+    <div class="panel">
+      <h2 tabindex="-1" autofocus>{wording.evening_headline(Tally.of(@scores))}</h2>
+      <p class="story">{wording.who_won(Tally.of(@scores))}</p>
+      <div class="row">
+        <button
+          class="primary"
+          on.click={
+            game.leave_evening()
+            game.begin_evening()
+          }
+        >
+          "Play another evening"
+        </button>
+      </div>
+    </div>
+    <dl class="averages">
+      <div class="meaningful">
+        <Average label="Altered your way" times={@scores.map(it => it.meaningful)}/>
+      </div>
+      <div class="idle"><Average label="Left it alone" times={@scores.map(it => it.idle)}/></div>
+    </dl>
+  </section>
+}
+
+view Average(label: Str, times: List<Tenths?>) {
+  live missed = times.count(time => time is none)
+
+  <dt>{label}</dt>
+  <dd class="figure">{wording.seconds(average(times))}</dd>
+  <dd class="hint">
+    if @missed == 0 {
+      "on average"
+    } else {
+      "on average, with {@missed.with_noun("miss", "misses")} counted as 60 s"
+    }
+  </dd>
+}
