@@ -26,7 +26,7 @@ body {
 h1, h2, h3 { font-family: var(--font-heading); font-weight: 400; letter-spacing: 0; }
 h1 em, h2 em { color: var(--lamp); }
 
-.page { width: calc(var(--map-size) + 24rem); max-width: 100%; margin-inline: auto; background: none; color: inherit; }
+.page { display: flow-root; width: calc(var(--map-size) + 24rem); max-width: 100%; margin-inline: auto; background: none; color: inherit; }
 
 button { background-color: #ffffff1a; color: var(--ink); }
 button:hover { background-color: #ffffff2b; }
@@ -41,6 +41,7 @@ button.primary:hover { background-color: #ffd494; }
 .lanterns i { width: 0.6rem; height: 0.6rem; border: 1px solid var(--soft-ink); border-radius: 50%; }
 .lanterns i.lit { border-color: var(--lamp); background: var(--lamp); box-shadow: 0 0 0.5rem var(--lamp); }
 .masthead .row { flex-wrap: nowrap; }
+.masthead h1, .masthead p { margin: 0; }
 .masthead h1 { font-size: 1.6rem; white-space: nowrap; }
 
 /* A stage has a square map, and a panel beside it. */
@@ -72,6 +73,8 @@ button.primary:hover { background-color: #ffd494; }
 .panel button.primary { min-height: 3rem; font-size: 1.05rem; }
 .figure { font: 2.6rem/1 var(--font-heading); font-variant-numeric: lining-nums tabular-nums; }
 .figure small { font: 1rem var(--font-sans); color: var(--soft-ink); }
+.chapter { margin: 0 0 0.5rem; padding-top: 1.5rem; border-top: 1px solid var(--rule); font-size: 1.7rem; }
+.lead { max-width: 44rem; margin: 0; color: var(--soft-ink); }
 .hint { color: var(--soft-ink); font-size: 0.9rem; }
 .hint[role="status"] { min-height: 3em; }
 .nudge { color: var(--lamp); }

@@ -5,3 +5,5 @@
 .averages > div { padding-top: 0.7rem; border-top: 2px solid; }
 dt { color: inherit; font-size: 1rem; font-weight: 600; }
 dd { margin: 0.35rem 0 0; }
+
+.pairs { display: grid; grid-template-columns: repeat(auto-fit, minmax(15rem, 1fr)); gap: 2rem; margin-block: 1.5rem 3rem; }

@@ -1,11 +1,17 @@
 // What an evening showed.
 import ./game
-import ./score { Tally, Tenths, average }
+import ./pair_card { PairCard }
+import ./score { Tally, Tenths, average, limit_tenths }
 import ./wording
 
 live scores = game.evening.scores
 
 pub view Results() {
+  <Summary/>
+  <Pairs/>
+}
+
+view Summary() {
   <section class="summary">
     <div class="panel">
       <h2 tabindex="-1" autofocus>{wording.evening_headline(Tally.of(@scores))}</h2>
@@ -28,6 +34,23 @@ pub view Results() {
       </div>
       <div class="idle"><Average label="Left it alone" times={@scores.map(it => it.idle)}/></div>
     </dl>
+  </section>
+}
+
+view Pairs() {
+  live times = @scores.flat_map(it => [it.meaningful else limit_tenths, it.idle else limit_tenths])
+
+  <section>
+    <h2 class="chapter">"You saw each town twice"</h2>
+    <p class="lead">
+      "The second time it was turned and retiled. Its two changes were matched for size and for "
+      "distance from the center, and only one of them altered your way home."
+    </p>
+    <div class="pairs">
+      for i, pair in game.evening.pairs key i {
+        <PairCard pair={pair} score={@scores[i]} longest={@times.max() else limit_tenths}/>
+      }
+    </div>
   </section>
 }
 

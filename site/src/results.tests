@@ -1,5 +1,6 @@
 import test_tabs { css }
-import ./player { play_evening, start }
+import ./helpers { model_area }
+import ./player { middle_of, play_evening, read_points, start }
 
 with test_tabs
 
@@ -25,4 +26,39 @@ test "an evening in which nothing was found is a draw" {
   play_evening(tab, [none, none, none, none, none, none])
   expect tab.texts(css(".summary h2")) == ["Tonight, it was a draw."]
   expect tab.has_text(css(".summary .story"), "That leaves 3 tied.")
+}
+
+test "each pair's card has its own times, bars and measurements" {
+  tab = start()
+  play_evening(tab, [9, 2, 8, none, 4, 3])
+  for (title, times, widths) in [
+    ("opened", ["4.0 s", "9.0 s"], ["6%", "15%"]),
+    ("shifted", ["2.0 s", "Missed"], ["3%", "100%"]),
+    ("closed", ["8.0 s", "3.0 s"], ["13%", "5%"]),
+  ] {
+    position = tab.texts(css(".pair h3")).find("Two alleys {title}") else panic("there's no card")
+    card = ".pair:nth-of-type({position + 1})"
+    expect tab.texts(css("{card} .result strong")) == [times[0], times[1]]
+    for i, side in ["meaningful", "idle"] {
+      expect (tab.attribute(css("{card} .{side} .bar"), "style") else "").contains(
+        "width: {widths[i]}"
+      )
+      patches = List.filled_by(tab.count(css("{card} .{side} .patch")), n => {
+        read_points(
+          tab.attribute(css("{card} .{side} .patch:nth-of-type({n + 1})"), "points") else ""
+        )
+      })
+
+      words = tab.texts(css("{card} .{side} .hint"))[0].words().list()
+      area = patches.sum(patch => model_area(patch)) / 100.0
+      distance = patches.map(patch => middle_of(patch)).sum(it => F64(it.x).hypot(F64(it.y)))
+        / F64(10 * patches.size)
+      expect (words[0].to_float() else 0.0).is_near(area, 0.06)
+      expect (words[2].to_float() else 0.0).is_near(distance, 0.15)
+    }
+  }
+
+  expect tab.texts(css(".pair .meaningful .result span")).sorted()
+    == ["Added 11 m to your way", "Added 32 m to your way", "Cut your way by 32 m"]
+  expect tab.texts(css(".pair .idle .result span")) == List.filled(3, "Left your way alone")
 }

@@ -2,7 +2,7 @@
 import ./hunt { Outcome }
 import ./round { Round }
 import ./routes
-import ./score { Tally }
+import ./score { Tally, Tenths }
 import ./trial { Trial }
 
 const alley_names: List<Text> = [
@@ -14,6 +14,8 @@ const alley_names: List<Text> = [
 
 // Times are shown, compared and saved in tenths of a second.
 pub fn seconds(tenths: Int) -> Text { "{tenths / 10}.{tenths % 10} s" }
+
+pub fn time_or_miss(time: Tenths?) -> Text { seconds(time else return "Missed") }
 
 pub fn headline(outcome: Outcome) -> Text {
   match outcome {
@@ -38,6 +40,12 @@ pub fn what_it_did(trial: Trial) -> Text {
   if not trial.matters() { return "The shortest way is still {by_day} m." }
   direction = if at_dusk < by_day { "shorter" } else { "longer" }
   "The shortest way is {trial.extra_meters().abs()} m {direction}: {at_dusk} m, where it was {by_day} m."
+}
+
+pub fn effect_in_brief(trial: Trial) -> Text {
+  if not trial.matters() { return "Left your way alone" }
+  meters = trial.extra_meters()
+  if meters < 0 { "Cut your way by {-meters} m" } else { "Added {meters} m to your way" }
 }
 
 pub fn evening_headline(tally: Tally) -> Text {

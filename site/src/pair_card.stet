@@ -1,0 +1,68 @@
+// One pair in the results: where its two changes were, how they were matched, and how each went.
+import ./board { Sheet }
+import ./change { Kind }
+import ./geometry { units_per_meter }
+import ./marks { Home, RouteLine, Walker }
+import ./pair { Pair }
+import ./paths
+import ./picture { Quarter }
+import ./scenery { Scenery }
+import ./score { Score, Tenths, limit_tenths }
+import ./trial { Trial }
+import ./wording
+
+table title(kind: Kind) -> Str {
+  :opened => "Two alleys opened"
+  :closed => "Two alleys closed"
+  :shifted => "Two alleys shifted"
+}
+
+// `longest` is the time that fills a bar, which is the same on every card.
+pub view PairCard(pair: Pair, score: Score, longest: Tenths) {
+  <article class="pair">
+    <PairMap pair={pair}/>
+    <h3>{title(score.kind)}</h3>
+    <div class="meaningful"><Side trial={pair.meaningful} time={score.meaningful} longest={longest}/></div>
+    <div class="idle"><Side trial={pair.idle} time={score.idle} longest={longest}/></div>
+  </article>
+}
+
+view PairMap(pair: Pair) {
+  live town = pair.meaningful.town
+
+  <div class="map" role="img" aria-label="The town, with both changes on one circle round its center">
+    <Sheet>
+      <Quarter town={@town} plan={@town.plan} scenery={Scenery.of(@town, 1)} light={:dusk}/>
+      <rect class="veil" x="-1000" y="-1000" width="2000" height="2000"/>
+      <circle class="orbit" r={pair.meaningful.change.distance_from_center(@town)}/>
+      <path class="crosshair" d="M-24 0H24M0-24V24"/>
+      <RouteLine town={@town} route={pair.meaningful.day_route} style={:walked}/>
+      <Home at={@town.position(@town.home)}/>
+      <Walker at={@town.position(@town.gate)}/>
+      <g class="meaningful"><Patch trial={pair.meaningful}/></g>
+      <g class="idle"><Patch trial={pair.idle}/></g>
+    </Sheet>
+  </div>
+}
+
+view Patch(trial: Trial) {
+  live middle = trial.change.middle(trial.town)
+
+  <circle class="ring" cx={@middle.x} cy={@middle.y} r={if trial.change is :shifted(_, _) { 160 } else { 120 }}/>
+  for lane in trial.change.lanes() {
+    <polygon class="patch" points={paths.points(trial.town.footprint(lane).corners())}/>
+  }
+}
+
+view Side(trial: Trial, time: Tenths?, longest: Tenths) {
+  live meter = F64(units_per_meter)
+  live area = F64(trial.change.area(trial.town)) / (@meter * @meter)
+  live distance = F64(trial.change.distance_from_center(trial.town)) / @meter
+
+  <p class="result">
+    <span>{wording.effect_in_brief(trial)}</span>
+    <strong>{wording.time_or_miss(time)}</strong>
+  </p>
+  <div class="bar" class.missed={time is none} style.width="{100 * (time else limit_tenths) / longest}%"></div>
+  <p class="hint">"{@area.to_fixed(1)} m², {@distance.to_fixed(1)} m from the center"</p>
+}
