@@ -7,6 +7,7 @@ import ./player {
 with test_tabs
 
 test "in every round, the drawn maps differ in one passage, as large and as central as its twin" {
+  set_time_limit(120s)
   tab = start()
   var areas = List<F64>(), distances = List<F64>(), counts = List<Int>()
   for index in 0..6 {

@@ -1,9 +1,11 @@
 // The state of the game, and all that the player can do to it.
 import router
+import storage
 import ./blink { Pace }
 import ./evening { Evening, Number, number_limit, round_count }
 import ./geometry { Point }
 import ./hunt { Hunt }
+import ./notebook { Entry, Notebook }
 import ./round { nearest_junction }
 import ./scenery { Scenery }
 import ./walk { Walk }
@@ -21,6 +23,12 @@ pub var pace: Pace = if Window.matches_media("(prefers-reduced-motion: reduce)")
 
 pub var evening = Evening(linked_number() else any_number())
 var has_begun = false
+
+live saved = storage.slot("notebook", Notebook())
+pub live notebook = @saved.value
+
+// Whether the evening that has just ended was in the notebook already.
+pub var is_replay = false
 
 pub var walk = Walk(@evening.round(0).trial.town)
 
@@ -75,7 +83,13 @@ fn begin_round() {
 pub fn finish_round() {
   @evening.finish_round(@hunt?.outcome else return)
   begin_round()
+  if @evening.is_over() {
+    entry = Entry { number: @evening.number, scores: @evening.scores }
+    @is_replay = not @saved.change(it => it.add(entry))
+  }
 }
+
+pub fn forget_evenings() { @saved.set(Notebook()) }
 
 pub fn tap_toward(point: Point) {
   if @walk.is_home() { return }

@@ -12,8 +12,8 @@ import ./trial { Trial }
 import ./wording
 
 table title(kind: Kind) -> Str {
-  :opened => "Two alleys opened"
-  :closed => "Two alleys closed"
+  :opened  => "Two alleys opened"
+  :closed  => "Two alleys closed"
   :shifted => "Two alleys shifted"
 }
 
@@ -22,7 +22,9 @@ pub view PairCard(pair: Pair, score: Score, longest: Tenths) {
   <article class="pair">
     <PairMap pair={pair}/>
     <h3>{title(score.kind)}</h3>
-    <div class="meaningful"><Side trial={pair.meaningful} time={score.meaningful} longest={longest}/></div>
+    <div class="meaningful">
+      <Side trial={pair.meaningful} time={score.meaningful} longest={longest}/>
+    </div>
     <div class="idle"><Side trial={pair.idle} time={score.idle} longest={longest}/></div>
   </article>
 }
@@ -30,7 +32,11 @@ pub view PairCard(pair: Pair, score: Score, longest: Tenths) {
 view PairMap(pair: Pair) {
   live town = pair.meaningful.town
 
-  <div class="map" role="img" aria-label="The town, with both changes on one circle round its center">
+  <div
+    class="map"
+    role="img"
+    aria-label="The town, with both changes on one circle round its center"
+  >
     <Sheet>
       <Quarter town={@town} plan={@town.plan} scenery={Scenery.of(@town, 1)} light={:dusk}/>
       <rect class="veil" x="-1000" y="-1000" width="2000" height="2000"/>
@@ -48,7 +54,12 @@ view PairMap(pair: Pair) {
 view Patch(trial: Trial) {
   live middle = trial.change.middle(trial.town)
 
-  <circle class="ring" cx={@middle.x} cy={@middle.y} r={if trial.change is :shifted(_, _) { 160 } else { 120 }}/>
+  <circle
+    class="ring"
+    cx={@middle.x}
+    cy={@middle.y}
+    r={if trial.change is :shifted(_, _) { 160 } else { 120 }}
+  />
   for lane in trial.change.lanes() {
     <polygon class="patch" points={paths.points(trial.town.footprint(lane).corners())}/>
   }
@@ -63,6 +74,10 @@ view Side(trial: Trial, time: Tenths?, longest: Tenths) {
     <span>{wording.effect_in_brief(trial)}</span>
     <strong>{wording.time_or_miss(time)}</strong>
   </p>
-  <div class="bar" class.missed={time is none} style.width="{100 * (time else limit_tenths) / longest}%"></div>
+  <div
+    class="bar"
+    class.missed={time is none}
+    style.width="{100 * (time else limit_tenths) / longest}%"
+  ></div>
   <p class="hint">"{@area.to_fixed(1)} m², {@distance.to_fixed(1)} m from the center"</p>
 }

@@ -1,5 +1,6 @@
 // What an evening showed.
 import ./game
+import ./history { History }
 import ./pair_card { PairCard }
 import ./score { Tally, Tenths, average, limit_tenths }
 import ./wording
@@ -9,6 +10,7 @@ live scores = game.evening.scores
 pub view Results() {
   <Summary/>
   <Pairs/>
+  <History/>
 }
 
 view Summary() {
@@ -16,6 +18,11 @@ view Summary() {
     <div class="panel">
       <h2 tabindex="-1" autofocus>{wording.evening_headline(Tally.of(@scores))}</h2>
       <p class="story">{wording.who_won(Tally.of(@scores))}</p>
+      if game.is_replay {
+        <p class="hint">
+          "You've played these towns before, so only your first try is counted below."
+        </p>
+      }
       <div class="row">
         <button
           class="primary"

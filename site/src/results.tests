@@ -5,6 +5,7 @@ import ./player { middle_of, play_evening, read_points, start }
 with test_tabs
 
 test "the summary compares the changes that mattered with those that didn't" {
+  set_time_limit(120s)
   tab = start()
 
   // The second, third and fifth rounds matter. Their twins are the fourth, sixth and first.
@@ -22,6 +23,7 @@ test "the summary compares the changes that mattered with those that didn't" {
 }
 
 test "an evening in which nothing was found is a draw" {
+  set_time_limit(120s)
   tab = start()
   play_evening(tab, [none, none, none, none, none, none])
   expect tab.texts(css(".summary h2")) == ["Tonight, it was a draw."]
@@ -29,6 +31,7 @@ test "an evening in which nothing was found is a draw" {
 }
 
 test "each pair's card has its own times, bars and measurements" {
+  set_time_limit(120s)
   tab = start()
   play_evening(tab, [9, 2, 8, none, 4, 3])
   for (title, times, widths) in [

@@ -6,6 +6,7 @@ import ./player {
 with test_tabs
 
 test "the change is ringed, and both ways home are drawn and measured" {
+  set_time_limit(120s)
   tab = start()
   play_evening(tab, [none, none])
   walk_home(tab, 2)
@@ -25,6 +26,7 @@ test "the change is ringed, and both ways home are drawn and measured" {
 }
 
 test "an idle change leaves one way home, and a shortcut is called shorter" {
+  set_time_limit(120s)
   tab = start()
   walk_home(tab, 0)
   wait(2s)

@@ -1,4 +1,5 @@
 // How the player did on pairs of changes, and what can fairly be made of that.
+import json { Json }
 import ./change { Kind }
 import ./hunt { Outcome, time_limit_ms }
 
@@ -9,6 +10,7 @@ pub type Tenths = Int where 0 <= it <= limit_tenths
 
 // How long each change of a pair took to find. It's none for one that was never found.
 pub data Score { kind: Kind, meaningful: Tenths? = none, idle: Tenths? = none }
+pub Score is Json
 
 pub fn time_of(outcome: Outcome) -> Tenths? {
   if outcome is :found(ms) { ms / 100 } else { none }

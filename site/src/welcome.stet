@@ -4,6 +4,7 @@ import ./blink { Pace }
 import ./board { Sheet }
 import ./founding
 import ./game
+import ./history { History }
 import ./marks { Home, RouteLine, Walker }
 import ./picture { Quarter }
 import ./scenery { Scenery }
@@ -40,6 +41,7 @@ pub view Welcome() {
       "Please don't play if flashing pictures affect you."
     </p>
   </section>
+  <History/>
 }
 
 view Poster(town: Town) {

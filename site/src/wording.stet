@@ -2,7 +2,7 @@
 import ./hunt { Outcome }
 import ./round { Round }
 import ./routes
-import ./score { Tally, Tenths }
+import ./score { Tally, Tenths, fewest_to_tell }
 import ./trial { Trial }
 
 const alley_names: List<Text> = [
@@ -59,6 +59,27 @@ pub fn who_won(tally: Tally) -> Text {
   ties = if tally.ties > 0 { " That leaves {tally.ties} tied." } else { "" }
   "You were quicker on the change that altered your way in {tally.meaningful} of {pairs}, "
     + "and on the other change in {tally.idle}.{ties}"
+}
+
+pub fn verdict(tally: Tally) -> Str {
+  match tally.verdict() {
+    :too_early => "It's too early to say."
+    :unclear => "So far, meaning makes no clear difference to what you notice."
+    :meaning_helps => "You notice a change sooner when it alters your way home."
+    :meaning_hinders => "You notice a change sooner when it leaves your way home alone."
+  }
+}
+
+pub fn evidence(tally: Tally) -> Text {
+  needed = fewest_to_tell - tally.meaningful - tally.idle
+  if needed > 0 {
+    return "It takes at least {needed.with_noun("more pair", "more pairs")} to tell a leaning from luck."
+  }
+
+  if tally.meaningful == tally.idle { return "The split is dead even." }
+  percent = (100.0 * tally.chance_of_luck()).round().to_int_clamped()
+  often = if percent == 0 { "under 1%" } else { "{percent}%" }
+  "Luck alone gives a split at least this uneven {often} of the time."
 }
 
 expect seconds(5) == "0.5 s" and seconds(600) == "60.0 s"

@@ -1,0 +1,12 @@
+.history { display: grid; grid-column: 1 / -1; grid-template-columns: minmax(0, 1fr); gap: 0.9rem; padding-bottom: 3rem; }
+.verdict { margin: 0; font: italic 1.35rem var(--font-heading); }
+
+.beads { display: grid; gap: 0.4rem; margin: 0; padding: 0; list-style: none; }
+.beads li { display: flex; flex-wrap: wrap; gap: 0.1rem 1rem; margin: 0; }
+.beads li > :first-child { flex: 0 0 17.5rem; }
+.string { display: flex; flex: 1 1 12rem; flex-wrap: wrap; align-items: center; gap: 0.35rem; }
+.string i { width: 0.9rem; height: 0.9rem; border-radius: 50%; background: currentColor; box-shadow: 0 0 0.5rem -1px; }
+.tied { color: var(--soft-ink); }
+
+details { max-width: 44rem; }
+details button { margin-top: 1rem; }

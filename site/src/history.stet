@@ -1,0 +1,101 @@
+// What all of the player's evenings add up to.
+import fields
+import extra/data_table
+import widgets/dialog
+import ./game
+import ./score { Score, Tally }
+import ./wording
+
+live scores = game.notebook.scores()
+live tally = Tally.of(@scores)
+
+pub view History() {
+  var has_opened = false
+  live evenings = game.notebook.entries.size.with_noun("evening", "evenings")
+
+  if not @scores.is_empty() {
+    <section class="history">
+      <h2 class="chapter">"Meaning, or mere size?"</h2>
+      <p class="verdict">{wording.verdict(@tally)}</p>
+      <Beads/>
+      <p class="lead">"That's over {@evenings}. {wording.evidence(@tally)}"</p>
+      <p class="hint lead">
+        "This is a game, and not a study. A change that alters your way also lies near it, so "
+        "searching along your way first will favor those."
+      </p>
+      <details on.toggle={@has_opened = true}>
+        <summary>"Every pair that you've played"</summary>
+        if @has_opened { <PairTable/> }
+        <button class="small" on.click={ask_to_forget()}>"Forget my evenings"</button>
+      </details>
+    </section>
+  }
+}
+
+// There's one bead for each pair, by the change that was found sooner.
+view Beads() {
+  <ul class="beads">
+    <li class="meaningful">
+      <BeadRow label="Quicker when it altered your way" count={@tally.meaningful}/>
+    </li>
+    <li class="idle"><BeadRow label="Quicker when it didn't" count={@tally.idle}/></li>
+    if @tally.ties > 0 {
+      <li class="tied"><BeadRow label="Tied" count={@tally.ties}/></li>
+    }
+  </ul>
+}
+
+view BeadRow(label: Str, count: Int) {
+  <span>"{label}: {count}"</span>
+  <span class="string">
+    for bead in 0..count { <i></i> }
+  </span>
+}
+
+// A miss sorts as the slowest time of all.
+data Row { pair: Int, passage: Text, meaningful: Int, idle: Int }
+Row is fields.Fields
+
+const missed: Int = score.limit_tenths + 1
+
+fn row_of(index: Int, scored: Score) -> Row {
+  Row {
+    pair: index + 1,
+    passage: scored.kind.name,
+    meaningful: scored.meaningful else missed,
+    idle: scored.idle else missed,
+  }
+}
+
+view PairTable() {
+  live columns = [
+    data_table.column("pair", "Pair"),
+    data_table.column("passage", "Passage"),
+    data_table.column("meaningful", "Altered your way", numeric: true),
+    data_table.column("idle", "Left it alone", numeric: true),
+  ]
+  live rows = List.filled_by(@scores.size, index => row_of(index, @scores[index]))
+  live table = data_table.table(@rows, row => "{row.pair}", @columns, is_paged: false)
+
+  <data_table.Table table={@table} label="Every pair" cards={false} style.max-height="24rem">
+    view cell(row, field) {
+      match field {
+        "meaningful" => "{wording.time_or_miss(score.Tenths.of(row.meaningful))}"
+        "idle" => "{wording.time_or_miss(score.Tenths.of(row.idle))}"
+        else => "{@table.cell_text(row, field)}"
+      }
+    }
+  </data_table.Table>
+}
+
+action ask_to_forget() {
+  skip if running
+
+  if await dialog.confirm(
+    "Forget all of your evenings?",
+    accept: "Forget them",
+    is_destructive: true,
+  ) {
+    game.forget_evenings()
+  }
+}

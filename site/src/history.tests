@@ -1,0 +1,94 @@
+import json
+import test_tabs { BrowserTab, css, open_tab }
+import ./notebook { Entry, Notebook }
+import ./player { play_evening, start }
+
+with test_tabs
+
+// Saves an evening for each list of pairs of times, as another tab would.
+fn save_evenings(tab: BrowserTab, evenings: List<List<(Int?, Int?)>>) {
+  var notebook = Notebook()
+  for i, times in evenings {
+    played = times.map(((meaningful, idle)) => Score { kind: :closed, meaningful, idle })
+    expect notebook.add(Entry { number: 100 + i, scores: played })
+  }
+
+  tab.store(:local, "notebook", json.encode(notebook))
+}
+
+fn beads(tab: BrowserTab) -> List<Int> {
+  ["meaningful", "idle", "tied"].map(side => tab.count(css(".beads .{side} i")))
+}
+
+test "a finished evening is kept, beside one that another tab finished meanwhile" {
+  set_time_limit(120s)
+  tab = start()
+  save_evenings(tab, [[(10, 20), (10, none), (30, 30)]])
+  play_evening(tab, [9, 2, 8, none, 4, 3])
+  tab.reload()
+  expect beads(tab) == [4, 1, 1]
+  expect tab.texts(css(".beads li"))
+    == ["Quicker when it altered your way: 4", "Quicker when it didn't: 1", "Tied: 1"]
+  expect tab.texts(css(".verdict")) == ["It's too early to say."]
+  expect tab.is_visible(
+    "That's over 2 evenings. It takes at least 1 more pair to tell a leaning from luck."
+  )
+}
+
+test "of two tabs that play the same evening, only the first to finish counts" {
+  set_time_limit(120s)
+  (first, second) = (start(), start())
+  play_evening(first, [none, 2, none, none, none, none])
+  expect not first.has_text(css(".summary"), "played these towns before")
+  play_evening(second, [2, none, none, none, none, none])
+  expect second.has_text(css(".summary"), "played these towns before")
+  expect beads(first) == [1, 0, 2] and beads(second) == [1, 0, 2]
+}
+
+test "the verdict follows the pairs, and says how likely luck is" {
+  tab = open_tab("/")
+  wins: List<(Int?, Int?)> = [(10, 20), (10, 20), (10, 20)]
+  losses: List<(Int?, Int?)> = [(20, 10), (20, 10), (none, 10)]
+  save_evenings(tab, [wins, wins])
+  expect tab.is_visible("You notice a change sooner when it alters your way home.")
+  expect tab.has_text(css(".history"), "at least this uneven 3% of the time")
+  save_evenings(tab, [wins, wins, losses])
+  expect tab.is_visible("So far, meaning makes no clear difference to what you notice.")
+  expect tab.has_text(css(".history"), "at least this uneven 51% of the time")
+  save_evenings(tab, [losses, losses, losses])
+  expect tab.is_visible("You notice a change sooner when it leaves your way home alone.")
+  expect tab.has_text(css(".history"), "at least this uneven under 1% of the time")
+  save_evenings(tab, [wins, losses])
+  expect tab.has_text(css(".history"), "The split is dead even.")
+}
+
+test "the table lists every pair, and sorts a miss last" {
+  tab = open_tab("/")
+  save_evenings(tab, [[(none, 20), (105, 600), (95, none)]])
+  tab.click("Every pair that you've played")
+  tab.click("Altered your way")
+  expect tab.texts(css("tbody td")).filter(cell => not cell.is_empty()) == [
+    "3", "closed", "9.5 s", "Missed", "2", "closed", "10.5 s", "60.0 s", "1", "closed", "Missed",
+    "2.0 s",
+  ]
+}
+
+test "forgetting asks first, and lasts" {
+  tab = open_tab("/")
+  save_evenings(tab, [[(10, 20)]])
+  tab.click("Every pair that you've played")
+  tab.click("Forget my evenings")
+  tab.press("escape")
+  expect tab.count(css(".history")) == 1
+  tab.click("Forget my evenings")
+  tab.click("Forget them")
+  tab.reload()
+  expect tab.count(css(".history")) == 0
+}
+
+test "a notebook that can't be read is treated as empty" {
+  tab = open_tab("/")
+  tab.store(:local, "notebook", `{"entries":[{"number":1,"scores":[{"kind":"closed","idle":-4}]}]}`)
+  tab.reload()
+  expect tab.count(css(".history")) == 0 and tab.is_visible("Begin the evening")
+}
