@@ -1,5 +1,6 @@
 // The frame of the page, and which screen is in it.
 import widgets/dialog
+import widgets/toasts
 import ./evening { round_count }
 import ./game
 import ./hunting { Hunting }
@@ -23,6 +24,7 @@ view Page() {
       }
     </main>
     <dialog.ConfirmDialog/>
+    <toasts.ToastList/>
   </div>
 }
 

@@ -1,4 +1,7 @@
 // What an evening showed.
+import browser
+import icons { Icon }
+import widgets/toasts
 import ./game
 import ./history { History }
 import ./pair_card { PairCard }
@@ -33,6 +36,9 @@ view Summary() {
         >
           "Play another evening"
         </button>
+        <button class="ghost" on.click={copy_link()}>
+          <Icon name={icons.link}/>"Copy a link to these towns"
+        </button>
       </div>
     </div>
     <dl class="averages">
@@ -42,6 +48,17 @@ view Summary() {
       <div class="idle"><Average label="Left it alone" times={@scores.map(it => it.idle)}/></div>
     </dl>
   </section>
+}
+
+action copy_link() {
+  skip if running
+
+  link = "{browser.window.location.origin}/?evening={game.evening.number}"
+  if await Clipboard.write(link) {
+    toasts.show("Copied. Whoever opens it gets the same six rounds.")
+  } else {
+    toasts.show("This browser wouldn't copy it. The link is {link}", duration: 0s)
+  }
 }
 
 view Pairs() {

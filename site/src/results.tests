@@ -1,6 +1,6 @@
-import test_tabs { css }
+import test_tabs { css, open_tab }
 import ./helpers { model_area }
-import ./player { middle_of, play_evening, read_points, start }
+import ./player { best_way, drawn_route, middle_of, play_evening, read_points, start }
 
 with test_tabs
 
@@ -64,4 +64,17 @@ test "each pair's card has its own times, bars and measurements" {
   expect tab.texts(css(".pair .meaningful .result span")).sorted()
     == ["Added 11 m to your way", "Added 32 m to your way", "Cut your way by 32 m"]
   expect tab.texts(css(".pair .idle .result span")) == List.filled(3, "Left your way alone")
+}
+
+test "the copied link is a whole address, and gives a friend the same towns" {
+  set_time_limit(120s)
+  tab = start()
+  play_evening(tab, [none, none, none, none, none, none])
+  tab.click("Copy a link to these towns")
+  link = tab.copied() else panic("nothing was copied")
+  expect link.starts_with("http") and link.ends_with("/?evening=7")
+
+  friend = open_tab("/?{link.cut('?').1 else ""}", browser: "friend")
+  friend.click("Begin the evening")
+  expect drawn_route(friend, "walked") == best_way()[..1]
 }
