@@ -19,7 +19,7 @@ pub view Results() {
 view Summary() {
   <section class="summary">
     <div class="panel">
-      <h2 tabindex="-1" autofocus>{wording.evening_headline(Tally.of(@scores))}</h2>
+      <h2 tabindex="-1" autofocus>{wording.evening_headline(@scores)}</h2>
       <p class="story">{wording.who_won(Tally.of(@scores))}</p>
       if game.is_replay {
         <p class="hint">

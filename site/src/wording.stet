@@ -2,7 +2,7 @@
 import ./hunt { Outcome }
 import ./round { Round }
 import ./routes
-import ./score { Tally, Tenths, fewest_to_tell }
+import ./score { Score, Tally, Tenths, average, fewest_to_tell }
 import ./trial { Trial }
 
 const alley_names: List<Text> = [
@@ -48,10 +48,19 @@ pub fn effect_in_brief(trial: Trial) -> Text {
   if meters < 0 { "Cut your way by {-meters} m" } else { "Added {meters} m to your way" }
 }
 
-pub fn evening_headline(tally: Tally) -> Text {
-  if tally.meaningful > tally.idle { return "Tonight, meaning caught your eye." }
-  if tally.idle > tally.meaningful { return "Tonight, meaning gave you no head start." }
-  "Tonight, it was a draw."
+// The averages are shown beside this, so it only picks a side if they agree with the count of
+// pairs.
+pub fn evening_headline(scores: [Score]) -> Str {
+  tally = Tally.of(scores)
+  lead = tally.meaningful - tally.idle
+  head_start = average(scores.map(it => it.idle)) - average(scores.map(it => it.meaningful))
+  if lead == 0 { return "Tonight, it was a draw." }
+  if lead.sign() != head_start.sign() { return "Tonight, the signs were mixed." }
+  if lead > 0 {
+    "Tonight, meaning caught your eye."
+  } else {
+    "Tonight, meaning gave you no head start."
+  }
 }
 
 pub fn who_won(tally: Tally) -> Text {
@@ -83,3 +92,13 @@ pub fn evidence(tally: Tally) -> Text {
 }
 
 expect seconds(5) == "0.5 s" and seconds(600) == "60.0 s"
+
+test "the evening's headline doesn't contradict its averages" {
+  (won, lost) = (
+    Score { kind: :opened, meaningful: 10, idle: 20 },
+    Score { kind: :opened, meaningful: 20, idle: 10 },
+  )
+  never_saw_the_idle_one = Score { kind: :closed, meaningful: 70 }
+  expect evening_headline([lost, lost, won]) == "Tonight, meaning gave you no head start."
+  expect evening_headline([lost, lost, never_saw_the_idle_one]) == "Tonight, the signs were mixed."
+}
