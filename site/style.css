@@ -23,6 +23,15 @@ body {
   color: var(--ink);
 }
 
+/* Dialogs, toasts and the table take their colors from these. */
+:root, .dark {
+  --background: var(--night);
+  --card: #2a2247;
+  --popover: #2a2247;
+  --muted-foreground: var(--soft-ink);
+  --ring: var(--ink);
+}
+
 h1, h2, h3 { font-family: var(--font-heading); font-weight: 400; letter-spacing: 0; }
 h1 em, h2 em { color: var(--lamp); }
 
@@ -67,7 +76,7 @@ button.primary:hover { background-color: #ffd494; }
 .glimpse { opacity: 0; will-change: opacity; }
 .glimpse[data-showing="true"] { opacity: 1; }
 
-.panel { display: flex; flex-direction: column; gap: 1.1rem; min-width: 0; }
+.panel { position: relative; display: flex; flex-direction: column; gap: 1.1rem; min-width: 0; }
 .panel h2 { font-size: 2.2rem; line-height: 1.1; }
 .panel > * { margin-block: 0; }
 .panel button.primary { min-height: 3rem; font-size: 1.05rem; }
@@ -83,12 +92,16 @@ button.primary:hover { background-color: #ffd494; }
 h2:focus-visible { outline: none; }
 
 @media (max-width: 46rem), (orientation: portrait) {
-  .page { width: max(18rem, min(100vw, 68dvh)); padding: 0 0.5rem 2rem; }
-  .masthead { height: 3.25rem; padding-inline: 0.5rem; }
+  .page { width: max(18rem, min(100vw, 68dvh)); padding: 0 0.75rem 2rem; }
+  .masthead { height: 3.25rem; }
   .masthead h1 { font-size: 1.2rem; }
   .lanterns i { display: none; }
   .stage { grid-template-columns: 1fr; gap: 1rem; }
-  .panel { gap: 0.75rem; padding-inline: 0.5rem; }
+  .panel { gap: 0.75rem; }
   .panel h2 { font-size: 1.6rem; }
   .figure { font-size: 1.8rem; }
+
+  /* The way on stays in view, and what's only nice to have goes below it. */
+  .panel > .primary { position: sticky; bottom: 0.5rem; }
+  .panel > .extra { order: 1; }
 }

@@ -1,4 +1,4 @@
-import test_tabs { css, open_blank_tab, open_tab, role, wait }
+import test_tabs { BrowserTab, css, open_blank_tab, open_tab, role, wait }
 import ./helpers { model_area }
 import ./player {
   best_way, drawn_difference, drawn_route, play_round, start, start_hunting, walk_home,
@@ -73,4 +73,36 @@ test "a link with a bad number starts an ordinary evening" {
   tab = open_tab("/?evening={each("-1", "soon", "1000000000", "")}")
   tab.click("Begin the evening")
   expect tab.is_visible("Find your way home")
+}
+
+test "every screen fits a phone, with its way on in view" {
+  set_time_limit(180s)
+  tab = open_tab("/?evening=7")
+  tab.resize(360, 700)
+  expect fits_a_phone(tab, "Begin the evening")
+  tab.click("Begin the evening")
+  player.walk_by_keys(tab, best_way())
+  expect fits_a_phone(tab, "Wait for dusk")
+  tab.click("Wait for dusk")
+  wait(2s)
+  expect fits_a_phone(tab, "Give up")
+  tab.click("Give up")
+  expect fits_a_phone(tab, "Next town")
+  tab.click("Next town")
+  for index in 1..6 { play_round(tab, index, none) }
+  expect fits_a_phone(tab, "Play another evening")
+  tab.click("Every pair that you've played")
+  expect not tab.overflows_horizontally(css("html"))
+}
+
+fn fits_a_phone(tab: BrowserTab, button: Str) -> Bool {
+  box = tab.bounding_box(button)
+  0.0 <= box.y <= 700.0 - box.height and not tab.overflows_horizontally(css("html"))
+}
+
+test "random clicking breaks nothing" {
+  set_time_limit(120s)
+  tab = start_hunting()
+  tab.set_frame_rate(5)
+  tab.run_random_steps(80)
 }

@@ -8,5 +8,5 @@
 .string i { width: 0.9rem; height: 0.9rem; border-radius: 50%; background: currentColor; box-shadow: 0 0 0.5rem -1px; }
 .tied { color: var(--soft-ink); }
 
-details { max-width: 44rem; }
-details button { margin-top: 1rem; }
+details { max-width: 44rem; padding: 0.4rem 1rem; border-radius: 10px; background: var(--night); }
+details > button { margin-block: 1rem 0.6rem; }

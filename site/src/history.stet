@@ -20,7 +20,7 @@ pub view History() {
       <Beads/>
       <p class="lead">"That's over {@evenings}. {wording.evidence(@tally)}"</p>
       <p class="hint lead">
-        "This is a game, and not a study. A change that alters your way also lies near it, so "
+        "This is a game, and not a study. A change that alters your way usually lies near it, so "
         "searching along your way first will favor those."
       </p>
       <details on.toggle={@has_opened = true}>
@@ -77,7 +77,7 @@ view PairTable() {
   live rows = List.filled_by(@scores.size, index => row_of(index, @scores[index]))
   live table = data_table.table(@rows, row => "{row.pair}", @columns, is_paged: false)
 
-  <data_table.Table table={@table} label="Every pair" cards={false} style.max-height="24rem">
+  <data_table.Table table={@table} label="Every pair" style.max-height="24rem">
     view cell(row, field) {
       match field {
         "meaningful" => "{wording.time_or_miss(score.Tenths.of(row.meaningful))}"

@@ -53,7 +53,7 @@ test "the verdict follows the pairs, and says how likely luck is" {
   expect tab.is_visible("You notice a change sooner when it alters your way home.")
   expect tab.has_text(css(".history"), "at least this uneven 3% of the time")
   save_evenings(tab, [wins, wins, losses])
-  expect tab.is_visible("So far, meaning makes no clear difference to what you notice.")
+  expect tab.is_visible("So far, any difference could be luck.")
   expect tab.has_text(css(".history"), "at least this uneven 51% of the time")
   save_evenings(tab, [losses, losses, losses])
   expect tab.is_visible("You notice a change sooner when it leaves your way home alone.")

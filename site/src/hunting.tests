@@ -85,3 +85,14 @@ test "giving up has to wait until dusk has been seen" {
   tab.click("Give up")
   expect tab.texts(css("h2")) == ["Here it is"]
 }
+
+test "a double click on a button doesn't press whatever takes its place" {
+  tab = player.start()
+  tab.resize(390, 740)
+  player.walk_by_keys(tab, player.best_way())
+  tab.double_click("Wait for dusk")
+  wait(2500ms)
+  expect tab.texts(role(:timer)) == ["58 s left"]
+  tab.double_click("Give up")
+  expect tab.texts(css("h2")) == ["Here it is"]
+}

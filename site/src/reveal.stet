@@ -33,7 +33,7 @@ pub view Reveal(outcome: Outcome) {
     // The focus comes here, and not to a button, so that a second Enter can't skip the answer.
     <h2 tabindex="-1" autofocus>{wording.headline(outcome)}</h2>
     <p class="story">{wording.what_happened(game.current)}</p>
-    <div class="close-ups">
+    <div class="close-ups extra">
       <CloseUp light={:day} caption="By day"/>
       <CloseUp light={:dusk} caption="At dusk"/>
     </div>

@@ -15,6 +15,7 @@ pub view Tracing() {
     on.press={game.tap_toward(value)}
     on.sweep={game.drag_toward(value)}
     on.arrow={game.step(value)}
+    on.confirm={game.begin_hunt()}
     on.undo={game.step_back()}
   >
     <Sheet>

@@ -1,4 +1,4 @@
-import test_tabs { css, role }
+import test_tabs { css, open_blank_tab, role }
 import ./geometry { Point }
 import ./player {
   best_way, round_at, start, click_at, drawn_route, meters_along, point_at, walk_by_keys,
@@ -75,4 +75,30 @@ test "a tap walks a few corners on, or back, but won't find the whole way for yo
     and not tab.has_text(role(:status), "You can't get there")
   click_at(tab, way[1])
   expect drawn_route(tab, "walked") == way[..2]
+}
+
+test "Enter asks for dusk only once the walker is home" {
+  (tab, way) = (start(), best_way())
+  tab.press("enter")
+  walk_by_keys(tab, way)
+  tab.press_in(css(".board"), "enter")
+  expect tab.is_visible("Which alley changes?")
+}
+
+test "a finger traces the way, and a touch that's canceled leaves the walk where it was" {
+  tab = open_blank_tab()
+  tab.add_touch_screen()
+  tab.visit("/?evening=7")
+  tab.click("Begin the evening")
+  scale = tab.bounding_box(css(".board")).width / 2000.0
+  spots = best_way().map(point => (F64(point.x + 1000) * scale, F64(point.y + 1000) * scale))
+  tab.finger_down(css(".board"), spots[0].0, spots[0].1)
+  for (x, y) in spots[1..5] { tab.finger_move(css(".board"), x, y) }
+  tab.cancel_touch()
+  expect drawn_route(tab, "walked") == best_way()[..5]
+
+  tab.finger_down(css(".board"), spots[4].0, spots[4].1)
+  for (x, y) in spots[5..] { tab.finger_move(css(".board"), x, y) }
+  tab.finger_up()
+  expect tab.is_visible("Wait for dusk")
 }

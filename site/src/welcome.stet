@@ -22,7 +22,7 @@ pub view Welcome() {
     <p>
       "Would you notice it sooner if it altered your way home? Six rounds, and about five minutes."
     </p>
-    <ol>
+    <ol class="extra">
       <li><strong>"Trace your way home"</strong> " through the old quarter by day."</li>
       <li><strong>"Spot the change"</strong> " as the map blinks between day and dusk."</li>
       <li><strong>"See what caught your eye:"</strong> " a change's meaning, or just its size."</li>

@@ -73,7 +73,7 @@ pub fn who_won(tally: Tally) -> Text {
 pub fn verdict(tally: Tally) -> Str {
   match tally.verdict() {
     :too_early => "It's too early to say."
-    :unclear => "So far, meaning makes no clear difference to what you notice."
+    :unclear => "So far, any difference could be luck."
     :meaning_helps => "You notice a change sooner when it alters your way home."
     :meaning_hinders => "You notice a change sooner when it leaves your way home alone."
   }
