@@ -17,6 +17,8 @@
   --map-size: max(18rem, min(100dvh - 6rem, 100vw - 27rem, 60rem));
 }
 
+html { background: var(--night); }
+
 body {
   min-height: 100dvh;
   background: linear-gradient(var(--night), #241b3d 65%, #3d2445);
@@ -24,8 +26,9 @@ body {
 }
 
 /* Dialogs, toasts and the table take their colors from these. */
-:root, .dark {
+.dark {
   --background: var(--night);
+  --foreground: var(--ink);
   --card: #2a2247;
   --popover: #2a2247;
   --muted-foreground: var(--soft-ink);

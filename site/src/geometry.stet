@@ -66,10 +66,25 @@ pub fn Quad.part(self, left: Int, top: Int, right: Int, bottom: Int) -> Quad {
   Quad { a: @at(left, top), b: @at(right, top), c: @at(right, bottom), d: @at(left, bottom) }
 }
 
-// This is half the cross product of the diagonals.
+// This is half the cross product of the diagonals, and the claim is the usual shoelace formula.
 pub fn Quad.area(self) -> Int {
+  claim result == (cross(@a, @b) + cross(@b, @c) + cross(@c, @d) + cross(@d, @a)).abs() / 2
+
   (first, second) = (@c.minus(@a), @d.minus(@b))
   (first.x * second.y - first.y * second.x).abs() / 2
+}
+
+spec fn cross(from: Point, to: Point) -> Int { from.x * to.y - from.y * to.x }
+
+spec fn is_on_map(point: Point) -> Bool {
+  -map_radius <= point.x <= map_radius and -map_radius <= point.y <= map_radius
+}
+
+// A pair is matched before its maps are turned, so turning mustn't spoil the match.
+pub proof fn turning_keeps_size_and_distance(quad: Quad, quarters: Quarters) {
+  require is_on_map(quad.a) and is_on_map(quad.b) and is_on_map(quad.c) and is_on_map(quad.d)
+  claim quad.turned(quarters).area() == quad.area()
+  claim quad.turned(quarters).middle().distance_to(center) == quad.middle().distance_to(center)
 }
 
 pub fn whole_meters(units: Int) -> Int { (units + units_per_meter / 2) / units_per_meter }
