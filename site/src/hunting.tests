@@ -1,5 +1,6 @@
 import test_tabs { BrowserTab, css, role, wait }
-import ./player { click_at, drawn_difference, guess_by_keys, middle_of, start_hunting }
+import ./helpers { model_area }
+import ./player { read_points, click_at, drawn_difference, guess_by_keys, middle_of, start_hunting }
 
 with test_tabs
 
@@ -88,11 +89,41 @@ test "giving up has to wait until dusk has been seen" {
 
 test "a double click on a button doesn't press whatever takes its place" {
   tab = player.start()
-  tab.resize(390, 740)
+
+  // At this size, each of these buttons is drawn where the one before it was.
+  tab.resize(390, 620)
   player.walk_by_keys(tab, player.best_way())
   tab.double_click("Wait for dusk")
   wait(2500ms)
   expect tab.texts(role(:timer)) == ["58 s left"]
   tab.double_click("Give up")
   expect tab.texts(css("h2")) == ["Here it is"]
+}
+
+test "both maps mark the gate and home" {
+  (tab, way) = (start_hunting(), player.best_way())
+  (gate, home) = (way[0], way[way.size - 1])
+  expect tab.count(css(".glimpse .walker[transform='translate({gate.x} {gate.y})']")) == 2
+  expect tab.count(css(".glimpse .home[transform='translate({home.x} {home.y})']")) == 2
+}
+
+fn lane_roofs(tab: BrowserTab, light: Str) -> List<Text> {
+  ["clay", "brick", "ochre"].flat_map(tile => {
+    path = tab.attribute(css(".by-{light} .infill-roofs .tile-{tile}"), "d") else panic("no roofs")
+    path.replace("M", "")
+      .split('Z')
+      .list()
+      .filter(roof => not roof.is_empty())
+      .map(roof => "{roof}")
+  })
+}
+
+test "each closed lane has two roofs, and the two that go at dusk covered just their lane" {
+  tab = start_hunting()
+  (day, dusk) = (lane_roofs(tab, "day"), lane_roofs(tab, "dusk"))
+
+  // Of 180 lanes, 99 make the maze and 20 more give it loops.
+  expect day.size == 2 * 61 and dusk.size == 2 * 60 and dusk.all(roof => day.has(roof))
+  covered = day.filter(roof => not dusk.has(roof)).sum(roof => model_area(read_points(roof)))
+  expect (covered / model_area(drawn_difference(tab)[0])).is_near(1.0, 0.03)
 }

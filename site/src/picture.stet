@@ -51,7 +51,7 @@ view Infill(town: Town, plan: Plan) {
   for lane in @closed {
     <polygon class="infill" points={paths.points(town.footprint(lane).corners())}/>
   }
-  <Rooftops roofs={infill_roofs(town, @closed)}/>
+  <g class="infill-roofs"><Rooftops roofs={infill_roofs(town, @closed)}/></g>
 }
 
 fn infill_roofs(town: Town, closed: [Int]) -> Roofs {

@@ -42,6 +42,7 @@ test "each pair's card has its own times, bars and measurements" {
     position = tab.texts(css(".pair h3")).find("Two alleys {title}") else panic("there's no card")
     card = ".pair:nth-of-type({position + 1})"
     expect tab.texts(css("{card} .result strong")) == [times[0], times[1]]
+    orbit = tab.attribute(css("{card} .orbit"), "r")?.to_float() else panic("there's no circle")
     for i, side in ["meaningful", "idle"] {
       expect (tab.attribute(css("{card} .{side} .bar"), "style") else "").contains(
         "width: {widths[i]}"
@@ -57,6 +58,7 @@ test "each pair's card has its own times, bars and measurements" {
       distance = patches.map(patch => middle_of(patch)).sum(it => F64(it.x).hypot(F64(it.y)))
         / F64(10 * patches.size)
       expect (words[0].to_float() else 0.0).is_near(area, 0.06)
+      expect (orbit / 10.0).is_near(distance, 1.15)
       expect (words[2].to_float() else 0.0).is_near(distance, 0.15)
     }
   }

@@ -18,6 +18,8 @@ test "the change is ringed, and both ways home are drawn and measured" {
   expect tab.has_text(css(".story"), "was built over.")
   expect tab.count(css("figure .by-dusk .infill")) == tab.count(css("figure .by-day .infill")) + 1
 
+  expect tab.count(css(".map .by-dusk .infill")) == tab.count(css("figure .by-dusk .infill"))
+
   expect drawn_route(tab, "former") == best_way(index: 2)
   (by_day, at_dusk) = (meters_along(best_way(index: 2)), meters_along(drawn_route(tab, "shortest")))
   expect tab.texts(css(".effect")) == [
