@@ -48,8 +48,7 @@ pub view Reveal(outcome: Outcome) {
     if @trial.matters() {
       <p class="hint">"The dots show the way that you had by day."</p>
     }
-    // A double click on Give up would otherwise land here.
-    <button class="primary" on.click={if event.click_count < 2 { game.finish_round() }}>
+    <button class="primary" on.click={game.finish_round()}>
       if game.round_index + 1 < round_count { "Next town" } else { "See what caught your eye" }
     </button>
   </section>
