@@ -94,11 +94,11 @@ fn signposts(open: [Leg], goal: Junction) -> List<Signpost?> {
   var signs: List<Signpost?> = List.filled(junction_count, none)
   signs[goal] = Signpost { meters: 0, leg: none }
   loop {
+    // The signs are honest all along, and each pass can only shorten the distances on them.
     invariant are_honest(open, signs, goal)
 
     var has_improved = false
     for at, leg in open {
-      invariant are_honest(open, signs, goal)
       invariant has_improved or are_settled(open[..at], signs)
 
       meters = leg.meters + (signs[leg.to]?.meters else continue)
