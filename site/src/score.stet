@@ -2,6 +2,7 @@
 import json { Json }
 import ./change { Kind }
 import ./hunt { Outcome, time_limit_ms }
+import ./luck { is_rare }
 
 pub const limit_tenths: Int = time_limit_ms / 100
 
@@ -13,12 +14,27 @@ pub data Score { kind: Kind, meaningful: Tenths? = none, idle: Tenths? = none }
 pub Score is Json
 
 pub fn time_of(outcome: Outcome) -> Tenths? {
+  claim match outcome {
+    :found(ms) => result is some(tenths) and 100 * tenths <= ms < 100 * tenths + 100
+    else => result is none
+  }
+
   if outcome is :found(ms) { ms / 100 } else { none }
 }
 
 pub type Winner = meaningful | idle | neither
 
+// Whether `time` is a find, and the other was found later or never.
+spec fn beats(time: Tenths?, other: Tenths?) -> Bool {
+  tenths = time else return false
+  rival = other else return true
+  tenths < rival
+}
+
 pub fn Score.winner(self) -> Winner {
+  claim (result == :meaningful) == beats(@meaningful, @idle)
+  claim (result == :idle) == beats(@idle, @meaningful)
+
   // A change that was never found doesn't win, however soon the player gave up on it.
   claim if @meaningful is none { result != :meaningful }
   claim if @idle is none { result != :idle }
@@ -32,9 +48,18 @@ pub fn Score.winner(self) -> Winner {
   }
 }
 
+// The rule favors neither sort of change: with the times swapped, so is the winner.
+pub proof fn winning_is_even_handed(score: Score) {
+  spec swapped = Score { ..score, meaningful: score.idle, idle: score.meaningful }
+  claim (score.winner() == :meaningful) == (swapped.winner() == :idle)
+}
+
 // A change that was never found counts as the whole minute.
 pub fn average(times: [Tenths?]) -> Int {
   require times.size > 0
+
+  // It's the mean, to the nearest tenth.
+  claim 2 * (result * times.size - times.sum(time => time else 600)).abs() <= times.size
 
   (times.sum(time => time else limit_tenths) + times.size / 2) / times.size
 }
@@ -43,6 +68,8 @@ pub fn average(times: [Tenths?]) -> Int {
 pub data Tally { meaningful: Size, idle: Size, ties: Size }
 
 pub fn Tally.of(scores: [Score]) -> Tally {
+  claim result.meaningful == scores.count(score => beats(score.meaningful, score.idle))
+  claim result.idle == scores.count(score => beats(score.idle, score.meaningful))
   claim result.meaningful + result.idle + result.ties == scores.size
 
   Tally {
@@ -52,20 +79,8 @@ pub fn Tally.of(scores: [Score]) -> Tally {
   }
 }
 
-// How often tossing a coin for each pair would give a split at least this uneven, in either
-// direction. This is the sign test, which leaves ties out.
-pub fn Tally.chance_of_luck(self) -> F64 {
-  tosses = @meaningful + @idle
-
-  // Working in logarithms keeps a long history from underflowing.
-  var log_chance = -F64(tosses) * F64(2).ln(), tail = 0.0
-  for heads in 0..=min(@meaningful, @idle) {
-    tail += log_chance.exp()
-    log_chance += (F64(tosses - heads) / F64(heads + 1)).ln()
-  }
-
-  min(2.0 * tail, 1.0)
-}
+// How often luck would give a split at least this uneven. The sign test leaves ties out.
+pub fn Tally.chance_of_luck(self) -> F64 { luck.chance(@meaningful, @idle) }
 
 // With fewer pairs than this, even a clean sweep happens by luck more than one time in twenty.
 pub const fewest_to_tell = 6
@@ -73,11 +88,19 @@ pub const fewest_to_tell = 6
 pub type Verdict = too_early | unclear | meaning_helps | meaning_hinders
 
 pub fn Tally.verdict(self) -> Verdict {
+  claim (result == :meaning_helps) == (@meaningful > @idle and is_rare(@meaningful, @idle))
+  claim (result == :meaning_hinders) == (@idle > @meaningful and is_rare(@meaningful, @idle))
+  claim (result == :too_early) == (@meaningful + @idle < 6)
+
   // Nobody is told that they have a leaning on the strength of a few pairs, or against the count.
   claim if result == :meaning_helps { @meaningful > @idle and @meaningful + @idle >= 6 }
   claim if result == :meaning_hinders { @idle > @meaningful and @meaningful + @idle >= 6 }
 
+  // Nor on a narrow lead, such as 4 to 3, however many pairs they've played.
+  claim if (@meaningful - @idle).abs() < 6 { result is :too_early | :unclear }
+
+  proof luck.a_narrow_lead_is_never_rare(@meaningful, @idle)
   if @meaningful + @idle < fewest_to_tell { return :too_early }
-  if @meaningful == @idle or @chance_of_luck() > 0.05 { return :unclear }
+  if not luck.is_beyond_luck(@meaningful, @idle) { return :unclear }
   if @meaningful > @idle { :meaning_helps } else { :meaning_hinders }
 }

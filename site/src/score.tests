@@ -25,3 +25,29 @@ test "a verdict needs a split that luck would give under one time in twenty" {
   expect split(6, 0).verdict() == :meaning_helps and split(0, 6).verdict() == :meaning_hinders
   expect split(7, 1).verdict() == :unclear and split(8, 1).verdict() == :meaning_helps
 }
+
+test "a narrow lead gives no verdict, and a long history turns on a single pair" {
+  expect split(4, 3).verdict() == :unclear and split(3, 4).verdict() == :unclear
+  expect split(60, 40).verdict() == :unclear and split(61, 39).verdict() == :meaning_helps
+}
+
+test "the chance of luck is what trying every run of tosses gives" {
+  tosses = each(0..13)
+  leads = List.filled_by(1 << tosses, run => (2 * Int(u16(run).count_ones()) - tosses).abs())
+  for wins in 0..=tosses {
+    as_uneven = leads.count(lead => lead >= (2 * wins - tosses).abs())
+    expect split(wins, tosses - wins)
+      .chance_of_luck()
+      .is_near(F64(as_uneven) / F64(leads.size), 1e-9)
+  }
+}
+
+test "the chance that's shown agrees with the verdict" {
+  for meaningful in 0..=60 {
+    for idle in 0..=60 {
+      tally = split(meaningful, idle)
+      expect (tally.chance_of_luck() <= 0.05)
+        == (tally.verdict() is :meaning_helps | :meaning_hinders)
+    }
+  }
+}
