@@ -30,10 +30,18 @@ pub fn Point.turned(self, quarters: Quarters) -> Point {
   }
 }
 
+pub fn Point.is_on_map(self) -> Bool {
+  -map_radius <= @x <= map_radius and -map_radius <= @y <= map_radius
+}
+
+pub spec fn squared_distance(a: Point, b: Point) -> Int {
+  (a.x - b.x) * (a.x - b.x) + (a.y - b.y) * (a.y - b.y)
+}
+
 // The straight distance, rounded down.
 pub fn Point.distance_to(self, other: Point) -> Int {
-  spec squared = (@x - other.x) * (@x - other.x) + (@y - other.y) * (@y - other.y)
-  claim result >= 0 and result * result <= squared < (result + 1) * (result + 1)
+  claim result >= 0
+    and result * result <= squared_distance(self, other) < (result + 1) * (result + 1)
 
   gap = @minus(other)
   (gap.x * gap.x + gap.y * gap.y).isqrt()
@@ -44,7 +52,15 @@ pub data Quad { a: Point, b: Point, c: Point, d: Point }
 
 pub fn Quad.corners(self) -> List<Point> { [@a, @b, @c, @d] }
 
+pub fn Quad.is_on_map(self) -> Bool {
+  @a.is_on_map() and @b.is_on_map() and @c.is_on_map() and @d.is_on_map()
+}
+
 pub fn Quad.middle(self) -> Point {
+  // It's less than a unit, each way, from the average of the corners.
+  claim (4 * result.x - (@a.x + @b.x + @c.x + @d.x)).abs() < 4
+  claim (4 * result.y - (@a.y + @b.y + @c.y + @d.y)).abs() < 4
+
   Point { x: (@a.x + @b.x + @c.x + @d.x) / 4, y: (@a.y + @b.y + @c.y + @d.y) / 4 }
 }
 
@@ -76,15 +92,32 @@ pub fn Quad.area(self) -> Int {
 
 spec fn cross(from: Point, to: Point) -> Int { from.x * to.y - from.y * to.x }
 
-spec fn is_on_map(point: Point) -> Bool {
-  -map_radius <= point.x <= map_radius and -map_radius <= point.y <= map_radius
-}
-
 // A pair is matched before its maps are turned, so turning mustn't spoil the match.
 pub proof fn turning_keeps_size_and_distance(quad: Quad, quarters: Quarters) {
-  require is_on_map(quad.a) and is_on_map(quad.b) and is_on_map(quad.c) and is_on_map(quad.d)
+  require quad.is_on_map()
   claim quad.turned(quarters).area() == quad.area()
   claim quad.turned(quarters).middle().distance_to(center) == quad.middle().distance_to(center)
+}
+
+// Nor may it change the length of a lane.
+pub proof fn turning_keeps_gaps(from: Quad, to: Quad, quarters: Quarters) {
+  require from.is_on_map() and to.is_on_map()
+  claim squared_distance(from.turned(quarters).middle(), to.turned(quarters).middle())
+    == squared_distance(from.middle(), to.middle())
+}
+
+// Whether this is the straight distance between the points, to the nearest meter.
+pub spec fn are_meters_apart(a: Point, b: Point, meters: Int) -> Bool {
+  (least, most) = (10 * meters - 5, 10 * meters + 5)
+  least * least <= squared_distance(a, b) < most * most
+}
+
+pub fn Point.meters_to(self, other: Point) -> Int {
+  claim every meters in 1..=Int.max_value() {
+    are_meters_apart(self, other, meters) == (meters == result)
+  }
+
+  whole_meters(@distance_to(other))
 }
 
 pub fn whole_meters(units: Int) -> Int { (units + units_per_meter / 2) / units_per_meter }

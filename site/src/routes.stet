@@ -15,15 +15,18 @@ pub fn length(route: [Leg]) -> Int {
   route.sum(leg => leg.meters)
 }
 
-// Whether `route` goes from one junction to the other without a gap, by legs that are open.
-pub spec fn is_route(open: [Leg], route: [Leg], from: Junction, to: Junction) -> Bool {
-  (every leg in route { open.has(leg) })
-    and (every i in 1..route.size { route[i - 1].to == route[i].from })
+// Whether `route` goes from one junction to the other without a gap.
+pub spec fn is_unbroken(route: [Leg], from: Junction, to: Junction) -> Bool {
+  (every i in 1..route.size { route[i - 1].to == route[i].from })
     and if route.is_empty() {
       from == to
     } else {
       route[0].from == from and route[route.size - 1].to == to
     }
+}
+
+pub spec fn is_route(open: [Leg], route: [Leg], from: Junction, to: Junction) -> Bool {
+  (every leg in route { open.has(leg) }) and is_unbroken(route, from, to)
 }
 
 pub spec fn is_shortest(open: [Leg], route: [Leg], from: Junction, to: Junction) -> Bool {

@@ -1,13 +1,14 @@
 // A town, as it stands by day.
-import ./geometry { Point, Quad, Quarters, whole_meters }
+import ./geometry { Point, Quad, Quarters, are_meters_apart }
 import ./grid { Junction, Lane, junction_count, lane_count }
-import ./routes { Leg }
+import ./routes { Leg, is_unbroken, total }
 
 // For each lane, whether it's an open alley. A lane that isn't has houses on it.
 pub type Plan = List<Bool> where it.size == lane_count
 
 // For each junction, the little square where its lanes meet. Corner `a` is the north-western one.
-pub type Squares = List<Quad> where it.size == junction_count
+pub type Squares = List<Quad>
+  where it.size == junction_count and it.all(square => square.is_on_map())
 
 pub type Town {
   pub readonly squares: Squares,
@@ -17,12 +18,27 @@ pub type Town {
   // Every lane in both directions, whether it's open or not.
   pub readonly legs: List<Leg>,
 }
+  // The legs are just the lanes of the map, and none is missing.
+  claim every leg: Leg { @legs.has(leg) == follows_its_lane(@squares, leg) }
+
+// Whether a leg goes from one end of its lane to the other, and is as long as that is on the map.
+pub spec fn follows_its_lane(squares: Squares, leg: Leg) -> Bool {
+  (grid.ends(leg.lane) == (leg.from, leg.to) or grid.ends(leg.lane) == (leg.to, leg.from))
+    and are_meters_apart(squares[leg.from].middle(), squares[leg.to].middle(), leg.meters)
+}
 
 pub fn Town.new(take squares: Squares, take plan: Plan, gate: Junction, home: Junction) -> Town {
+  claim result.squares == squares and result.plan == plan
+  claim result.gate == gate and result.home == home
+
   var legs = List<Leg>()
   for lane in 0..lane_count {
+    invariant every leg: Leg {
+      legs.has(leg) == (leg.lane < lane and follows_its_lane(squares, leg))
+    }
+
     (from, to) = grid.ends(lane)
-    meters = whole_meters(squares[from].middle().distance_to(squares[to].middle()))
+    meters = squares[from].middle().meters_to(squares[to].middle())
     legs.push(Leg { lane, from, to, meters })
     legs.push(Leg { lane, from: to, to: from, meters })
   }
@@ -32,6 +48,10 @@ pub fn Town.new(take squares: Squares, take plan: Plan, gate: Junction, home: Ju
 
 // The same town, with its map turned clockwise.
 pub fn Town.turned(self, quarters: Quarters) -> Town {
+  claim result.plan == @plan and result.gate == @gate and result.home == @home
+  claim result.legs == @legs
+  claim every junction, square in @squares { result.squares[junction] == square.turned(quarters) }
+
   Town { ..self, squares: @squares.map(square => square.turned(quarters)) }
 }
 
@@ -48,9 +68,33 @@ pub fn Town.footprint(self, lane: Lane) -> Quad {
   }
 }
 
-pub fn Town.open_legs(self, plan: Plan) -> List<Leg> { @legs.filter(leg => plan[leg.lane]) }
+pub fn Town.open_legs(self, plan: Plan) -> List<Leg> {
+  claim every leg: Leg { result.has(leg) == @can_walk(plan, leg) }
+
+  @legs.filter(leg => plan[leg.lane])
+}
+
+// These three speak only of the map, and not of the list of legs that the search is given.
+pub spec fn Town.can_walk(self, plan: Plan, leg: Leg) -> Bool {
+  plan[leg.lane] and follows_its_lane(@squares, leg)
+}
+
+pub spec fn Town.leads_home(self, plan: Plan, route: [Leg]) -> Bool {
+  (every leg in route { @can_walk(plan, leg) }) and is_unbroken(route, @gate, @home)
+}
+
+pub spec fn Town.is_best_way(self, plan: Plan, route: [Leg]) -> Bool {
+  @leads_home(plan, route) and every other: List<Leg> {
+    if @leads_home(plan, other) { total(route) <= total(other) }
+  }
+}
 
 // The shortest route from the gate to home, if the town's alleys were those of `plan`.
 pub fn Town.way_home(self, plan: Plan) -> List<Leg>? {
+  claim if result is some(route) { @is_best_way(plan, route) }
+  claim if result is none {
+    every route: List<Leg> { not @leads_home(plan, route) }
+  }
+
   routes.shortest(@open_legs(plan), @gate, @home)
 }

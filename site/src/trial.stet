@@ -1,6 +1,6 @@
 // One town by day and at dusk. The page only ever plays a Trial, so its claims hold on every map.
 import ./change { Change, is_only_difference }
-import ./routes { Leg, is_route, is_shortest, total }
+import ./routes { Leg, total }
 import ./town { Plan, Town }
 
 pub type Trial {
@@ -13,8 +13,8 @@ pub type Trial {
   // The two maps differ in exactly one passage.
   claim is_only_difference(@change, @town.plan, @dusk_plan)
   // Home can be reached in both, and each map's route is the shortest that it has.
-  claim is_shortest(@town.open_legs(@town.plan), @day_route, @town.gate, @town.home)
-  claim is_shortest(@town.open_legs(@dusk_plan), @dusk_route, @town.gate, @town.home)
+  claim @town.is_best_way(@town.plan, @day_route)
+  claim @town.is_best_way(@dusk_plan, @dusk_route)
 
 // It's none if the change makes no sense in this town, or if either map has no way home.
 pub fn Trial.of(town: Town, change: Change) -> Trial? {
@@ -28,7 +28,7 @@ pub fn Trial.of(town: Town, change: Change) -> Trial? {
 
 // A change matters if the day's shortest route is no longer a shortest route at dusk.
 pub fn Trial.matters(self) -> Bool {
-  claim result == not is_shortest(@town.open_legs(@dusk_plan), @day_route, @town.gate, @town.home)
+  claim result == not @town.is_best_way(@dusk_plan, @day_route)
 
   // Nobody is told that a change didn't matter when it blocked their way, or changed its length.
   claim result or total(@dusk_route) == total(@day_route)
@@ -39,4 +39,8 @@ pub fn Trial.matters(self) -> Bool {
 }
 
 // How much further it is to get home at dusk. A shortcut makes this negative.
-pub fn Trial.extra_meters(self) -> Int { routes.length(@dusk_route) - routes.length(@day_route) }
+pub fn Trial.extra_meters(self) -> Int {
+  claim result == total(@dusk_route) - total(@day_route)
+
+  routes.length(@dusk_route) - routes.length(@day_route)
+}
