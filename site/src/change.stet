@@ -1,5 +1,5 @@
 // What can happen to one passage between day and dusk.
-import ./geometry { Point, center }
+import ./geometry { Point, Quarters, center }
 import ./grid { Lane, lane_count }
 import ./town { Plan, Town }
 
@@ -42,6 +42,17 @@ pub spec fn is_only_difference(change: Change, day: Plan, dusk: Plan) -> Bool {
   }
 }
 
+// What's measured below is just what differs between the plans, with no lane counted twice.
+pub proof fn its_lanes_are_those_that_differ(change: Change, day: Plan, dusk: Plan) {
+  require is_only_difference(change, day, dusk)
+  claim every lane: Lane {
+    change.lanes().count_of(lane) == if day[lane] == dusk[lane] { 0 } else { 1 }
+  }
+
+  claim (change.kind() == :opened) == every lane in change.lanes() { dusk[lane] }
+  claim (change.kind() == :closed) == every lane in change.lanes() { day[lane] }
+}
+
 // The plan at dusk. It's none if the change makes no sense, such as opening what's already open.
 pub fn Change.applied_to(self, day: Plan) -> Plan? {
   claim if result is some(dusk) { is_only_difference(self, day, dusk) }
@@ -72,6 +83,8 @@ pub fn Change.middle(self, town: Town) -> Point {
 
 // How much of the map looks different.
 pub fn Change.area(self, town: Town) -> Int {
+  claim result == @lanes().sum(lane => town.footprint(lane).area())
+
   match self {
     :opened(lane) | :closed(lane) => town.footprint(lane).area()
     :shifted(from, to) => town.footprint(from).area() + town.footprint(to).area()
@@ -80,6 +93,9 @@ pub fn Change.area(self, town: Town) -> Int {
 
 // For a shift, this is the average of its two lanes.
 pub fn Change.distance_from_center(self, town: Town) -> Int {
+  claim result
+    == @lanes().sum(lane => town.footprint(lane).middle().distance_to(center)) / @lanes().size
+
   match self {
     :opened(lane) | :closed(lane) => lane_distance(town, lane)
     :shifted(from, to) => (lane_distance(town, from) + lane_distance(town, to)) / 2
@@ -88,4 +104,27 @@ pub fn Change.distance_from_center(self, town: Town) -> Int {
 
 fn lane_distance(town: Town, lane: Lane) -> Int {
   town.footprint(lane).middle().distance_to(center)
+}
+
+// A pair is matched before its maps are turned, so turning mustn't spoil the match.
+pub proof fn turning_keeps_its_measures(change: Change, town: Town, quarters: Quarters) {
+  claim change.area(town.turned(quarters)) == change.area(town)
+  claim change.distance_from_center(town.turned(quarters)) == change.distance_from_center(town)
+
+  match change {
+    :opened(lane) | :closed(lane) => turning_keeps_a_lane(town, lane, quarters)
+    :shifted(from, to) => {
+      turning_keeps_a_lane(town, from, quarters)
+      turning_keeps_a_lane(town, to, quarters)
+    }
+  }
+}
+
+proof fn turning_keeps_a_lane(town: Town, lane: Lane, quarters: Quarters) {
+  claim town.turned(quarters).footprint(lane).area() == town.footprint(lane).area()
+  claim lane_distance(town.turned(quarters), lane) == lane_distance(town, lane)
+
+  prove town.turned(quarters).footprint(lane) == town.footprint(lane).turned(quarters)
+
+  geometry.turning_keeps_size_and_distance(town.footprint(lane), quarters)
 }

@@ -92,14 +92,12 @@ pub fn Quad.area(self) -> Int {
 
 spec fn cross(from: Point, to: Point) -> Int { from.x * to.y - from.y * to.x }
 
-// A pair is matched before its maps are turned, so turning mustn't spoil the match.
 pub proof fn turning_keeps_size_and_distance(quad: Quad, quarters: Quarters) {
   require quad.is_on_map()
   claim quad.turned(quarters).area() == quad.area()
   claim quad.turned(quarters).middle().distance_to(center) == quad.middle().distance_to(center)
 }
 
-// Nor may it change the length of a lane.
 pub proof fn turning_keeps_gaps(from: Quad, to: Quad, quarters: Quarters) {
   require from.is_on_map() and to.is_on_map()
   claim squared_distance(from.turned(quarters).middle(), to.turned(quarters).middle())

@@ -2,30 +2,66 @@
 import random { Rng }
 import ./change { Change, Kind }
 import ./founding { clear_lead_meters, found_town }
-import ./grid { lane_count }
+import ./grid { Junction, lane_count }
 import ./pair { Pair }
-import ./routes { Leg }
+import ./routes { Leg, total }
 import ./town { Town }
 import ./trial { Trial }
 
+// Beyond the rules of a Pair, this is what makes one fair to play.
+pub spec fn is_fair(pair: Pair) -> Bool {
+  (meaningful, idle) = (pair.meaningful, pair.idle)
+  (total(meaningful.dusk_route) - total(meaningful.day_route)).abs() >= 5
+    and (every leg in idle.day_route { not ends_at(idle.change, leg.to) })
+    and is_clear_of_markers(meaningful.change, meaningful.town)
+    and is_clear_of_markers(idle.change, idle.town)
+}
+
+spec fn is_clear_of_markers(change: Change, town: Town) -> Bool {
+  not ends_at(change, town.gate) and not ends_at(change, town.home)
+}
+
+spec fn ends_at(change: Change, junction: Junction) -> Bool {
+  any lane in change.lanes() {
+    grid.ends(lane).0 == junction or grid.ends(lane).1 == junction
+  }
+}
+
 // Most towns have a pair, so this seldom goes round more than a few times.
 pub fn find_pair(edit rng: Rng, kind: Kind) -> Pair {
+  claim result.meaningful.change.kind() == kind and is_fair(result)
+
   loop {
     if pair_in(found_town(edit rng), kind, edit rng) is some(pair) { return pair }
   }
 }
 
 fn pair_in(town: Town, kind: Kind, edit rng: Rng) -> Pair? {
+  claim if result is some(pair) { pair.meaningful.change.kind() == kind and is_fair(pair) }
+
   way = try town.way_home(town.plan)
   var changes = possible_changes(town, kind).filter(change => is_in_plain_sight(town, change))
   rng.shuffle(edit changes)
+  prove every change in changes {
+    not ends_at(change, town.gate) and not ends_at(change, town.home)
+  }
 
   // An idle change stays off the way home altogether, so that it can't be met while walking it.
   aside = changes.filter(change => not touches(change, way))
+  prove every change in aside {
+    every leg in way { not ends_at(change, leg.to) }
+  }
+
   for meaningful in changes {
     if not clearly_matters(town, meaningful) { continue }
     for idle in aside {
-      if Pair.of(town, meaningful, idle) is some(pair) { return pair }
+      if Pair.of(town, meaningful, idle) is some(pair) {
+        prove pair.idle.day_route == way
+        prove not ends_at(meaningful, town.gate) and not ends_at(meaningful, town.home)
+        prove not ends_at(idle, town.gate) and not ends_at(idle, town.home)
+        prove every leg in way { not ends_at(idle, leg.to) }
+        return pair
+      }
     }
   }
 
@@ -33,6 +69,8 @@ fn pair_in(town: Town, kind: Kind, edit rng: Rng) -> Pair? {
 }
 
 fn possible_changes(town: Town, kind: Kind) -> List<Change> {
+  claim every change in result { change.kind() == kind }
+
   lanes = List.filled_by(lane_count, lane => lane)
   (open, shut) = (lanes.filter(lane => town.plan[lane]), lanes.filter(lane => not town.plan[lane]))
   match kind {
@@ -46,10 +84,14 @@ fn possible_changes(town: Town, kind: Kind) -> List<Change> {
 
 // The markers at the gate and at home would cover part of a lane that ends there.
 fn is_in_plain_sight(town: Town, change: Change) -> Bool {
+  claim result == is_clear_of_markers(change, town)
+
   not change.lanes().any(lane => grid.meets(lane, town.gate) or grid.meets(lane, town.home))
 }
 
 fn touches(change: Change, way: [Leg]) -> Bool {
+  claim result == any leg in way { ends_at(change, leg.to) }
+
   change.lanes().any(lane => way.any(leg => grid.meets(lane, leg.to)))
 }
 

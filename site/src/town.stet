@@ -60,6 +60,13 @@ pub fn Town.position(self, junction: Junction) -> Point { @squares[junction].mid
 // The ground that a lane takes up between two squares. It's paved if the lane is open, and roofed
 // if it isn't. Side `a` to `b` is one of the long ones.
 pub fn Town.footprint(self, lane: Lane) -> Quad {
+  // Its two ends are the sides by which the lane's squares face each other.
+  spec from = @squares[grid.ends(lane).0]
+  spec to = @squares[grid.ends(lane).1]
+  claim (result.a, result.d)
+    == if grid.runs_east(lane) { (from.b, from.c) } else { (from.c, from.d) }
+  claim (result.b, result.c) == if grid.runs_east(lane) { (to.a, to.d) } else { (to.b, to.a) }
+
   (first, second) = (@squares[grid.ends(lane).0], @squares[grid.ends(lane).1])
   if grid.runs_east(lane) {
     Quad { a: first.b, b: second.a, c: second.d, d: first.c }

@@ -19,6 +19,9 @@ pub type Trial {
 // It's none if the change makes no sense in this town, or if either map has no way home.
 pub fn Trial.of(town: Town, change: Change) -> Trial? {
   claim if result is some(trial) { trial.town == town and trial.change == change }
+  claim if result is none {
+    every trial: Trial { trial.town != town or trial.change != change }
+  }
 
   dusk_plan = try change.applied_to(town.plan)
   day_route = try town.way_home(town.plan)
