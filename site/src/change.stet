@@ -106,10 +106,19 @@ fn lane_distance(town: Town, lane: Lane) -> Int {
   town.footprint(lane).middle().distance_to(center)
 }
 
+// What has to be alike in the two changes of a pair.
+pub data Measures { kind: Kind, area: Int, distance: Int }
+
+pub fn Change.measures(self, town: Town) -> Measures {
+  claim result.kind == @kind() and result.area == @area(town)
+  claim result.distance == @distance_from_center(town)
+
+  Measures { kind: @kind(), area: @area(town), distance: @distance_from_center(town) }
+}
+
 // A pair is matched before its maps are turned, so turning mustn't spoil the match.
 pub proof fn turning_keeps_its_measures(change: Change, town: Town, quarters: Quarters) {
-  claim change.area(town.turned(quarters)) == change.area(town)
-  claim change.distance_from_center(town.turned(quarters)) == change.distance_from_center(town)
+  claim change.measures(town.turned(quarters)) == change.measures(town)
 
   match change {
     :opened(lane) | :closed(lane) => turning_keeps_a_lane(town, lane, quarters)

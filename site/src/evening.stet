@@ -3,8 +3,8 @@ import random { Rng }
 import ./change { Kind }
 import ./geometry { Quarters }
 import ./hunt { Outcome }
-import ./matchmaker
-import ./pair { Pair }
+import ./matchmaker { is_fair }
+import ./pair { Pair, are_matched }
 import ./round { Round }
 import ./score { Score, time_of }
 
@@ -26,8 +26,44 @@ pub type Evening {
   pub readonly rounds_played: Int = 0,
   visits: List<Visit>,
 }
+  claim @pairs.size == pair_count and @scores.size == pair_count
+  claim 0 <= @rounds_played <= round_count
+  claim is_schedule(@visits)
+  claim every i, pair in @pairs {
+    is_fair(pair) and @scores[i].kind == pair.meaningful.change.kind()
+  }
+  claim every i in 0..pair_count {
+    every j in 0..i { @scores[i].kind != @scores[j].kind }
+  }
+  // A change has no time until it has been played.
+  claim every visit in @visits[@rounds_played..] {
+    if visit.is_meaningful {
+      @scores[visit.pair].meaningful is none
+    } else {
+      @scores[visit.pair].idle is none
+    }
+  }
+
+spec fn are_twins(a: Visit, b: Visit) -> Bool {
+  a.pair == b.pair and a.is_meaningful != b.is_meaningful and a.turn != b.turn
+}
+
+// Two visits to one town play different changes, face different ways, and aren't in a row.
+spec fn is_schedule(visits: [Visit]) -> Bool {
+  visits.size == round_count
+    and (every visit in visits { 0 <= visit.pair < pair_count })
+    and every later in 0..round_count {
+      every earlier in 0..later {
+        if visits[earlier].pair == visits[later].pair {
+          are_twins(visits[earlier], visits[later]) and later > earlier + 1
+        }
+      }
+    }
+}
 
 pub fn Evening.new(number: Number) -> Evening {
+  claim result.number == number and result.rounds_played == 0
+
   var rng = random.new(number), kinds: List<Kind> = Kind.all, pairs = List<Pair>()
   rng.shuffle(edit kinds)
   for kind in kinds { pairs.push(matchmaker.find_pair(edit rng, kind)) }
@@ -41,9 +77,14 @@ pub fn Evening.new(number: Number) -> Evening {
 
 // Every town is visited twice, turned and retiled the second time so that it seems new.
 fn plan_visits(edit rng: Rng) -> List<Visit> {
+  claim is_schedule(result)
+
   // The towns take turns over which change comes first, so that practice favors neither sort.
   var is_meaningful = rng.chance(0.5), firsts = List<Visit>(), seconds = List<Visit>()
   for pair in 0..pair_count {
+    invariant firsts.size == pair and seconds.size == pair
+    invariant every i in 0..pair { firsts[i].pair == i and are_twins(firsts[i], seconds[i]) }
+
     turn = rng.below(4)
     firsts.push(Visit { pair, is_meaningful, turn, look: rng.below(number_limit) })
     is_meaningful = not is_meaningful
@@ -54,6 +95,26 @@ fn plan_visits(edit rng: Rng) -> List<Visit> {
   // No town comes twice in a row.
   rng.shuffle(edit firsts)
   rng.shuffle(edit seconds)
+  prove every visit in firsts { 0 <= visit.pair < pair_count }
+  prove every visit in seconds { 0 <= visit.pair < pair_count }
+  prove every a in firsts {
+    every b in seconds { a.pair != b.pair or are_twins(a, b) }
+  }
+
+  prove every pair in 0..pair_count {
+    any visit in firsts { visit.pair == pair }
+  }
+
+  prove every pair in 0..pair_count {
+    any visit in seconds { visit.pair == pair }
+  }
+
+  prove firsts[0].pair != firsts[1].pair
+    and firsts[1].pair != firsts[2].pair
+    and firsts[0].pair != firsts[2].pair
+  prove seconds[0].pair != seconds[1].pair
+    and seconds[1].pair != seconds[2].pair
+    and seconds[0].pair != seconds[2].pair
   if seconds[0].pair == firsts[pair_count - 1].pair { seconds.reverse() }
   firsts + seconds
 }
@@ -65,10 +126,65 @@ pub fn Evening.round(self, index: Int) -> Round {
   Round { trial, turn: visit.turn, look: visit.look }
 }
 
+// Each of a pair's two changes is played in one round, and in no other.
+pub proof fn plays_each_change_once(evening: Evening, index: Int) {
+  require 0 <= index < pair_count
+
+  spec pair = evening.pairs[index]
+  claim any i in 0..round_count { evening.round(i).trial == pair.meaningful }
+  claim any i in 0..round_count { evening.round(i).trial == pair.idle }
+  claim every i in 0..round_count {
+    every j in 0..i { evening.round(i).trial != evening.round(j).trial }
+  }
+}
+
+// The two rounds with one kind of change are in one town, and just one of them matters. Their
+// changes match, and `Round.town` claims that they measure the same on the maps that are shown.
+pub proof fn rounds_come_as_twins(evening: Evening, i: Int, j: Int) {
+  require 0 <= i < j < round_count
+
+  spec first = evening.round(i)
+  spec second = evening.round(j)
+  spec a = first.trial.change
+  spec b = second.trial.change
+
+  require a.kind() == b.kind()
+
+  claim first.trial.town == second.trial.town and first.turn != second.turn and j > i + 1
+  claim first.trial.matters() != second.trial.matters()
+  claim are_matched(a.measures(first.trial.town), b.measures(second.trial.town))
+
+  prove evening.visits[i].pair == evening.visits[j].pair
+  prove are_twins(evening.visits[i], evening.visits[j]) and j > i + 1
+}
+
 pub fn Evening.is_over(self) -> Bool { @rounds_played == round_count }
 
 // Records how the current round went, and moves on to the next.
 pub fn Evening.finish_round(edit self, outcome: Outcome) {
+  claim if old @is_over() {
+    identical(self, old self)
+  } else {
+    @rounds_played == old @rounds_played + 1
+  }
+
+  claim identical(self, Evening { ..old self, scores: @scores, rounds_played: @rounds_played })
+
+  // The time is filed under the change that was played, and no other time is touched.
+  claim if not old @is_over() {
+    played = (old self).round(old @rounds_played).trial
+    every i, pair in @pairs {
+      @scores[i].meaningful
+          == (if played == pair.meaningful {
+            time_of(outcome)
+          } else {
+            (old @scores)[i].meaningful
+          })
+        and @scores[i].idle
+          == (if played == pair.idle { time_of(outcome) } else { (old @scores)[i].idle })
+    }
+  }
+
   visit = @visits.get(@rounds_played) else return
   edit score = @scores[visit.pair]
   if visit.is_meaningful {

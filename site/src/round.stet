@@ -1,4 +1,5 @@
 // A trial as the player sees it, with its map turned to face some way.
+import ./change { is_only_difference }
 import ./geometry { Point, Quarters }
 import ./grid { Junction, junction_count, side }
 import ./routes { Leg }
@@ -9,7 +10,16 @@ import ./trial { Trial }
 pub data Round { trial: Trial, turn: Quarters, look: Int }
 
 // Whatever is drawn or pointed at has its place in this town, and not in the trial's own.
-pub fn Round.town(self) -> Town { @trial.town.turned(@turn) }
+pub fn Round.town(self) -> Town {
+  // What's claimed of the trial is true of the map that's shown.
+  claim is_only_difference(@trial.change, result.plan, @trial.dusk_plan)
+  claim result.is_best_way(result.plan, @trial.day_route)
+  claim result.is_best_way(@trial.dusk_plan, @trial.dusk_route)
+  claim @trial.change.measures(result) == @trial.change.measures(@trial.town)
+
+  proof change.turning_keeps_its_measures(@trial.change, @trial.town, @turn)
+  @trial.town.turned(@turn)
+}
 
 // The next junction in a direction on the screen, such as (0, -1) for up.
 pub fn Round.neighbor(self, junction: Junction, direction: Point) -> Junction? {
