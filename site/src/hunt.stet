@@ -1,7 +1,7 @@
 // One search for a change, against the clock.
 import ./blink { Glimpse, Pace, blank_ms, first_dusk_ms, glimpse_at }
 import ./change { Change }
-import ./geometry { Point }
+import ./geometry { Point, squared_distance }
 import ./town { Town }
 
 pub const time_limit_ms = 60_000
@@ -9,6 +9,10 @@ pub const most_guesses = 3
 
 // A guess counts if it's this near the change, which is a little under half a block.
 pub const guess_radius = 75
+
+// One frame moves the blinks on by at most this. A late one could otherwise use up nearly all of a
+// blank before it's drawn, and the change would flicker.
+const longest_blink_step_ms = 100
 
 pub type Elapsed = Int where 0 <= it <= time_limit_ms
 
@@ -18,12 +22,20 @@ pub type Hunt {
   targets: List<Point>,
   pace: Pace,
   pub readonly elapsed_ms: Elapsed = 0,
+  // How far the blinking has got. It falls behind the clock when frames are late.
+  blink_ms: Elapsed = 0,
   pub readonly misses: List<Point> = [],
   pub readonly outcome: Outcome? = none,
 }
   claim @misses.size < most_guesses or (@misses.size == most_guesses and @outcome is not none)
+  claim @blink_ms <= @elapsed_ms
+  // A find is timed by the clock, and is never made before dusk has been shown.
+  claim if @outcome is some(:found(ms)) { ms == @elapsed_ms and @blink_ms >= first_dusk_ms(@pace) }
 
 pub fn Hunt.new(town: Town, change: Change, pace: Pace) -> Hunt {
+  claim result.elapsed_ms == 0 and result.misses == [] and result.outcome is none
+  claim result.glimpse() == :blank
+
   footprints = change.lanes().map(lane => town.footprint(lane))
   var targets = footprints.flat_map(lane => [lane.at(15, 50), lane.at(50, 50), lane.at(85, 50)])
 
@@ -32,24 +44,51 @@ pub fn Hunt.new(town: Town, change: Change, pace: Pace) -> Hunt {
   Hunt { targets, pace }
 }
 
-pub fn Hunt.glimpse(self) -> Glimpse { glimpse_at(@elapsed_ms, @pace) }
+pub fn Hunt.glimpse(self) -> Glimpse { glimpse_at(@blink_ms, @pace) }
 
 // Until both maps have been shown, there's nothing that anyone could have spotted.
-pub fn Hunt.takes_answers(self) -> Bool { @outcome is none and @elapsed_ms >= first_dusk_ms(@pace) }
+pub fn Hunt.takes_answers(self) -> Bool { @outcome is none and @blink_ms >= first_dusk_ms(@pace) }
 
 // Moves the clock on by one frame. A long gap, as from a hidden tab, counts as a short one.
 pub fn Hunt.advance(edit self, frame_ms: Int) {
   // However late a frame is, day and dusk never follow each other without a blank.
   claim old @glimpse() == :blank or @glimpse() == :blank or @glimpse() == old @glimpse()
+
+  // A blank that begins has at least 150 ms to run, and the blinks never run faster than time does.
+  claim if old @glimpse() != :blank and @glimpse() == :blank {
+    every ms in 0..=150 { glimpse_at(@blink_ms + ms, @pace) == :blank }
+  }
+
+  claim 0 <= @blink_ms - old @blink_ms <= max(frame_ms, 0)
+
+  // The clock keeps time down to four frames a second, and the blinks down to ten.
+  claim if old @outcome is none {
+    @elapsed_ms == min(old @elapsed_ms + frame_ms.clamp(0, 250), 60_000)
+      and @outcome == (if @elapsed_ms == 60_000 { some(Outcome.out_of_time) } else { none })
+  }
+
+  claim if @outcome is none and 0 <= frame_ms <= 100 { @blink_ms == old @blink_ms + frame_ms }
+  claim @pace == old @pace and @targets == old @targets and @misses == old @misses
   claim if old @outcome is not none { identical(self, old self) }
 
   if @outcome is not none { return }
-  @elapsed_ms = min(@elapsed_ms + frame_ms.clamp(0, blank_ms), time_limit_ms)
+  step_ms = min(frame_ms.clamp(0, blank_ms), time_limit_ms - @elapsed_ms)
+  @elapsed_ms += step_ms
+  @blink_ms += min(step_ms, longest_blink_step_ms)
   if @elapsed_ms == time_limit_ms { @outcome = :out_of_time }
 }
 
 pub fn Hunt.guess(edit self, point: Point) {
   claim if old @outcome is not none { identical(self, old self) }
+  claim if old @takes_answers() {
+    (@outcome is some(:found(_)))
+      == any target in @targets { squared_distance(target, point) < 76 * 76 }
+  } else {
+    identical(self, old self)
+  }
+
+  claim identical(self, Hunt { ..old self, misses: @misses, outcome: @outcome })
+  claim @misses == old @misses or @misses == old @misses + [point]
 
   if not @takes_answers() { return }
   if is_near_any(point, @targets) {
@@ -63,6 +102,10 @@ pub fn Hunt.guess(edit self, point: Point) {
 
 pub fn Hunt.give_up(edit self) {
   claim if old @outcome is not none { identical(self, old self) }
+  claim identical(
+    self,
+    if old @takes_answers() { Hunt { ..old self, outcome: :gave_up } } else { old self },
+  )
 
   if @takes_answers() { @outcome = :gave_up }
 }

@@ -69,3 +69,38 @@ test "all of a changed lane counts, and the middle of the lane across the block 
     }
   }
 }
+
+test "a frame that's late as a view ends doesn't cut the blank short" {
+  var hunt = hunt_after(800)
+  hunt.advance(99)
+  expect hunt.glimpse() == :day
+  hunt.advance(each(16, 100, 250, 5000))
+  for _ in 0..9 {
+    hunt.advance(16)
+    expect hunt.glimpse() == :blank
+  }
+}
+
+type Frames = List<u16> where it.size <= 40
+
+test "whatever frames come, the views take turns, with 150 ms of blank between them" (
+  frames: Frames,
+) {
+  var hunt = Hunt(plain_town([0], 0, 1), :closed(0), each(Pace.brisk, Pace.gentle))
+  var last_view = Glimpse.dusk, blank_for_ms = 0, views = 0
+  while hunt.outcome is none {
+    for frame_ms in frames.map(it => Int(it)) + [16] {
+      // What was drawn last stays on the screen until this frame comes.
+      before = hunt.glimpse()
+      blank_for_ms = if before == :blank { blank_for_ms + frame_ms } else { 0 }
+      hunt.advance(frame_ms)
+      if hunt.glimpse() != before and hunt.glimpse() != :blank {
+        expect hunt.glimpse() != last_view and blank_for_ms >= 150
+        last_view = hunt.glimpse()
+        views += 1
+      }
+    }
+  }
+
+  expect views >= 12
+}
