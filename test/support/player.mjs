@@ -1,0 +1,106 @@
+// A player for scripts, who knows only what the page draws.
+
+export const desktop = { width: 1280, height: 900 };
+
+export async function begin(tab, evening, device) {
+  await tab.visit(`/?evening=${evening}`, device);
+
+  // The first screen comes as HTML, and may not hear a click until its script has started.
+  for (let tries = 0; tries < 600; tries++) {
+    const hasBegun = await tab.run(() => {
+      if (document.readyState !== "complete") return false;
+      if (!document.querySelector(".board")) document.querySelector("button.primary")?.click();
+      return document.querySelector(".board") !== null;
+    });
+    if (hasBegun) return;
+    await new Promise((resolve) => setTimeout(resolve, 50));
+  }
+  throw new Error("the evening didn't begin");
+}
+
+export async function click(tab, label) {
+  await tab.run((label) => {
+    [...document.querySelectorAll("button")].find((button) => button.textContent.trim() === label).click();
+  }, label);
+  await tab.pass(0);
+}
+
+// Walks home and asks for dusk. The hunt's clock is then at 0.
+export async function startHunt(tab) {
+  for (const key of await tab.run(keysHome)) await tab.press(key);
+  await tab.pass(0);
+  await click(tab, "Wait for dusk");
+  await tab.pass(0);
+}
+
+// This runs in the page. There's a lamp at each junction, and a lane is open if it has no houses.
+function keysHome() {
+  const all = (selector) => [...document.querySelectorAll(`.board ${selector}`)];
+  const lamps = all(".lamps circle").map((lamp) => ({ x: lamp.cx.baseVal.value, y: lamp.cy.baseVal.value }));
+  const junctionOf = (marker) =>
+    lamps.findIndex(({ x, y }) => all(marker)[0].getAttribute("transform") === `translate(${x} ${y})`);
+  const houses = all(".infill");
+  const keysTo = new Map([[junctionOf(".walker"), []]]);
+  for (const [here, keys] of keysTo) {
+    for (const next of [here - 10, here + 10, here % 10 > 0 ? here - 1 : -1, here % 10 < 9 ? here + 1 : -1]) {
+      if (!lamps[next] || keysTo.has(next)) continue;
+      const [x, y] = [lamps[next].x - lamps[here].x, lamps[next].y - lamps[here].y];
+      const halfway = new DOMPoint(lamps[here].x + x / 2, lamps[here].y + y / 2);
+      if (houses.some((house) => house.isPointInFill(halfway))) continue;
+      const way = Math.abs(x) > Math.abs(y) ? (x > 0 ? "Right" : "Left") : y > 0 ? "Down" : "Up";
+      keysTo.set(next, [...keys, `Arrow${way}`]);
+    }
+  }
+  return keysTo.get(junctionOf(".home"));
+}
+
+// The map's pixels, less a margin for its rounded corners. `placeOf` says where a pixel is in the town.
+export async function look(tab) {
+  const box = await tab.run(() => {
+    const { x, y, width } = document.querySelector(".board").getBoundingClientRect();
+    return { x: x + scrollX, y: y + scrollY, width };
+  });
+  const [x, y, side] = [Math.round(box.x) + 8, Math.round(box.y) + 8, Math.round(box.width) - 16];
+  const { width, colors } = await tab.screenshot({ x, y, width: side, height: side });
+  const units = (pixels) => (pixels / box.width) * 2000 - 1000;
+  const placeOf = (pixel) => ({
+    x: units(x - box.x + (pixel % width) + 0.5),
+    y: units(y - box.y + Math.floor(pixel / width) + 0.5),
+  });
+  return { colors, placeOf };
+}
+
+// One of the two maps by itself, whatever the style sheet does to show it or hide it. It's drawn in
+// the colors of `light`.
+export async function lookAtOnly(tab, map, light = map) {
+  await tab.run((map, light) => {
+    const quarter = document.querySelector(`.board .by-${map}`);
+    const sheets = [...document.querySelector(".board").children];
+    for (const sheet of sheets) {
+      const style = sheet.contains(quarter) ? "display: block; visibility: visible; opacity: 1" : "display: none";
+      sheet.style.cssText = `${style}; transition: none; animation: none`;
+    }
+    quarter.classList.replace(`by-${map}`, `by-${light}`);
+    window.putBack = () => {
+      quarter.classList.replace(`by-${light}`, `by-${map}`);
+      for (const sheet of sheets) sheet.style.cssText = "transition: none";
+      for (const sheet of sheets) getComputedStyle(sheet).opacity;
+      for (const sheet of sheets) sheet.removeAttribute("style");
+    };
+  }, map, light);
+  const picture = await look(tab);
+  await tab.run(() => putBack());
+  return picture;
+}
+
+// The pixels whose colors differ by more than rounding could explain.
+export function differences(first, second) {
+  const pixels = [];
+  first.colors.forEach((a, pixel) => {
+    const b = second.colors[pixel];
+    if (a !== b && [0, 8, 16].some((bits) => Math.abs(((a >> bits) & 255) - ((b >> bits) & 255)) > 2)) {
+      pixels.push(pixel);
+    }
+  });
+  return pixels;
+}
