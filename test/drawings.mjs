@@ -1,0 +1,65 @@
+#!/usr/bin/env node
+// The day's drawing and the dusk's differ in their light and in one passage, and in nothing else.
+import assert from "node:assert/strict";
+import { withTab } from "./support/chromium.mjs";
+import { begin, click, desktop, differences, lookAtOnly, startHunt } from "./support/player.mjs";
+
+// How far past a lane its outline and its blurred edge may reach, in decimeters.
+const edge = 5;
+
+// This runs in the page. It returns the outlines of a map's houses on lanes, and all of its other markup.
+function readMap(light) {
+  const sheet = document.querySelector(`.board .by-${light}`).closest("svg").cloneNode(true);
+  const houses = [...sheet.querySelectorAll(".infill")].map((house) => house.getAttribute("points"));
+  for (const part of sheet.querySelectorAll(".infill, .infill-roofs")) part.remove();
+  sheet.removeAttribute("data-showing");
+  return { houses, rest: sheet.outerHTML.replace(`by-${light}`, "").replaceAll(/<!--.*?-->/g, "") };
+}
+
+// How far a point is inside a clockwise outline. Outside it, that's negative.
+function depthIn(outline, { x, y }) {
+  return Math.min(...outline.map(([ax, ay], i) => {
+    const [bx, by] = outline[(i + 1) % outline.length];
+    return ((bx - ax) * (y - ay) - (by - ay) * (x - ax)) / Math.hypot(bx - ax, by - ay);
+  }));
+}
+
+const brightness = (color) => 0.3 * (color >> 16) + 0.59 * ((color >> 8) & 255) + 0.11 * (color & 255);
+
+// With both maps in one light, nothing differs outside the changed lanes, and all of them plainly does.
+async function comparePixels(tab, lanes, light, where) {
+  const day = await lookAtOnly(tab, "day", light);
+  const dusk = await lookAtOnly(tab, "dusk", light);
+  const depthOf = (pixel) => Math.max(...lanes.map((lane) => depthIn(lane, day.placeOf(pixel))));
+  const strays = differences(day, dusk).filter((pixel) => depthOf(pixel) < -edge);
+  assert.deepEqual(strays.slice(0, 5).map(day.placeOf), [], `${where}: the ${light} differs elsewhere`);
+
+  const inside = [...day.colors.keys()].filter((pixel) => depthOf(pixel) > edge);
+  const plain = inside.filter((pixel) => Math.abs(brightness(day.colors[pixel]) - brightness(dusk.colors[pixel])) > 25);
+  assert(inside.length > 100 && plain.length > 0.95 * inside.length, `${where}: the change is faint in the ${light}`);
+}
+
+await withTab(async (tab) => {
+  for (const evening of [7, 0, 1, 2, 3, 999999999]) {
+    await begin(tab, evening, desktop);
+    for (let round = 1; round <= 6; round++) {
+      const where = `evening ${evening}, round ${round}`;
+      await startHunt(tab);
+      const [day, dusk] = [await tab.run(readMap, "day"), await tab.run(readMap, "dusk")];
+      assert(day.rest.length > 10_000 && day.rest === dusk.rest, `${where}: the scenery differs`);
+
+      const opened = day.houses.filter((house) => !dusk.houses.includes(house));
+      const closed = dusk.houses.filter((house) => !day.houses.includes(house));
+      assert.equal(Math.max(opened.length, closed.length), 1, `${where}: it isn't one passage`);
+
+      // Pictures are slow, so only two evenings have theirs taken, each in one light.
+      const light = { 7: "day", 0: "dusk" }[evening];
+      const lanes = [...opened, ...closed].map((house) => house.split(" ").map((corner) => corner.split(",").map(Number)));
+      if (light) await comparePixels(tab, lanes, light, where);
+
+      for (let frame = 0; frame < 12; frame++) await tab.pass(100);
+      await click(tab, "Give up");
+      await click(tab, round < 6 ? "Next town" : "See what caught your eye");
+    }
+  }
+});
