@@ -96,7 +96,7 @@ pub fn drawn_difference(tab: BrowserTab) -> List<List<Point>> {
   changed.map(house => read_points(house))
 }
 
-fn drawn_infill(tab: BrowserTab, light: Str) -> List<Text> {
+pub fn drawn_infill(tab: BrowserTab, light: Str) -> List<Text> {
   houses = ".board .by-{light} .infill"
   List.filled_by(tab.count(css(houses)), i => {
     tab.attribute(css("{houses}:nth-of-type({i + 1})"), "points")

@@ -1,0 +1,114 @@
+// These read a town back from its drawing, and judge what the page says by that alone.
+import test_tabs { BrowserTab, css, open_tab, wait }
+import ./evening { Evening }
+import ./geometry { Quad }
+import ./helpers { model_area, model_meters_home }
+import ./player {
+  drawn_difference, drawn_infill, guess_by_keys, middle_of, read_points, walk_by_keys,
+}
+import ./round { waypoints }
+
+with test_tabs
+
+// There's a lamp at each junction, in order.
+fn drawn_junctions(tab: BrowserTab) -> List<Point> {
+  List.filled_by(100, junction => {
+    lamp = css(".board .by-day .lamps circle:nth-of-type({junction + 1})")
+    (x, y) = (tab.attribute(lamp, "cx")?.to_int(), tab.attribute(lamp, "cy")?.to_int())
+    Point { x: x else panic("no x"), y: y else panic("no y") }
+  })
+}
+
+fn junction_under(tab: BrowserTab, marker: Str, junctions: [Point]) -> Int {
+  place = tab.attribute(css("[data-showing=true] .{marker}"), "transform")
+  junctions.find_where(it => place == "translate({it.x} {it.y})") else panic("it's on no junction")
+}
+
+// A lane is closed if there are houses halfway along it.
+fn drawn_plan(tab: BrowserTab, light: Str, junctions: [Point]) -> Plan {
+  houses = drawn_infill(tab, light).map(house => middle_of(read_points(house)))
+  plan = List.filled_by(180, lane => {
+    (from, step) = if lane < 90 { (lane + lane / 9, 1) } else { (lane - 90, 10) }
+    halfway = middle_of([junctions[from], junctions[from + step]])
+    not houses.any(house => F64(house.x - halfway.x).hypot(F64(house.y - halfway.y)) < 15.0)
+  })
+
+  expect plan.count(is_open => not is_open) == houses.size
+  plan
+}
+
+// What one round's two maps show. Its area is in square decimeters, and its distance in decimeters.
+data Seen { kind: Text, day_meters: Int, dusk_meters: Int, area: F64, distance: F64 }
+
+fn read_round(tab: BrowserTab) -> Seen {
+  junctions = drawn_junctions(tab)
+  (day, dusk) = (drawn_plan(tab, "day", junctions), drawn_plan(tab, "dusk", junctions))
+  (gate, home) = (junction_under(tab, "walker", junctions), junction_under(tab, "home", junctions))
+  town = Town(junctions.map(it => Quad { a: it, b: it, c: it, d: it }), day, gate, home)
+
+  changed = List.filled_by(180, lane => lane).filter(lane => day[lane] != dusk[lane])
+  kind = match changed {
+    [lane] => if dusk[lane] { "opened" } else { "closed" }
+    [a, b] if day[a] != day[b] and b - a == (if b < 90 { 9 } else { 1 }) => "shifted"
+    else => panic("the maps don't differ in one passage")
+  }
+
+  houses = drawn_difference(tab)
+  middles = houses.map(house => middle_of(house))
+  Seen {
+    kind,
+    day_meters: model_meters_home(town, day) else panic("there's no way home by day"),
+    dusk_meters: model_meters_home(town, dusk) else panic("there's no way home at dusk"),
+    area: houses.sum(house => model_area(house)),
+    distance: middles.sum(it => F64(it.x).hypot(F64(it.y))) / F64(houses.size),
+  }
+}
+
+fn Seen.matters(self) -> Bool { @day_meters != @dusk_meters }
+
+test "an evening's meters, matches and times are those of the maps that it drew" {
+  set_time_limit(180s)
+  number = each(0, 1, 2, 3, 123_456_789, 999_999_999)
+  (tab, evening) = (open_tab("/?evening={number}"), Evening(number))
+  tab.click("Begin the evening")
+  var rounds = List<Seen>()
+  for index in 0..6 {
+    round = evening.round(index)
+    walk_by_keys(tab, waypoints(round.town(), round.trial.day_route))
+    arrival = tab.texts(css("h2"))
+    tab.click("Wait for dusk")
+
+    // Each round takes 0.1 s longer than the last, so that its time can be told from the others.
+    wait(1250ms + 100ms * index)
+    seen = read_round(tab)
+    guess_by_keys(tab, middle_of(drawn_difference(tab)[0]))
+    expect arrival == ["Home in {seen.day_meters} m"]
+    expect tab.texts(css("h2")) == ["Spotted in 1.{2 + index} s"]
+    expect tab.has_text(
+      css(".effect"),
+      if seen.matters() {
+        ": {seen.dusk_meters} m, where it was {seen.day_meters} m."
+      } else {
+        "It left your way home alone. The shortest way is still {seen.day_meters} m."
+      },
+    )
+    rounds.push(seen)
+    tab.click(css(".primary"))
+  }
+
+  for kind in ["opened", "closed", "shifted"] {
+    first = rounds.find_where(it => it.kind == kind and it.matters()) else panic("none mattered")
+    second =
+      rounds.find_where(it => it.kind == kind and not it.matters()) else panic("none was idle")
+    (meaningful, idle) = (rounds[first], rounds[second])
+    expect meaningful.day_meters == idle.day_meters
+
+    // The rules round areas down to whole units, and distances too, from a rounded middle.
+    expect max(meaningful.area, idle.area) <= 1.02 * min(meaningful.area, idle.area) + 1.0
+    expect meaningful.distance.is_near(idle.distance, 11.5)
+
+    card = tab.texts(css(".pair h3")).find("Two alleys {kind}") else panic("there's no card")
+    expect tab.texts(css(".pair:nth-of-type({card + 1}) .result strong"))
+      == ["1.{2 + first} s", "1.{2 + second} s"]
+  }
+}
