@@ -42,3 +42,12 @@ test "each time is filed under its own pair, and its own sort of change" {
 test "a number always gives the same evening, and another gives another" {
   expect Evening(12) == Evening(12) and Evening(12).pairs != Evening(13).pairs
 }
+
+// Links have been shared, and the notebook knows an evening only by its number.
+test "a number gives the rounds that it always has" {
+  expect rounds_of(Evening(0)).map(round => round.trial.change)
+    == [:closed(114), :shifted(85, 76), :opened(33), :closed(32), :shifted(10, 19), :opened(22)]
+  expect rounds_of(Evening(0)).map(round => round.turn) == [1, 2, 2, 0, 1, 0]
+  expect rounds_of(Evening(999_999_999)).map(round => round.trial.change)
+    == [:closed(124), :shifted(46, 37), :opened(30), :shifted(152, 153), :opened(59), :closed(50)]
+}

@@ -92,3 +92,30 @@ test "a notebook that can't be read is treated as empty" {
   tab.reload()
   expect tab.count(css(".history")) == 0 and tab.is_visible("Begin the evening")
 }
+
+test "an evening that's left or reloaded before its end isn't kept" {
+  set_time_limit(120s)
+  tab = start()
+  play_evening(tab, [2, 2, 2, 2, 2])
+  if each(false, true) {
+    tab.reload()
+  } else {
+    tab.click("Leave")
+    tab.click("Leave the evening")
+  }
+
+  expect tab.is_visible("Begin the evening") and tab.stored(:local, "notebook") is none
+}
+
+test "a saved notebook that has an evening twice isn't counted" {
+  tab = open_tab("/")
+  second = each(1, 2)
+  played = `"scores":[{"kind":"closed","idle":40}]`
+  tab.store(
+    :local,
+    "notebook",
+    "\{\"entries\":[\{\"number\":1,{played}},\{\"number\":{second},{played}}]}",
+  )
+  tab.reload()
+  expect beads(tab) == if second == 1 { [0, 0, 0] } else { [0, 2, 0] }
+}

@@ -21,6 +21,11 @@ pub fn Walk.new(town: Town) -> Walk {
   Walk { open: town.open_legs(town.plan), gate: town.gate, home: town.home, here: town.gate }
 }
 
+// A move keeps the claim above by where it goes, and never by changing the lanes or the gate.
+spec fn Walk.is_in_town_of(self, other: Walk) -> Bool {
+  @open == other.open and @gate == other.gate and @home == other.home
+}
+
 pub fn Walk.is_home(self) -> Bool { @here == @home }
 
 // The legs that lead on from here, leaving out the one that goes straight back.
@@ -32,6 +37,9 @@ pub fn Walk.has_passed(self, junction: Junction) -> Bool { @legs.any(leg => leg.
 
 // Walks to `goal` if it's at most `reach` lanes away, and says whether it was. It stops at home.
 pub fn Walk.head_for(edit self, goal: Junction, reach: Int) -> Bool {
+  claim @is_in_town_of(old self)
+  claim result or identical(self, old self)
+
   way = routes.shortest(@open, @here, goal) else return false
   if way.size > reach { return false }
   for leg in way {
@@ -52,11 +60,15 @@ fn Walk.step_to(edit self, next: Junction) {
 }
 
 pub fn Walk.go_back_to(edit self, junction: Junction) {
+  claim @is_in_town_of(old self)
+
   kept = @legs.find_where(leg => leg.from == junction) else return
   @legs.truncate(kept)
   @here = junction
 }
 
 pub fn Walk.step_back(edit self) {
+  claim @is_in_town_of(old self)
+
   if @legs.pop() is some(leg) { @here = leg.from }
 }
