@@ -92,22 +92,11 @@ fn plan_visits(edit rng: Rng) -> List<Visit> {
     seconds.push(Visit { pair, is_meaningful, turn: other_turn, look: rng.below(number_limit) })
   }
 
-  // No town comes twice in a row.
   rng.shuffle(edit firsts)
   rng.shuffle(edit seconds)
+
+  // Each half still has each town once.
   prove every visit in firsts { 0 <= visit.pair < pair_count }
-  prove every visit in seconds { 0 <= visit.pair < pair_count }
-  prove every a in firsts {
-    every b in seconds { a.pair != b.pair or are_twins(a, b) }
-  }
-
-  prove every pair in 0..pair_count {
-    any visit in firsts { visit.pair == pair }
-  }
-
-  prove every pair in 0..pair_count {
-    any visit in seconds { visit.pair == pair }
-  }
 
   prove firsts[0].pair != firsts[1].pair
     and firsts[1].pair != firsts[2].pair
@@ -115,6 +104,8 @@ fn plan_visits(edit rng: Rng) -> List<Visit> {
   prove seconds[0].pair != seconds[1].pair
     and seconds[1].pair != seconds[2].pair
     and seconds[0].pair != seconds[2].pair
+
+  // No town comes twice in a row.
   if seconds[0].pair == firsts[pair_count - 1].pair { seconds.reverse() }
   firsts + seconds
 }

@@ -42,9 +42,7 @@ fn pair_in(town: Town, kind: Kind, edit rng: Rng) -> Pair? {
   way = try town.way_home(town.plan)
   var changes = possible_changes(town, kind).filter(change => is_in_plain_sight(town, change))
   rng.shuffle(edit changes)
-  prove every change in changes {
-    not ends_at(change, town.gate) and not ends_at(change, town.home)
-  }
+  prove every change in changes { is_clear_of_markers(change, town) }
 
   // An idle change stays off the way home altogether, so that it can't be met while walking it.
   aside = changes.filter(change => not touches(change, way))
@@ -57,8 +55,7 @@ fn pair_in(town: Town, kind: Kind, edit rng: Rng) -> Pair? {
     for idle in aside {
       if Pair.of(town, meaningful, idle) is some(pair) {
         prove pair.idle.day_route == way
-        prove not ends_at(meaningful, town.gate) and not ends_at(meaningful, town.home)
-        prove not ends_at(idle, town.gate) and not ends_at(idle, town.home)
+        prove is_clear_of_markers(meaningful, town) and is_clear_of_markers(idle, town)
         prove every leg in way { not ends_at(idle, leg.to) }
         return pair
       }
