@@ -16,7 +16,7 @@ It's written in Stet, whose pages are experimental. It has only been tried in Ch
 
     stet run --watch    # serves it at http://127.0.0.1:8080, and needs Node 22.15 or later
     stet prove          # proves the claims
-    stet test           # runs the tests
+    stet test           # runs the tests, and with --scripts those in test/, which need Chromium
     stet release        # writes the site to site/dist, to be served at the top of a site
 
 ## Where the brief was silent
@@ -27,6 +27,8 @@ It's written in Stet, whose pages are experimental. It has only been tried in Ch
   block. Its area is that of both places, and its distance from the center is their average.
 - **How equal is a pair?** Its changes are of one kind, in one town. Their areas are within 2%, and
   their distances from the center within 1 m, in a town that's about 180 m across.
+- **How short is the blank?** It's 250 ms. Below ten frames a second the blinking slows down, so that
+  a late frame can't cut a blank to less than 150 ms. Below four, the clock slows down too.
 - **What about a miss?** It loses to any find, and counts as 60 s in an average.
 - **When is there a verdict?** When a sign test over all of your pairs gives a chance of luck of 5%
   or less. That takes at least two evenings. It's worked out again after each, so someone who plays
@@ -38,32 +40,54 @@ It's written in Stet, whose pages are experimental. It has only been tried in Ch
 
 ## The rules, and how they're checked
 
-The page only plays a `Trial` that came from a `Pair`, and the first four rules are claims on those
-types. The proofs say nothing of a call that panics or never ends.
+The page plays only an `Evening`'s rounds. An evening holds `Pair`s, a pair holds two `Trial`s and a
+trial holds a `Town`, and each of those types has claims that every value of it keeps. The search
+proposes changes, and drops any that doesn't make a trial or a pair. The proofs say nothing of a call
+that panics or never ends, or of what a view draws.
 
-| Proved | Only tested |
+| Proved | Where the proof stops, and what's only tested |
 |-|-|
-| The day's and the dusk's plans differ in exactly one passage. | That the maps are drawn from those plans. |
-| Home can be reached in both, and no route in either is shorter than the one that's found. | That a town's lanes join the right junctions and have the right lengths. |
-| A change matters exactly when the day's shortest route isn't a shortest route at dusk. One that doesn't matter never blocks that route, or changes the distance home. | That a change that matters moves the distance by at least 5 m, and that the other stays off the route. |
-| A pair has one change that matters and one that doesn't, matched as above. Turning a shape on the map keeps its area and its distance from the center. | That the shapes which are measured are the ones that are drawn, clear of the markers. That the search finds a pair at all, and that an evening plays both of its changes. |
-| A traced walk never jumps, and uses only open lanes. | That the pointer and the keys move it where they should. |
-| However late a frame is, the hunt never goes between day and dusk without a blank. Once it has ended, its outcome stays. | That the page shows what the hunt says, the clock, and which guesses count. |
-| A change that was missed never wins its pair. A verdict needs six pairs that weren't tied, and never goes against their count. | The sign test, the averages, and that each time is filed under the right change. |
-| No evening is in the notebook twice, and adding one loses no other. | Saving it, and sharing it between tabs. |
+| The day's and the dusk's plans differ in exactly one passage. | That the maps are drawn from those plans, and differ in nothing else but their light. |
+| A lane joins two neighboring junctions, and its length is the distance between them on the map, to the nearest meter. Home can be reached by open lanes in both plans, and by no shorter way than the one that's found. All of that holds on the turned map too. | That the junctions, the routes and the meters on the page are those. |
+| A change matters exactly when the day's shortest route isn't a shortest route at dusk. One that doesn't matter never blocks that route, or changes the distance home. | What the page says about it. |
+| A pair has one change that matters and one that doesn't, matched as above. What's measured is the ground of just the lanes that differ. | That this ground is what changes on the screen, and that the change is plain to see. Areas are rounded down to a square decimeter before they're matched, and distances to a decimeter. |
+| In an evening, a change that matters moves the distance home by at least 5 m, and the other touches no junction of the day's route. Neither is on a lane that ends at the gate or at home. | That the search finds a pair at all. |
+| An evening has a pair of each kind, and plays each of their six changes once. A town's two rounds aren't in a row, face different ways, and still match as they're turned. | That either change comes first about as often, and that a number always gives the same rounds. |
+| A round's time is filed under the change that the round played, and alters no other time. | That the page hunts for that round's change, hands over that hunt's outcome, and shows each time on the right card. |
+| A traced walk never jumps, and uses only its town's open lanes. | That the pointer and the keys move it, and where they should. |
+| Day and dusk take turns, for equally long. However late a frame is, there's a blank of at least 150 ms between them. | That the hunt is given the frames' real times, and that the screen shows day alone, a flat blank and dusk alone. Pausing. |
+| No answer counts before dusk has come. After that, a guess is a find exactly when it's near one of the hunt's targets, and is timed by the clock. A hunt ends after a minute or three misses, and its outcome then stays. | That the targets cover the change, and not the lane across the block. That a wrong guess is counted, but only once in one place. |
+| The quicker find wins its pair, a find beats a miss, and anything else is a tie. An average is the mean to a tenth of a second, with a miss as 60 s. | The headlines and sentences that are made from them. |
+| There's a verdict exactly when the sign test gives 5% or less, and it's for the side that won more pairs. A lead of under six pairs never gives one. | The percentage that's shown, which is worked out in floats. That the page tallies every saved pair. |
+| No evening is in the notebook twice, and adding one loses no other. Only finishing a round or forgetting writes to storage, and forgetting needs a yes. | That just finished evenings are saved, and that tabs share them. |
 
-Tests compare routes and areas with a plain model. Page tests play whole evenings, and read back the
-routes, houses, times and verdicts. Colors and the style sheets were only checked by eye.
+Two things are checked at run time. A new town's squares have to be on the map and its lanes at least
+a meter long, or else it panics. A saved notebook that has an evening twice, or a time that's out of
+range, is treated as empty.
+
+The tests are of three sorts.
+
+- Plain tests compare routes, areas and the sign test with slow models, and try the blinks on
+  generated frames.
+- Page tests play whole evenings. picture.tests reads six of them back from their drawings alone, and
+  checks the page's meters, matches and times against that.
+- Two scripts look at the built site in Chromium. test/blinks.mjs reads the screen's pixels as each
+  view and blank begins and ends, on a desktop and a phone. test/drawings.mjs compares the day's
+  markup with the dusk's in six evenings, and their pixels in two. It leaves the roofs on closed lanes
+  to the pixels.
+
+Apart from those, and that each screen fits a phone, the colors and the layout were only checked by
+eye.
 
 ## The code
 
-It's all in site/src.
+It's all in site/src. proofs/found has saved searches that make `stet prove` quicker.
 
 | Files | What they hold |
 |-|-|
 | grid, geometry, routes, town, change, trial, pair | The rules of the maps |
 | founding, matchmaker, evening, round | Making up towns and pairs, and putting them in order |
-| walk, blink, hunt, score, notebook | The rules of play, and the scoring |
+| walk, blink, hunt, score, luck, notebook | The rules of play, and the scoring |
 | paths, roofs, scenery, picture, marks | The drawing |
 | game | The state |
 | app, board, welcome, tracing, hunting, reveal, results, pair_card, history, wording | The screens |
