@@ -20,11 +20,15 @@ pub fn glimpse_at(ms: Int, pace: Pace) -> Glimpse {
 
 pub fn first_dusk_ms(pace: Pace) -> Int { 2 * blank_ms + pace.view_ms }
 
-// Day and dusk take turns, and are each shown for just as long.
+// After a blank comes the day. From then on, day and dusk take turns, for just as long.
 pub proof fn views_take_turns(ms: Int, pace: Pace) {
   require 0 <= ms <= 60_000
 
   spec half_a_cycle_on = glimpse_at(ms + blank_ms + pace.view_ms, pace)
+  claim if ms < 250 + pace.view_ms {
+    glimpse_at(ms, pace) == if ms < 250 { :blank } else { :day }
+  }
+
   claim (glimpse_at(ms, pace) == :day) == (half_a_cycle_on == :dusk)
   claim (glimpse_at(ms, pace) == :dusk) == (half_a_cycle_on == :day)
 }

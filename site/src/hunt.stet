@@ -47,7 +47,12 @@ pub fn Hunt.new(town: Town, change: Change, pace: Pace) -> Hunt {
 pub fn Hunt.glimpse(self) -> Glimpse { glimpse_at(@blink_ms, @pace) }
 
 // Until both maps have been shown, there's nothing that anyone could have spotted.
-pub fn Hunt.takes_answers(self) -> Bool { @outcome is none and @blink_ms >= first_dusk_ms(@pace) }
+pub fn Hunt.takes_answers(self) -> Bool {
+  claim result == (@outcome is none and any ms in 0..=@blink_ms { glimpse_at(ms, @pace) == :dusk })
+
+  prove glimpse_at(first_dusk_ms(@pace), @pace) == :dusk
+  @outcome is none and @blink_ms >= first_dusk_ms(@pace)
+}
 
 // Moves the clock on by one frame. A long gap, as from a hidden tab, counts as a short one.
 pub fn Hunt.advance(edit self, frame_ms: Int) {
