@@ -1,3 +1,5 @@
+import ./helpers { ruler_way_home }
+
 fn rounds_of(evening: Evening) -> List<Round> { List.filled_by(6, index => evening.round(index)) }
 
 test "each town comes twice, never in a row, turned another way and with its other change" {
@@ -11,6 +13,15 @@ test "each town comes twice, never in a row, turned another way and with its oth
   }
 
   expect 1 <= rounds[..3].count(round => round.trial.matters()) <= 2
+}
+
+// Each of these evenings can be paired with a change that opens a shortcut, or a way just as short.
+test "a change that's said not to matter leaves the way home alone, by the ruler too" {
+  for pair in Evening(each(55, 82, 241, 370, 427)).pairs {
+    (trial, town) = (pair.idle, pair.idle.town)
+    expect ruler_way_home(town, trial.dusk_plan) == ruler_way_home(town, town.plan)
+    expect trial.dusk_route == trial.day_route
+  }
 }
 
 test "the change that matters comes first about half the time" {

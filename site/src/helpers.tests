@@ -38,6 +38,23 @@ pub fn model_meters_home(town: Town, plan: Plan) -> Int? {
   none
 }
 
+// The junctions on the shortest way home as a ruler would measure it, with nothing rounded.
+pub fn ruler_way_home(town: Town, plan: Plan) -> List<Int> {
+  var frontier: List<(F64, List<Int>)> = [(0.0, [town.gate])], done = Set<Int>()
+  loop {
+    frontier.sort_with((a, b) => a.0 > b.0)
+    (length, way) = frontier.pop() else panic("there's no way home")
+    here = way[way.size - 1]
+    if here == town.home { return way }
+    if done.has(here) { continue }
+    done.add(here)
+    for next in model_neighbors(plan, here) {
+      gap = town.position(here).minus(town.position(next))
+      frontier.push((length + F64(gap.x).hypot(F64(gap.y)), way + [next]))
+    }
+  }
+}
+
 fn model_neighbors(plan: Plan, here: Int) -> List<Int> {
   (column, row) = (here % 10, here / 10)
   var found = List<Int>()
