@@ -12,6 +12,8 @@ import ./trial { Trial }
 pub spec fn is_fair(pair: Pair) -> Bool {
   (meaningful, idle) = (pair.meaningful, pair.idle)
   (total(meaningful.dusk_route) - total(meaningful.day_route)).abs() >= 5
+    and idle.town.has_no_rival(idle.town.plan, idle.day_route)
+    and idle.town.has_no_rival(idle.dusk_plan, idle.day_route)
     and (every leg in idle.day_route { not ends_at(idle.change, leg.to) })
     and is_clear_of_markers(meaningful.change, meaningful.town)
     and is_clear_of_markers(idle.change, idle.town)

@@ -96,6 +96,18 @@ pub spec fn Town.is_best_way(self, plan: Plan, route: [Leg]) -> Bool {
   }
 }
 
+// Whether every way home that leaves out a lane of `route` is at least 5 m longer. Lanes are
+// rounded to a meter, so a way that seemed only a little longer could really be the shorter.
+pub spec fn Town.has_no_rival(self, plan: Plan, route: [Leg]) -> Bool {
+  every leg in route {
+    every other: List<Leg> {
+      if @leads_home(plan, other) and (every step in other { step.lane != leg.lane }) {
+        total(other) >= total(route) + 5
+      }
+    }
+  }
+}
+
 // The shortest route from the gate to home, if the town's alleys were those of `plan`.
 pub fn Town.way_home(self, plan: Plan) -> List<Leg>? {
   claim if result is some(route) { @is_best_way(plan, route) }
