@@ -4,7 +4,6 @@ import math { pi }
 import random { Rng }
 import ./geometry { Point, Quad }
 import ./grid { Junction, junction_count, lane_count, side }
-import ./routes
 import ./town { Plan, Squares, Town }
 
 // A maze has only one way between two places. These extra alleys give it loops.
@@ -12,9 +11,6 @@ const extra_alleys = 20
 
 pub const fewest_legs_home = 12
 pub const most_legs_home = 20
-
-// Every other way home is at least this much longer than the shortest, so there's never a tie.
-pub const clear_lead_meters = 5
 
 pub fn found_town(edit rng: Rng) -> Town {
   squares = lay_out_squares(edit rng)
@@ -27,12 +23,7 @@ pub fn found_town(edit rng: Rng) -> Town {
 
 fn has_one_good_way_home(town: Town) -> Bool {
   best = town.way_home(town.plan) else return false
-  fewest_legs_home <= best.size <= most_legs_home and best.all(leg => {
-    var without = town.plan
-    without[leg.lane] = false
-    detour = town.way_home(without) else return true
-    routes.length(detour) >= routes.length(best) + clear_lead_meters
-  })
+  fewest_legs_home <= best.size <= most_legs_home and town.leads_clearly(town.plan, best)
 }
 
 // The gate is in the western wall, and home is over in the east. The map is turned when it's shown.

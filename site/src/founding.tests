@@ -1,4 +1,5 @@
 import ./helpers { model_area, model_meters_home, plain_town }
+import ./routes
 
 fn town_from(seed: Int) -> Town {
   var rng = random.new(seed)

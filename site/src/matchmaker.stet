@@ -1,11 +1,11 @@
 // Searches for a pair of changes. It only proposes them, and `Pair.of` decides.
 import random { Rng }
 import ./change { Change, Kind }
-import ./founding { clear_lead_meters, found_town }
+import ./founding { found_town }
 import ./grid { Junction, lane_count }
 import ./pair { Pair }
 import ./routes { Leg, total }
-import ./town { Town }
+import ./town { Town, clear_lead_meters }
 import ./trial { Trial }
 
 // Beyond the rules of a Pair, this is what makes one fair to play.
@@ -55,7 +55,7 @@ fn pair_in(town: Town, kind: Kind, edit rng: Rng) -> Pair? {
   for meaningful in changes {
     if not clearly_matters(town, meaningful) { continue }
     for idle in aside {
-      if Pair.of(town, meaningful, idle) is some(pair) {
+      if Pair.of(town, meaningful, idle) is some(pair) and clearly_does_not_matter(pair.idle) {
         prove pair.idle.day_route == way
         prove is_clear_of_markers(meaningful, town) and is_clear_of_markers(idle, town)
         prove every leg in way { not ends_at(idle, leg.to) }
@@ -97,4 +97,9 @@ fn touches(change: Change, way: [Leg]) -> Bool {
 fn clearly_matters(town: Town, change: Change) -> Bool {
   trial = Trial.of(town, change) else return false
   trial.extra_meters().abs() >= clear_lead_meters
+}
+
+fn clearly_does_not_matter(trial: Trial) -> Bool {
+  trial.town.leads_clearly(trial.town.plan, trial.day_route)
+    and trial.town.leads_clearly(trial.dusk_plan, trial.day_route)
 }

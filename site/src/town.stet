@@ -6,6 +6,9 @@ import ./routes { Leg, is_unbroken, total }
 // For each lane, whether it's an open alley. A lane that isn't has houses on it.
 pub type Plan = List<Bool> where it.size == lane_count
 
+// A way home has to be this much shorter than another to be clearly so.
+pub const clear_lead_meters = 5
+
 // For each junction, the little square where its lanes meet. Corner `a` is the north-western one.
 pub type Squares = List<Quad>
   where it.size == junction_count and it.all(square => square.is_on_map())
@@ -116,4 +119,30 @@ pub fn Town.way_home(self, plan: Plan) -> List<Leg>? {
   }
 
   routes.shortest(@open_legs(plan), @gate, @home)
+}
+
+pub fn Town.leads_clearly(self, plan: Plan, route: [Leg]) -> Bool {
+  claim result == @has_no_rival(plan, route)
+
+  route.all(leg => {
+    detour = @way_round(plan, leg.lane) else return true
+    routes.length(detour) >= routes.length(route) + clear_lead_meters
+  })
+}
+
+// The shortest way home that doesn't use this lane.
+fn Town.way_round(self, plan: Plan, lane: Lane) -> List<Leg>? {
+  claim if result is some(way) {
+    @leads_home(plan, way) and every step in way { step.lane != lane }
+  }
+
+  claim every other: List<Leg> {
+    if @leads_home(plan, other) and (every step in other { step.lane != lane }) {
+      result is some(way) and total(way) <= total(other)
+    }
+  }
+
+  var without = plan
+  without[lane] = false
+  @way_home(without)
 }
