@@ -66,6 +66,28 @@ test "a pause hides the map, stops the clock and takes no guesses" {
   expect tab.texts(css("h2")) == ["Spotted in 3.2 s"]
 }
 
+test "holding Escape pauses once, and doesn't strobe the map" {
+  tab = start_hunting()
+  wait(400ms)
+  tab.key_down("escape")
+  for _ in 0..5 {
+    wait(33ms)
+    tab.key_repeat("escape")
+    expect showing(tab) == "blank"
+  }
+}
+
+test "holding Enter on Resume doesn't spend a guess" {
+  tab = start_hunting()
+  wait(2s)
+  tab.press("up")
+  tab.click("Pause")
+  tab.focus("Resume")
+  tab.key_down("enter")
+  tab.key_repeat("enter")
+  expect tab.is_visible("Pause") and tab.count(css(".miss")) == 0
+}
+
 test "time in another tab doesn't count, and the round ends after a minute in this one" {
   tab = start_hunting()
   tab.set_frame_rate(5)
