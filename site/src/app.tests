@@ -56,6 +56,41 @@ test "staying after all doesn't leave the next hunt paused" {
   expect tab.is_visible("Round 2 of 6")
 }
 
+type Stage = nearly_home | home | aiming | paused | revealed
+
+// Plays the first round as far as `stage`, and then tabs to one of that screen's controls.
+fn focused_at(stage: Stage, tabs: Int) -> BrowserTab {
+  tab = start()
+  player.walk_by_keys(
+    tab,
+    best_way()[..best_way().size - if stage == :nearly_home { 1 } else { 0 }],
+  )
+  if stage is :aiming | :paused | :revealed {
+    tab.click("Wait for dusk")
+    wait(1300ms)
+    tab.press("up")
+  }
+
+  if stage == :paused { tab.click("Pause") }
+  if stage == :revealed { tab.click("Give up") }
+  tab.focus("Leave")
+  for _ in 0..tabs { tab.press("tab") }
+  tab
+}
+
+// The arrows and Backspace are left out, since they're meant to repeat.
+test "wherever the focus is, holding a key down does no more than pressing it" {
+  set_time_limit(120s)
+  tab = focused_at(each(Stage.all), each(0..4))
+  key = each("enter", "escape", "space")
+  tab.key_down(key)
+  pressed_once = tab.screen()
+  for _ in 0..2 {
+    tab.key_repeat(key)
+    expect tab.screen() == pressed_once
+  }
+}
+
 test "the blinks are gentle for someone who asks for less motion, unless they choose otherwise" {
   tab = open_blank_tab()
   tab.set_reduced_motion(true)
