@@ -28,7 +28,9 @@ pub view Board(
   var listener = shortcuts.Listener()
   var held_pointer: Int? = none
 
-  fn run(key: Key) {
+  fn run(key: Key, is_held: Bool) {
+    // Only moves repeat. A pause that did would strobe the map.
+    if is_held and key is :confirm | :pause { return }
     match key {
       :up => on.arrow(Point { y: -1 })
       :down => on.arrow(Point { y: 1 })
@@ -47,7 +49,7 @@ pub view Board(
     aria-label={label}
     tabindex="0"
     autofocus
-    on.keydown={if @listener.press(event, commands) is some(key) { run(key) }}
+    on.keydown={if @listener.press(event, commands) is some(key) { run(key, event.repeat) }}
     on.pointerdown={
       if event.button != 0 { return }
       @held_pointer = event.id
