@@ -66,6 +66,14 @@ test "a pause hides the map, stops the clock and takes no guesses" {
   expect tab.texts(css("h2")) == ["Spotted in 3.2 s"]
 }
 
+test "Escape still pauses after a click beside the map" {
+  tab = start_hunting()
+  wait(400ms)
+  tab.click(css("h2"))
+  tab.press("escape")
+  expect showing(tab) == "blank" and tab.is_visible("Resume")
+}
+
 test "holding Escape pauses once, and doesn't strobe the map" {
   tab = start_hunting()
   wait(400ms)
