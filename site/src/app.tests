@@ -91,6 +91,21 @@ test "wherever the focus is, holding a key down does no more than pressing it" {
   }
 }
 
+test "wherever the focus is, Escape pauses a hunt and then resumes it" {
+  tab = focused_at(:aiming, each(0..5))
+  tab.press("escape")
+  expect tab.is_visible("Paused") and tab.count(css("[data-showing=true]")) == 0
+  tab.press("escape")
+  expect tab.is_visible("Pause") and tab.count(css("[data-showing=true]")) == 1
+}
+
+test "the Escape that closes a question doesn't also resume the hunt" {
+  tab = start_hunting()
+  tab.click("Leave")
+  tab.press("escape")
+  expect tab.is_visible("Paused") and not tab.is_visible("Stay")
+}
+
 test "the blinks are gentle for someone who asks for less motion, unless they choose otherwise" {
   tab = open_blank_tab()
   tab.set_reduced_motion(true)
