@@ -16,7 +16,7 @@ claim never uses Storage.set except [game.finish_round, game.forget_evenings]
 claim before game.forget_evenings() { dialog.confirm returned true }
 
 view Page() {
-  <div class="page dark">
+  <div class="page dark" on.keydown.escape={pause_by_key(event)}>
     <Gradients/>
     <Masthead/>
     <main class.stage={game.phase != :results}>
@@ -31,6 +31,11 @@ view Page() {
     <dialog.ConfirmDialog/>
     <toasts.ToastList/>
   </div>
+}
+
+// This is heard wherever the focus is. If a held key repeated it, the map would strobe.
+fn pause_by_key(event: KeyEvent) {
+  if game.phase == :hunting and not event.repeat { game.set_paused(not game.is_paused) }
 }
 
 view Masthead() {

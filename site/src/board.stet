@@ -3,7 +3,7 @@
 import widgets/shortcuts
 import ./geometry { Point, map_radius }
 
-type Key = up | down | left | right | confirm | undo | pause
+type Key = up | down | left | right | confirm | undo
 
 const commands: List<shortcuts.Command<Key>> = [
   shortcuts.Command { id: Key.up, label: "Go up", keys: "up" },
@@ -12,7 +12,6 @@ const commands: List<shortcuts.Command<Key>> = [
   shortcuts.Command { id: Key.right, label: "Go right", keys: "right" },
   shortcuts.Command { id: Key.confirm, label: "Choose this place", keys: "enter" },
   shortcuts.Command { id: Key.undo, label: "Step back", keys: "backspace" },
-  shortcuts.Command { id: Key.pause, label: "Pause", keys: "escape" },
 ]
 
 pub view Board(
@@ -23,22 +22,19 @@ pub view Board(
   on.arrow: Point,
   on.confirm,
   on.undo,
-  on.pause,
 ) {
   var listener = shortcuts.Listener()
   var held_pointer: Int? = none
 
   fn run(key: Key, is_held: Bool) {
-    // Only moves repeat. A pause that did would strobe the map.
-    if is_held and key is :confirm | :pause { return }
     match key {
       :up => on.arrow(Point { y: -1 })
       :down => on.arrow(Point { y: 1 })
       :left => on.arrow(Point { x: -1 })
       :right => on.arrow(Point { x: 1 })
-      :confirm => on.confirm()
+      // An Enter that's still held from pressing a button mustn't become a guess.
+      :confirm => if not is_held { on.confirm() }
       :undo => on.undo()
-      :pause => on.pause()
     }
   }
 

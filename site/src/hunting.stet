@@ -34,7 +34,6 @@ pub view Hunting() {
     on.press={game.guess(value)}
     on.arrow={move_sight(value)}
     on.confirm={if @sight is some(sight) { game.guess(sight) }}
-    on.pause={game.set_paused(not game.is_paused)}
   >
     <div class="blank">
       if game.is_paused { "Paused" }
