@@ -107,6 +107,14 @@ test "an evening that's left or reloaded before its end isn't kept" {
   expect tab.is_visible("Begin the evening") and tab.stored(:local, "notebook") is none
 }
 
+test "a reload in the last round asks before it drops the evening" {
+  set_time_limit(120s)
+  tab = start()
+  play_evening(tab, [2, 2, 2, 2, 2])
+  tab.reload()
+  expect tab.browser_messages() == ["Leave site?"]
+}
+
 test "a saved notebook that has an evening twice isn't counted" {
   tab = open_tab("/")
   second = each(1, 2)
