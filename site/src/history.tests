@@ -1,5 +1,5 @@
 import json
-import test_tabs { BrowserTab, css, open_tab }
+import test_tabs { BrowserTab, css, open_tab, wait }
 import ./notebook { Entry, Notebook }
 import ./player { play_evening, start }
 
@@ -113,6 +113,31 @@ test "a reload in the last round asks before it drops the evening" {
   play_evening(tab, [2, 2, 2, 2, 2])
   tab.reload()
   expect tab.browser_messages() == ["Leave site?"]
+}
+
+test "the browser asks before leaving on every screen of a round, and on no other" {
+  set_time_limit(120s)
+  tab = open_tab("/?evening=7")
+  screen = each("welcome", "tracing", "hunting", "last answer", "results", "left")
+  if screen != "welcome" { tab.click("Begin the evening") }
+  match screen {
+    "hunting" => player.walk_home(tab, 0)
+    "last answer" | "results" => {
+      play_evening(tab, [none, none, none, none, none])
+      player.walk_home(tab, 5)
+      wait(2s)
+      tab.click("Give up")
+      if screen == "results" { tab.click("See what caught your eye") }
+    }
+    "left" => {
+      tab.click("Leave")
+      tab.click("Leave the evening")
+    }
+    else => {}
+  }
+
+  tab.reload()
+  expect tab.browser_messages().size == if screen is "welcome" | "results" | "left" { 0 } else { 1 }
 }
 
 test "a saved notebook that has an evening twice isn't counted" {
