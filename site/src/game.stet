@@ -74,6 +74,13 @@ pub fn leave_evening() {
   router.replace("/")
 }
 
+// An evening is only saved at its end.
+task guard_the_evening {
+  run while @phase is :tracing | :hunting | :revealing
+
+  await router.ask_before_leaving("Leave this evening? Its rounds so far won't be counted.")
+}
+
 fn begin_round() {
   @hunt = none
   start_over()

@@ -52,14 +52,21 @@ function connect(browser) {
   browser.stdio[4].setEncoding("utf8").on("data", (chunk) => {
     const messages = (unread + chunk).split("\0");
     unread = messages.pop();
-    for (const message of messages.map((text) => JSON.parse(text))) waiting.get(message.id)?.(message);
+    for (const message of messages.map((text) => JSON.parse(text))) {
+      // A script that goes on to its next evening is asked whether to leave this one.
+      if (message.method === "Page.javascriptDialogOpening" && message.params.type === "beforeunload") {
+        call("Page.handleJavaScriptDialog", { accept: true }, message.sessionId);
+      }
+      waiting.get(message.id)?.(message);
+    }
   });
-  return (method, params = {}, sessionId) =>
+  const call = (method, params = {}, sessionId) =>
     new Promise((resolve, reject) => {
       waiting.set(++lastId, ({ result, error }) =>
         error ? reject(new Error(`${method}: ${error.message}`)) : resolve(result));
       browser.stdio[3].write(JSON.stringify({ id: lastId, method, params, sessionId }) + "\0");
     });
+  return call;
 }
 
 // This runs in the page. Its frames all get the time that the script last set, so what's on the
