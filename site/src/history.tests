@@ -45,6 +45,16 @@ test "of two tabs that play the same evening, only the first to finish counts" {
   expect beads(first) == [1, 0, 2] and beads(second) == [1, 0, 2]
 }
 
+test "an evening whose answers were seen before a reload isn't counted" {
+  set_time_limit(120s)
+  tab = start()
+  play_evening(tab, [none, none, none, none, none])
+  tab.reload()
+  tab.click("Begin the evening")
+  play_evening(tab, [2, 2, 2, 2, 2, none])
+  expect beads(tab) == [0, 0, 0] and tab.has_text(css(".summary"), "played these towns before")
+}
+
 test "the verdict follows the pairs, and says how likely luck is" {
   tab = open_tab("/")
   wins: List<(Int?, Int?)> = [(10, 20), (10, 20), (10, 20)]
