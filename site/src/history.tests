@@ -55,6 +55,28 @@ test "an evening whose answers were seen before a reload isn't counted" {
   expect beads(tab) == [0, 0, 0] and tab.has_text(css(".summary"), "played these towns before")
 }
 
+test "however a link is opened again, it counts only if none of its hunts had begun" {
+  set_time_limit(120s)
+  first = start()
+  got_to = each("tracing", "hunting", "second round")
+  if got_to == "hunting" { player.walk_home(first, 0) }
+  if got_to == "second round" { play_evening(first, [2]) }
+
+  way_back = each("reload", "leave", "another tab")
+  if way_back == "reload" { first.reload() }
+  if way_back == "leave" {
+    first.click("Leave")
+    first.click("Leave the evening")
+    first.visit("/?evening=7")
+  }
+
+  again = if way_back == "another tab" { open_tab("/?evening=7") } else { first }
+  again.click("Begin the evening")
+  play_evening(again, [none, none, none, none, none, none])
+  expect beads(again) == if got_to == "tracing" { [0, 0, 3] } else { [0, 0, 0] }
+  expect again.has_text(css(".summary"), "played these towns before") == (got_to != "tracing")
+}
+
 test "the verdict follows the pairs, and says how likely luck is" {
   tab = open_tab("/")
   wins: List<(Int?, Int?)> = [(10, 20), (10, 20), (10, 20)]
