@@ -10,9 +10,13 @@ import ./reveal { Reveal }
 import ./tracing { Tracing }
 import ./welcome { Welcome }
 
-// Saved evenings can't be got back, so only these two write the notebook, and forgetting asks
-// first.
-claim never uses Storage.set except [game.finish_round, game.forget_evenings]
+// Saved evenings can't be got back, so only these write to storage, and forgetting asks first.
+claim never uses Storage.set except [
+  game.note_evening_as_seen,
+  game.finish_round,
+  game.forget_evenings,
+]
+
 claim before game.forget_evenings() { dialog.confirm returned true }
 
 view Page() {

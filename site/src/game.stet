@@ -5,7 +5,7 @@ import ./blink { Pace }
 import ./evening { Evening, Number, number_limit, round_count }
 import ./geometry { Point }
 import ./hunt { Hunt }
-import ./notebook { Entry, Notebook }
+import ./notebook { Entry, Notebook, Seen }
 import ./round { nearest_junction }
 import ./scenery { Scenery }
 import ./walk { Walk }
@@ -27,7 +27,10 @@ var has_begun = false
 live saved = storage.slot("notebook", Notebook())
 pub live notebook = @saved.value
 
-// Whether the evening that has just ended was in the notebook already.
+// This is saved as a hunt begins, which is no time for a notice that the storage is full.
+live seen = storage.slot("seen", Seen {}, shows_notice: false)
+
+// Whether the player came to this evening knowing some of its answers. Then it isn't counted.
 pub var is_replay = false
 
 pub var walk = Walk(@evening.round(0).trial.town)
@@ -90,13 +93,21 @@ fn begin_round() {
 pub fn finish_round() {
   @evening.finish_round(@hunt?.outcome else return)
   begin_round()
-  if @evening.is_over() {
+  if @evening.is_over() and not @is_replay {
     entry = Entry { number: @evening.number, scores: @evening.scores }
     @is_replay = not @saved.change(it => it.add(entry))
   }
 }
 
-pub fn forget_evenings() { @saved.set(Notebook()) }
+pub fn note_evening_as_seen() {
+  number = @evening.number
+  @is_replay = not @seen.change(it => it.add(number))
+}
+
+pub fn forget_evenings() {
+  @saved.set(Notebook())
+  @seen.set(Seen {})
+}
 
 pub fn tap_toward(point: Point) {
   if @walk.is_home() { return }
@@ -126,6 +137,7 @@ pub fn start_over() {
 
 pub fn begin_hunt() {
   if @phase != :tracing or not @walk.is_home() { return }
+  if @evening.rounds_played == 0 { note_evening_as_seen() }
   @hunt = Hunt(@town, @current.trial.change, @pace)
   @is_paused = false
 }

@@ -35,7 +35,7 @@ test "a finished evening is kept, beside one that another tab finished meanwhile
   )
 }
 
-test "of two tabs that play the same evening, only the first to finish counts" {
+test "of two tabs that play the same evening, only the first to hunt counts" {
   set_time_limit(120s)
   (first, second) = (start(), start())
   play_evening(first, [none, 2, none, none, none, none])
@@ -75,6 +75,27 @@ test "however a link is opened again, it counts only if none of its hunts had be
   play_evening(again, [none, none, none, none, none, none])
   expect beads(again) == if got_to == "tracing" { [0, 0, 3] } else { [0, 0, 0] }
   expect again.has_text(css(".summary"), "played these towns before") == (got_to != "tracing")
+}
+
+test "an evening that was finished before the page noted what's seen isn't counted again" {
+  set_time_limit(120s)
+  tab = start()
+  tab.store(:local, "notebook", `{"entries":[{"number":7,"scores":[{"kind":"closed","idle":40}]}]}`)
+  play_evening(tab, [none, none, none, none, none, none])
+  expect beads(tab) == [0, 1, 0] and tab.has_text(css(".summary"), "played these towns before")
+}
+
+test "forgetting also forgets which evenings have been seen" {
+  set_time_limit(120s)
+  tab = player.start_hunting()
+  save_evenings(tab, [[(10, 20)]])
+  tab.reload()
+  tab.click("Every pair that you've played")
+  tab.click("Forget my evenings")
+  tab.click("Forget them")
+  tab.click("Begin the evening")
+  play_evening(tab, [none, none, none, none, none, none])
+  expect beads(tab) == [0, 0, 3]
 }
 
 test "the verdict follows the pairs, and says how likely luck is" {

@@ -28,3 +28,17 @@ pub fn Notebook.add(edit self, entry: Entry) -> Bool {
 }
 
 pub fn Notebook.scores(self) -> List<Score> { @entries.flat_map(entry => entry.scores) }
+
+// The evenings of which the player has begun a hunt, whether or not they went on to finish.
+pub data Seen { numbers: List<Number> = [] }
+pub Seen is Json
+
+// Returns false if that evening had been seen already.
+pub fn Seen.add(edit self, number: Number) -> Bool {
+  claim result == not old @numbers.has(number)
+  claim @numbers == if result { old @numbers + [number] } else { old @numbers }
+
+  if @numbers.has(number) { return false }
+  @numbers.push(number)
+  true
+}

@@ -23,7 +23,7 @@ view Summary() {
       <p class="story">{wording.who_won(Tally.of(@scores))}</p>
       if game.is_replay {
         <p class="hint">
-          "You've played these towns before, so only your first try is counted below."
+          "You've played these towns before, so this try isn't added to your evenings."
         </p>
       }
       <div class="row">
