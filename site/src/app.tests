@@ -150,6 +150,18 @@ fn fits_a_phone(tab: BrowserTab, button: Str) -> Bool {
   0.0 <= box.y <= 700.0 - box.height and not tab.overflows_horizontally(css("html"))
 }
 
+fn is_in_view(tab: BrowserTab, target: Str, height: Int) -> Bool {
+  box = tab.bounding_box(target)
+  0.0 <= box.y <= F64(height) - box.height
+}
+
+test "a phone on its side shows the clock and Pause while the map flashes" {
+  tab = start()
+  tab.resize(667, 375)
+  walk_home(tab, 0)
+  expect is_in_view(tab, role(:timer), 375) and is_in_view(tab, "Pause", 375)
+}
+
 test "random clicking breaks nothing" {
   set_time_limit(120s)
   tab = start_hunting()
