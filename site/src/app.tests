@@ -162,6 +162,38 @@ test "a phone on its side shows the clock and Pause while the map flashes" {
   expect is_in_view(tab, role(:timer), 375) and is_in_view(tab, "Pause", 375)
 }
 
+// These are what's left of phones, a tablet and a laptop by the browser's own bars.
+test "whichever way a device is held, a round shows all of its map and its way on" {
+  set_time_limit(180s)
+  (width, height) = each(
+    (375, 553),
+    (390, 664),
+    (568, 270),
+    (667, 320),
+    (740, 300),
+    (844, 340),
+    (932, 370),
+    (768, 950),
+    (1366, 650),
+  )
+  tab = start()
+  tab.resize(width, height)
+  expect shows_map_and(tab, "Leave", height)
+  player.walk_by_keys(tab, best_way())
+  expect shows_map_and(tab, "Wait for dusk", height)
+  tab.press("enter")
+  wait(2s)
+  expect shows_map_and(tab, "Pause", height) and is_in_view(tab, role(:timer), height)
+  tab.press_in("Give up", "enter")
+  expect shows_map_and(tab, "Next town", height)
+}
+
+fn shows_map_and(tab: BrowserTab, button: Str, height: Int) -> Bool {
+  is_in_view(tab, css(".map"), height)
+    and is_in_view(tab, button, height)
+    and not tab.overflows_horizontally(css("html"))
+}
+
 test "random clicking breaks nothing" {
   set_time_limit(120s)
   tab = start_hunting()
