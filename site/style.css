@@ -94,17 +94,26 @@ button.primary:hover { background-color: #ffd494; }
 .idle { color: var(--idle); }
 h2:focus-visible { outline: none; }
 
-@media (max-width: 46rem), (orientation: portrait) {
-  .page { width: max(18rem, min(100vw, 68dvh)); padding: 0 0.75rem 2rem; }
+/* On a small screen the way on stays in view, and what's only nice to have goes below it. */
+@media (max-width: 46rem), (max-height: 34rem), (orientation: portrait) {
+  .page { padding: 0 0.75rem 2rem; }
   .masthead { height: 3.25rem; }
   .masthead h1 { font-size: 1.2rem; }
   .lanterns i { display: none; }
-  .stage { grid-template-columns: 1fr; gap: 1rem; }
+  .stage { gap: 1rem; align-items: start; }
   .panel { gap: 0.75rem; }
   .panel h2 { font-size: 1.6rem; }
   .figure { font-size: 1.8rem; }
-
-  /* The way on stays in view, and what's only nice to have goes below it. */
   .panel > .primary { position: sticky; bottom: 0.5rem; }
   .panel > .extra { order: 1; }
+}
+
+/* A phone on its side keeps the panel beside the map. */
+@media (max-width: 46rem) and (orientation: landscape), (max-height: 34rem) and (orientation: landscape) {
+  :root { --map-size: max(12rem, min(100dvh - 3.75rem, 100vw - 19rem)); }
+}
+
+@media (orientation: portrait), (max-width: 32rem) {
+  .page { width: max(18rem, min(100vw, 68dvh)); }
+  .stage { grid-template-columns: 1fr; }
 }

@@ -74,7 +74,9 @@ view Scoreboard() {
 
   <section class="panel">
     <h2>"Which alley changes?"</h2>
-    <p>"One passage has opened, closed or shifted. Click it as soon as you see it."</p>
+    <p class="extra">
+      "One passage has opened, closed or shifted. Click it as soon as you see it."
+    </p>
     <p class="figure" role="timer">"{@seconds_left} s " <small>"left"</small></p>
     <div class="row">
       <button

@@ -121,7 +121,7 @@ test "a double click on a button doesn't press whatever takes its place" {
   tab = player.start()
 
   // At this size, each of these buttons is drawn where the one before it was.
-  tab.resize(390, 620)
+  tab.resize(390, 540)
   player.walk_by_keys(tab, player.best_way())
   tab.double_click("Wait for dusk")
   wait(2500ms)
