@@ -194,6 +194,14 @@ fn shows_map_and(tab: BrowserTab, button: Str, height: Int) -> Bool {
     and not tab.overflows_horizontally(css("html"))
 }
 
+const flash_warning = css(".hint", showing: "if flashing pictures affect you")
+
+test "a small phone doesn't offer to begin before it has shown the warning about flashing" {
+  tab = open_tab("/")
+  tab.resize(375, 553)
+  expect is_in_view(tab, flash_warning, 553) or not is_in_view(tab, "Begin the evening", 553)
+}
+
 test "random clicking breaks nothing" {
   set_time_limit(120s)
   tab = start_hunting()
