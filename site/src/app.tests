@@ -163,19 +163,21 @@ test "a phone on its side shows the clock and Pause while the map flashes" {
 }
 
 // These are what's left of phones, a tablet and a laptop by the browser's own bars.
+const screens: List<(Int, Int)> = [
+  (375, 553),
+  (390, 664),
+  (568, 270),
+  (667, 320),
+  (740, 300),
+  (844, 340),
+  (932, 370),
+  (768, 950),
+  (1366, 650),
+]
+
 test "whichever way a device is held, a round shows all of its map and its way on" {
   set_time_limit(180s)
-  (width, height) = each(
-    (375, 553),
-    (390, 664),
-    (568, 270),
-    (667, 320),
-    (740, 300),
-    (844, 340),
-    (932, 370),
-    (768, 950),
-    (1366, 650),
-  )
+  (width, height) = each(screens)
   tab = start()
   tab.resize(width, height)
   expect shows_map_and(tab, "Leave", height)
@@ -200,6 +202,16 @@ test "a small phone doesn't offer to begin before it has shown the warning about
   tab = open_tab("/")
   tab.resize(375, 553)
   expect is_in_view(tab, flash_warning, 553) or not is_in_view(tab, "Begin the evening", 553)
+}
+
+test "on any screen, whoever reaches Begin has the warning about flashing in view above it" {
+  set_time_limit(120s)
+  (width, height) = each(screens)
+  tab = open_tab("/")
+  tab.resize(width, height)
+  tab.focus("Begin the evening")
+  (warning, begin) = (tab.bounding_box(flash_warning), tab.bounding_box("Begin the evening"))
+  expect is_in_view(tab, flash_warning, height) and warning.y + warning.height <= begin.y
 }
 
 test "random clicking breaks nothing" {
