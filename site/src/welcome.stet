@@ -27,7 +27,14 @@ pub view Welcome() {
       <li><strong>"Spot the change"</strong> " as the map blinks between day and dusk."</li>
       <li><strong>"See what caught your eye:"</strong> " a change's meaning, or just its size."</li>
     </ol>
-    <button class="primary" on.click={game.begin_evening()}>"Begin the evening"</button>
+    // Unlike the other screens' buttons, this one doesn't float, or it would hide the warning.
+    <div class="stack">
+      <p class="hint">
+        "The whole map flashes, about once a second, or half as often if it's gentle. "
+        "Please don't play if flashing pictures affect you."
+      </p>
+      <button class="primary" on.click={game.begin_evening()}>"Begin the evening"</button>
+    </div>
     <div class="row" role="group" aria-label="Pace of the blinks">
       <span class="hint">"Blinks"</span>
       for pace in Pace.all {
@@ -36,10 +43,6 @@ pub view Welcome() {
         </button>
       }
     </div>
-    <p class="hint">
-      "The whole map flashes, about once a second, or half as often if it's gentle. "
-      "Please don't play if flashing pictures affect you."
-    </p>
   </section>
   <History/>
 }
