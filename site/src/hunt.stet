@@ -28,13 +28,16 @@ pub type Hunt {
   pub readonly outcome: Outcome? = none,
 }
   claim @misses.size < most_guesses or (@misses.size == most_guesses and @outcome is not none)
+  // Nobody is told that they're out of guesses or time while they have some left.
+  claim (@outcome == Outcome.out_of_guesses) == (@misses.size == 3)
+  claim (@outcome == Outcome.out_of_time) == (@elapsed_ms == 60_000)
   claim @blink_ms <= @elapsed_ms
   // A find is timed by the clock, and is never made before dusk has been shown.
   claim if @outcome is some(:found(ms)) { ms == @elapsed_ms and @blink_ms >= first_dusk_ms(@pace) }
 
 pub fn Hunt.new(town: Town, change: Change, pace: Pace) -> Hunt {
   claim result.elapsed_ms == 0 and result.misses == [] and result.outcome is none
-  claim result.glimpse() == :blank
+  claim result.glimpse() == :blank and result.pace == pace
 
   footprints = change.lanes().map(lane => town.footprint(lane))
   var targets = footprints.flat_map(lane => [lane.at(15, 50), lane.at(50, 50), lane.at(85, 50)])
@@ -93,7 +96,15 @@ pub fn Hunt.guess(edit self, point: Point) {
   }
 
   claim identical(self, Hunt { ..old self, misses: @misses, outcome: @outcome })
-  claim @misses == old @misses or @misses == old @misses + [point]
+  claim if @outcome == Outcome.gave_up { old @outcome == Outcome.gave_up }
+
+  // A wrong guess is always counted, unless it's near an earlier one.
+  spec is_new = every miss in old @misses { squared_distance(miss, point) >= 76 * 76 }
+  claim if old @takes_answers() and @outcome is not some(:found(_)) and is_new {
+    @misses == old @misses + [point]
+  } else {
+    @misses == old @misses
+  }
 
   if not @takes_answers() { return }
   if is_near_any(point, @targets) {
