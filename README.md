@@ -19,10 +19,31 @@ It's written in Stet, whose pages are experimental. It has only been tried in Ch
     stet test           # runs the tests, and with --scripts those in test/, which need Chromium
     stet release        # writes the site to site/dist, to be served at the top of a site
 
+## Open questions for the owner
+
+1. **Should the verdict say "you notice"?** A change that matters usually lies on the route, and the
+   other never does, so the game can't tell noticing meaning from looking, or guessing, along the
+   route. A simulated player who only clicked three corners of the route found 35% of the changes
+   that matter and none of the others, and after six evenings 64% of such players were told that they
+   notice meaning sooner. The page warns of this in small print. Pairs could also be matched for
+   distance from the route, but a closing that matters is always on it, so that would mean playing
+   mostly openings.
+2. **Should the verdict allow for being looked at after every evening?** Each look has a 5% chance of
+   luck. Of simulated players with no leaning, 13% had seen a verdict by their tenth evening, and 19%
+   by their thirtieth. A stricter test would take more evenings to say anything.
+3. **Is a guess too forgiving?** It counts within 7.5 m of the change, which suits a finger. In a third
+   of openings and closings, that takes in the middle of an adjoining lane that didn't change. Counting
+   only the nearest lane would be stricter, and harder on a phone.
+4. **Should an unfinished evening be kept?** It's dropped, after a question. A phone that discards the
+   tab asks nothing. Saving each round would let it be taken up again.
+
 ## Where the brief was silent
 
 - **What is "your way home"?** It's the shortest route, even if you traced a longer one. You're shown
   it before the hunt. So a change that doesn't matter may still lie on a detour that you took.
+- **How exact is "shortest"?** Each lane is rounded to a meter, so the way home has to lead every other
+  by 5 m, both by day and after a change that doesn't matter. In 2 of 40,000 evenings another way was
+  still shorter by the ruler, by under 20 cm.
 - **What is one passage shifting?** It leaves its lane, and runs along the other side of the same
   block. Its area is that of both places, and its distance from the center is their average.
 - **How equal is a pair?** Its changes are of one kind, in one town. Their areas are within 2%, and
@@ -31,12 +52,10 @@ It's written in Stet, whose pages are experimental. It has only been tried in Ch
   a late frame can't cut a blank to less than 150 ms. Below four, the clock slows down too.
 - **What about a miss?** It loses to any find, and counts as 60 s in an average.
 - **When is there a verdict?** When a sign test over all of your pairs gives a chance of luck of 5%
-  or less. That takes at least two evenings. It's worked out again after each, so someone who plays
-  for long enough may get one by luck. And a change that matters usually lies near the route, so the
-  game can't tell noticing meaning from looking along the route first.
-- **What's kept?** Finished evenings are, in this browser. One that's left or reloaded is dropped.
-  A link such as `/?evening=7` always gives the same six rounds, and only the first time that you
-  finish them counts.
+  or less. That takes at least two evenings, and it's worked out again after each.
+- **What's kept?** Finished evenings are, in this browser. One that's left or reloaded is dropped,
+  and you're asked first. A link such as `/?evening=7` always gives the same six rounds. Once you've
+  begun its first hunt, no other try at it counts, even if you never finish that one.
 
 ## The rules, and how they're checked
 
@@ -50,16 +69,16 @@ that panics or never ends, or of what a view draws.
 | The day's and the dusk's plans differ in exactly one passage. | That the maps are drawn from those plans, and differ in nothing else but their light. |
 | A lane joins two neighboring junctions, and its length is the distance between them on the map, to the nearest meter. Home can be reached by open lanes in both plans, and by no shorter way than the one that's found. All of that holds on the turned map too. | That the junctions, the routes and the meters on the page are those. |
 | A change matters exactly when the day's shortest route isn't a shortest route at dusk. One that doesn't matter never blocks that route, or changes the distance home. | What the page says about it. |
-| A pair has one change that matters and one that doesn't, matched as above. What's measured is the ground of just the lanes that differ. | That this ground is what changes on the screen, and that the change is plain to see. Areas are rounded down to a square decimeter before they're matched, and distances to a decimeter. |
-| In an evening, a change that matters moves the distance home by at least 5 m, and the other touches no junction of the day's route. Neither is on a lane that ends at the gate or at home. | That the search finds a pair at all. |
+| A pair has one change that matters and one that doesn't, matched as above. What's measured is the ground of just the lanes that differ. | That this ground is what changes on the screen, and that the change is plain to see. Areas are rounded down to a square decimeter before they're matched, and distances to a decimeter. Counted in pixels, 60 pairs differed by up to 3.6%. |
+| In an evening, a change that matters moves the distance home by at least 5 m, and the other touches no junction of the day's route. By day, and after that other change, any way that leaves out a lane of the route is at least 5 m longer. Neither change is on a lane that ends at the gate or at home. | That the search finds a pair at all. These are rounded meters, and that a ruler agrees is only tested. |
 | An evening has a pair of each kind, and plays each of their six changes once. A town's two rounds aren't in a row, face different ways, and still match as they're turned. | That either change comes first about as often, and that a number always gives the same rounds. |
 | A round's time is filed under the change that the round played, and alters no other time. | That the page hunts for that round's change, hands over that hunt's outcome, and shows each time on the right card. |
 | A traced walk never jumps, and uses only its town's open lanes. | That the pointer and the keys move it, and where they should. |
-| Day and dusk take turns, for equally long. However late a frame is, there's a blank of at least 150 ms between them. | That the hunt is given the frames' real times, and that the screen shows day alone, a flat blank and dusk alone. Pausing. |
-| No answer counts before dusk has come. After that, a guess is a find exactly when it's near one of the hunt's targets, and is timed by the clock. A hunt ends after a minute or three misses, and its outcome then stays. | That the targets cover the change, and not the lane across the block. That a wrong guess is counted, but only once in one place. |
+| Day and dusk take turns, for equally long. However late a frame is, there's a blank of at least 150 ms between them. | That the hunt is given the frames' real times, and that the screen shows day alone, a flat blank and dusk alone. Pausing, and that a held key can't make the map flash faster. |
+| No answer counts before dusk has come. After that, a guess is a find exactly when it's near one of the hunt's targets, and is timed by the clock. A wrong guess is a miss unless it's near an earlier one. A hunt runs out of time just at a minute, and out of guesses just at three misses, and its outcome then stays. | That the targets cover the change, and not the lane across the block. |
 | The quicker find wins its pair, a find beats a miss, and anything else is a tie. An average is the mean to a tenth of a second, with a miss as 60 s. | The headlines and sentences that are made from them. |
 | There's a verdict exactly when the sign test gives 5% or less, and it's for the side that won more pairs. A lead of under six pairs never gives one. | The percentage that's shown, which is worked out in floats. That the page tallies every saved pair. |
-| No evening is in the notebook twice, and adding one loses no other. Only finishing a round or forgetting writes to storage, and forgetting needs a yes. | That just finished evenings are saved, and that tabs share them. |
+| No evening is in the notebook twice, and adding one loses no other. Only noting an evening as seen, finishing a round or forgetting writes to storage, and forgetting needs a yes. | That just finished evenings are saved, that one that was seen before isn't, and that tabs share them. |
 
 Two things are checked at run time. A new town's squares have to be on the map and its lanes at least
 a meter long, or else it panics. A saved notebook that has an evening twice, or a time that's out of
@@ -76,8 +95,9 @@ The tests are of three sorts.
   markup with the dusk's in six evenings, and their pixels in two. It leaves the roofs on closed lanes
   to the pixels.
 
-Apart from those, and that each screen fits a phone, the colors and the layout were only checked by
-eye.
+Page tests also check, on nine sizes of screen, that the warning about flashing comes before Begin,
+and that a round's map and its way on are in view. Apart from that, the colors and the layout were only
+checked by eye.
 
 ## The code
 

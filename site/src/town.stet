@@ -121,6 +121,7 @@ pub fn Town.way_home(self, plan: Plan) -> List<Leg>? {
   routes.shortest(@open_legs(plan), @gate, @home)
 }
 
+// The best way round each lane of the route stands for all the ways that leave that lane out.
 pub fn Town.leads_clearly(self, plan: Plan, route: [Leg]) -> Bool {
   claim result == @has_no_rival(plan, route)
 
