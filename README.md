@@ -10,7 +10,8 @@ aim with the arrows and press Enter. Escape pauses.) Each town comes twice, turn
 with a change that alters the shortest way home, and once with a matched change that doesn't. The
 last screen compares your times, and adds them to those of your earlier evenings.
 
-The map flashes about once a second, or half as often at the gentle pace.
+The map flashes about once a second, or half as often at the gentle pace. All six hunts blink at the
+pace that you chose.
 
 It's written in Stet, whose pages are experimental. It has only been tried in Chromium.
 
@@ -18,24 +19,6 @@ It's written in Stet, whose pages are experimental. It has only been tried in Ch
     stet prove          # proves the claims
     stet test           # runs the tests, and with --scripts those in test/, which need Chromium
     stet release        # writes the site to site/dist, to be served at the top of a site
-
-## Open questions for the owner
-
-1. **Should the verdict say "you notice"?** A change that matters usually lies on the route, and the
-   other never does, so the game can't tell noticing meaning from looking, or guessing, along the
-   route. A simulated player who only clicked three corners of the route found 35% of the changes
-   that matter and none of the others, and after six evenings 64% of such players were told that they
-   notice meaning sooner. The page warns of this in small print. Pairs could also be matched for
-   distance from the route, but a closing that matters is always on it, so that would mean playing
-   mostly openings.
-2. **Should the verdict allow for being looked at after every evening?** Each look has a 5% chance of
-   luck. Of simulated players with no leaning, 13% had seen a verdict by their tenth evening, and 19%
-   by their thirtieth. A stricter test would take more evenings to say anything.
-3. **Is a guess too forgiving?** It counts within 7.5 m of the change, which suits a finger. In a third
-   of openings and closings, that takes in the middle of an adjoining lane that didn't change. Counting
-   only the nearest lane would be stricter, and harder on a phone.
-4. **Should an unfinished evening be kept?** It's dropped, after a question. A phone that discards the
-   tab asks nothing. Saving each round would let it be taken up again.
 
 ## Where the brief was silent
 
@@ -46,16 +29,28 @@ It's written in Stet, whose pages are experimental. It has only been tried in Ch
   still shorter by the ruler, by under 20 cm.
 - **What is one passage shifting?** It leaves its lane, and runs along the other side of the same
   block. Its area is that of both places, and its distance from the center is their average.
-- **How equal is a pair?** Its changes are of one kind, in one town. Their areas are within 2%, and
-  their distances from the center within 1 m, in a town that's about 180 m across.
+- **How equal is a pair?** Its changes are of one kind, in one town. Their areas are within 2%, as
+  measured on the ground and not in pixels, and their distances from the center within 1 m, in a town
+  that's about 180 m across.
 - **How short is the blank?** It's 250 ms. Below ten frames a second the blinking slows down, so that
   a late frame can't cut a blank to less than 150 ms. Below four, the clock slows down too.
 - **What about a miss?** It loses to any find, and counts as 60 s in an average.
-- **When is there a verdict?** When a sign test over all of your pairs gives a chance of luck of 5%
-  or less. That takes at least two evenings, and it's worked out again after each.
+- **How near must a guess be?** Within 7.5 m of the change, which suits a finger. That can take in the
+  middle of an adjoining lane that didn't change.
+- **When is there a verdict?** When a sign test over all of your pairs gives a chance of luck of 1%
+  or less, and just then the chance reads "under 1%". That takes at least eight pairs with a winner.
+  It's so strict because it's worked out again after every evening: with no ties, 4.5% of players who
+  have no leaning get a verdict by their thirtieth. Luck goes on adding up after thirty evenings, to
+  7.4% by the hundredth.
+- **What does a verdict say?** Which sort of change you find sooner, and not what you notice. A change
+  that matters usually lies on your way, so the rounds can't tell noticing it from searching there
+  first, and a verdict for those changes says so.
 - **What's kept?** Finished evenings are, in this browser. One that's left or reloaded is dropped,
   and you're asked first. A link such as `/?evening=7` always gives the same six rounds. Once you've
   begun its first hunt, no other try at it counts, even if you never finish that one.
+- **What if the saved evenings can't be read?** The first screen says so, and offers to forget them.
+  Finishing an evening starts a new notebook.
+- **What does forgetting leave?** Nothing of any evening, readable or not.
 
 ## The rules, and how they're checked
 
