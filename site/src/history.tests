@@ -139,6 +139,41 @@ test "forgetting asks first, and lasts" {
   expect tab.count(css(".history")) == 0
 }
 
+const cut_short = `{"entries":[{"number":1,`
+
+fn forget(tab: BrowserTab) {
+  tab.click("Forget my evenings")
+  tab.click("Forget them")
+}
+
+// Each key that holds anything but an empty list of evenings, with its text.
+fn left_in_storage(tab: BrowserTab) -> List<Text> {
+  test_tabs.TabStorageArea.all.flat_map(area => {
+    tab.stored_keys(area).filter_map(key => {
+      text = try tab.stored(area, key)
+      if text is `{"entries":[]}` | `{"numbers":[]}` { none } else { "{area.name} {key}: {text}" }
+    })
+  })
+}
+
+fn saved_entries(tab: BrowserTab) -> List<Entry> {
+  text = tab.stored(:local, "notebook") else panic("there's no notebook")
+  json.decode<Notebook>(text).entries
+}
+
+test "an evening after an unreadable notebook starts a new one, and forgetting leaves neither" {
+  set_time_limit(120s)
+  tab = open_tab("/?evening=7")
+  tab.store(:local, "notebook", cut_short)
+  tab.reload()
+  tab.click("Begin the evening")
+  play_evening(tab, [none, none, none, none, none, none])
+  expect saved_entries(tab).map(entry => entry.number) == [7]
+  tab.click("Every pair that you've played")
+  forget(tab)
+  expect left_in_storage(tab) == []
+}
+
 test "a notebook that can't be read is treated as empty" {
   tab = open_tab("/")
   tab.store(:local, "notebook", `{"entries":[{"number":1,"scores":[{"kind":"closed","idle":-4}]}]}`)
