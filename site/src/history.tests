@@ -174,6 +174,26 @@ test "an evening after an unreadable notebook starts a new one, and forgetting l
   expect left_in_storage(tab) == []
 }
 
+test "whatever was saved, and even if the storage is full, forgetting leaves no evening in it" {
+  set_time_limit(120s)
+  tab = open_tab("/?evening=7")
+  tab.set_frame_rate(10)
+
+  // Each text is sound, or cut short, or has a field that only a later version would know.
+  ending = each("}", "", `,"later":true}`)
+  tab.store(:local, "notebook", `{"entries":[{"number":1,"scores":[{"kind":"closed"}]}]` + ending)
+  tab.store(:local, "seen", `{"numbers":[1]` + ending)
+  tab.store(:local, "notebooks", "another page's")
+  tab.set_storage_full(each(false, true))
+  tab.click("Begin the evening")
+  play_evening(tab, [none, none, none, none, none, none])
+  tab.click("Every pair that you've played")
+  forget(tab)
+  expect tab.count(css(".history")) == 0 and tab.stored(:local, "notebooks") == "another page's"
+  tab.store(:local, "notebooks", none)
+  expect left_in_storage(tab) == []
+}
+
 test "a notebook that can't be read is treated as empty" {
   tab = open_tab("/")
   tab.store(:local, "notebook", `{"entries":[{"number":1,"scores":[{"kind":"closed","idle":-4}]}]}`)
