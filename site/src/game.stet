@@ -105,6 +105,13 @@ pub fn note_evening_as_seen() {
 }
 
 pub fn forget_evenings() {
+  // A slot keeps copies of text that it couldn't wholly read, under keys such as "notebook.unread".
+  // Removing comes first, since it works even when the storage is full.
+  for key in Storage.keys(:local) {
+    if key.cut('.').0 is "notebook" | "seen" { _ = Storage.set(:local, key, none) }
+  }
+
+  // This also drops what a slot holds but couldn't save.
   @saved.set(Notebook())
   @seen.set(Seen {})
 }
