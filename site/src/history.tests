@@ -140,6 +140,7 @@ test "forgetting asks first, and lasts" {
 }
 
 const cut_short = `{"entries":[{"number":1,`
+const unread_notice = "Your saved evenings couldn't be read, so they aren't counted."
 
 fn forget(tab: BrowserTab) {
   tab.click("Forget my evenings")
@@ -159,6 +160,21 @@ fn left_in_storage(tab: BrowserTab) -> List<Text> {
 fn saved_entries(tab: BrowserTab) -> List<Entry> {
   text = tab.stored(:local, "notebook") else panic("there's no notebook")
   json.decode<Notebook>(text).entries
+}
+
+test "the first screen says that a notebook couldn't be read, and offers to forget it" {
+  tab = open_tab("/")
+  tab.store(:local, "notebook", cut_short)
+  tab.reload()
+  expect tab.is_visible(unread_notice)
+  tab.click("Forget my evenings")
+  expect tab.is_visible("Forget all of your evenings?")
+  tab.click("Cancel")
+  expect tab.is_visible(unread_notice) and tab.stored(:local, "notebook") == cut_short
+  forget(tab)
+  expect not tab.is_visible(unread_notice)
+  tab.reload()
+  expect not tab.is_visible(unread_notice) and left_in_storage(tab) == []
 }
 
 test "an evening after an unreadable notebook starts a new one, and forgetting leaves neither" {
