@@ -177,6 +177,54 @@ test "the first screen says that a notebook couldn't be read, and offers to forg
   expect not tab.is_visible(unread_notice) and left_in_storage(tab) == []
 }
 
+test "whatever is saved, the first screen either counts its evenings or says that it couldn't" {
+  set_time_limit(120s)
+  sound =
+    `{"entries":[{"number":1,"scores":[{"kind":"closed","idle":40}]},{"number":2,"scores":[]}]}`
+  cuts = List.filled_by(sound.size / 10, i => Text(sound.first_bytes(10 * i)))
+  slips = [("40", "601"), ("closed", "moved"), (":2", ":1"), (":2", ":-2"), ("entries", "pages")]
+  text =
+    each([Text(sound), "null", "[]"] + cuts + slips.map(((was, now)) => sound.replace(was, now)))
+  tab = open_tab("/")
+  expect not tab.is_visible(unread_notice)
+  tab.store(:local, "notebook", text)
+  if each(false, true) { tab.reload() }
+  expect tab.is_visible(unread_notice) == (text != sound)
+  expect beads(tab) == if text == sound { [0, 1, 0] } else { [0, 0, 0] }
+  expect tab.stored(:local, "notebook") == text
+}
+
+test "whenever the notebook is damaged, the player is told once that a new one takes its place" {
+  set_time_limit(120s)
+  tab = open_tab("/?evening=7")
+  tab.set_frame_rate(10)
+  save_evenings(tab, [[(10, 20)]])
+  moment = each("first screen", "first round", "last round")
+  if moment == "first screen" { tab.store(:local, "notebook", cut_short) }
+  expect tab.is_visible(unread_notice) == (moment == "first screen")
+  tab.click("Begin the evening")
+  if moment == "first round" { tab.store(:local, "notebook", cut_short) }
+  play_evening(tab, [none, none, none, none, none])
+
+  // The evening ends before the page has heard of this.
+  if moment == "last round" { tab.store(:local, "notebook", cut_short, is_heard: false) }
+  player.play_round(tab, 5, none)
+  expect tab.is_visible(unread_notice) == (moment != "first screen") and beads(tab) == [0, 0, 3]
+  tab.click("Back to the start")
+  expect not tab.is_visible(unread_notice)
+}
+
+test "Play another evening skips the first screen, so the last one tells of damage too" {
+  set_time_limit(120s)
+  tab = start()
+  tab.set_frame_rate(10)
+  play_evening(tab, [none, none, none, none, none, none])
+  tab.store(:local, "notebook", cut_short)
+  expect tab.is_visible(unread_notice)
+  forget(tab)
+  expect not tab.is_visible(unread_notice) and left_in_storage(tab) == []
+}
+
 test "an evening after an unreadable notebook starts a new one, and forgetting leaves neither" {
   set_time_limit(120s)
   tab = open_tab("/?evening=7")
