@@ -49,7 +49,8 @@ It's written in Stet, whose pages are experimental. It has only been tried in Ch
   and you're asked first. A link such as `/?evening=7` always gives the same six rounds. Once you've
   begun its first hunt, no other try at it counts, even if you never finish that one.
 - **What if the saved evenings can't be read?** The first screen says so, and offers to forget them.
-  Finishing an evening starts a new notebook.
+  Finishing an evening starts a new notebook, which gets back any evenings that the tab had read before
+  the damage. If the damage came after that evening began, its last screen says so.
 - **What does forgetting leave?** Nothing of any evening, readable or not.
 
 ## The rules, and how they're checked

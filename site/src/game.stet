@@ -25,7 +25,16 @@ pub var evening = Evening(linked_number() else any_number())
 var has_begun = false
 
 live saved = storage.slot("notebook", Notebook())
-pub live notebook = @saved.value
+pub live is_notebook_unreadable = @saved.is_unreadable
+
+// If the text is damaged while the page is open, the slot holds on to what it last read, and saves
+// that again with the next evening. Until then, those evenings aren't counted.
+pub live notebook = if @is_notebook_unreadable { Notebook() } else { @saved.value }
+
+// Finishing an evening replaces a notebook that can't be read. If the player wasn't told of it
+// before the evening, they have to be told after.
+var was_told_unreadable = false
+pub var has_untold_loss = false
 
 // This is saved as a hunt begins, which is no time for a notice that the storage is full.
 live seen = storage.slot("seen", Seen {}, shows_notice: false)
@@ -67,6 +76,7 @@ pub fn set_pace(pace: Pace) {
 
 pub fn begin_evening() {
   @has_begun = true
+  @was_told_unreadable = @is_notebook_unreadable
   begin_round()
 }
 
@@ -74,6 +84,7 @@ pub fn begin_evening() {
 pub fn leave_evening() {
   @evening = Evening(any_number())
   @has_begun = false
+  @has_untold_loss = false
   router.replace("/")
 }
 
@@ -94,6 +105,8 @@ pub fn finish_round() {
   @evening.finish_round(@hunt?.outcome else return)
   begin_round()
   if @evening.is_over() and not @is_replay {
+    @saved.read_again()
+    @has_untold_loss = @is_notebook_unreadable and not @was_told_unreadable
     entry = Entry { number: @evening.number, scores: @evening.scores }
     @is_replay = not @saved.change(it => it.add(entry))
   }
@@ -114,6 +127,7 @@ pub fn forget_evenings() {
   // This also drops what a slot holds but couldn't save.
   @saved.set(Notebook())
   @seen.set(Seen {})
+  @has_untold_loss = false
 }
 
 pub fn tap_toward(point: Point) {

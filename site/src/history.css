@@ -1,6 +1,9 @@
 .history { display: grid; grid-column: 1 / -1; grid-template-columns: minmax(0, 1fr); gap: 0.9rem; padding-bottom: 3rem; }
 .verdict { margin: 0; font: italic 1.35rem var(--font-heading); }
 
+.unread { grid-column: 1 / -1; justify-content: space-between; padding: 0.6rem 1rem; border: 1px solid var(--lamp); border-radius: 10px; }
+.unread p { margin: 0; }
+
 .beads { display: grid; gap: 0.4rem; margin: 0; padding: 0; list-style: none; }
 .beads li { display: flex; flex-wrap: wrap; gap: 0.1rem 1rem; margin: 0; }
 .beads li > :first-child { flex: 0 0 17.5rem; }

@@ -26,9 +26,22 @@ pub view History() {
       <details on.toggle={@has_opened = true}>
         <summary>"Every pair that you've played"</summary>
         if @has_opened { <PairTable/> }
-        <button class="small" on.click={ask_to_forget()}>"Forget my evenings"</button>
+        <ForgetButton/>
       </details>
     </section>
+  }
+}
+
+pub view UnreadNotice() {
+  if game.is_notebook_unreadable {
+    <div class="unread row">
+      <p role="alert">"Your saved evenings couldn't be read, so they aren't counted."</p>
+      <ForgetButton/>
+    </div>
+  } else if game.has_untold_loss {
+    <div class="unread">
+      <p role="alert">"Your saved evenings couldn't be read, so some may no longer be counted."</p>
+    </div>
   }
 }
 
@@ -86,6 +99,10 @@ view PairTable() {
       }
     }
   </data_table.Table>
+}
+
+view ForgetButton() {
+  <button class="small" on.click={ask_to_forget()}>"Forget my evenings"</button>
 }
 
 action ask_to_forget() {

@@ -177,6 +177,15 @@ test "the first screen says that a notebook couldn't be read, and offers to forg
   expect not tab.is_visible(unread_notice) and left_in_storage(tab) == []
 }
 
+test "the word about an unreadable notebook is in view without scrolling" {
+  (width, height) = each((375, 553), (568, 270), (1366, 650))
+  tab = open_tab("/")
+  tab.resize(width, height)
+  tab.store(:local, "notebook", cut_short)
+  box = tab.bounding_box(css(".unread"))
+  expect 0.0 <= box.y <= F64(height) - box.height and not tab.overflows_horizontally(css("html"))
+}
+
 test "whatever is saved, the first screen either counts its evenings or says that it couldn't" {
   set_time_limit(120s)
   sound =
@@ -194,14 +203,16 @@ test "whatever is saved, the first screen either counts its evenings or says tha
   expect tab.stored(:local, "notebook") == text
 }
 
-test "whenever the notebook is damaged, the player is told once that a new one takes its place" {
+test "whenever the notebook is damaged, the player is told once, before the evening or after it" {
   set_time_limit(120s)
   tab = open_tab("/?evening=7")
   tab.set_frame_rate(10)
-  save_evenings(tab, [[(10, 20)]])
+  had_read_one = each(false, true)
+  if had_read_one { save_evenings(tab, [[(10, 20)]]) }
   moment = each("first screen", "first round", "last round")
   if moment == "first screen" { tab.store(:local, "notebook", cut_short) }
   expect tab.is_visible(unread_notice) == (moment == "first screen")
+  expect tab.count(css(".history")) == if had_read_one and moment != "first screen" { 1 } else { 0 }
   tab.click("Begin the evening")
   if moment == "first round" { tab.store(:local, "notebook", cut_short) }
   play_evening(tab, [none, none, none, none, none])
@@ -209,9 +220,11 @@ test "whenever the notebook is damaged, the player is told once that a new one t
   // The evening ends before the page has heard of this.
   if moment == "last round" { tab.store(:local, "notebook", cut_short, is_heard: false) }
   player.play_round(tab, 5, none)
-  expect tab.is_visible(unread_notice) == (moment != "first screen") and beads(tab) == [0, 0, 3]
+  expect tab.is_visible("Your saved evenings couldn't be read, so some may no longer be counted.")
+    == (moment != "first screen")
+  expect beads(tab) == [if had_read_one { 1 } else { 0 }, 0, 3]
   tab.click("Back to the start")
-  expect not tab.is_visible(unread_notice)
+  expect tab.count(css(".unread")) == 0
 }
 
 test "Play another evening skips the first screen, so the last one tells of damage too" {
@@ -251,9 +264,10 @@ test "whatever was saved, and even if the storage is full, forgetting leaves no 
   tab.set_storage_full(each(false, true))
   tab.click("Begin the evening")
   play_evening(tab, [none, none, none, none, none, none])
-  tab.click("Every pair that you've played")
+  if not tab.is_visible(unread_notice) { tab.click("Every pair that you've played") }
   forget(tab)
-  expect tab.count(css(".history")) == 0 and tab.stored(:local, "notebooks") == "another page's"
+  expect tab.count(css(".history, .unread")) == 0
+  expect tab.stored(:local, "notebooks") == "another page's"
   tab.store(:local, "notebooks", none)
   expect left_in_storage(tab) == []
 }

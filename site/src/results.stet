@@ -3,7 +3,7 @@ import browser
 import icons { Icon }
 import widgets/toasts
 import ./game
-import ./history { History }
+import ./history { History, UnreadNotice }
 import ./pair_card { PairCard }
 import ./score { Tally, Tenths, average, limit_tenths }
 import ./wording
@@ -11,6 +11,7 @@ import ./wording
 live scores = game.evening.scores
 
 pub view Results() {
+  <UnreadNotice/>
   <Summary/>
   <Pairs/>
   <History/>

@@ -4,7 +4,7 @@ import ./blink { Pace }
 import ./board { Sheet }
 import ./founding
 import ./game
-import ./history { History }
+import ./history { History, UnreadNotice }
 import ./marks { Home, RouteLine, Walker }
 import ./picture { Quarter }
 import ./scenery { Scenery }
@@ -16,6 +16,7 @@ fn poster_town() -> Town {
 }
 
 pub view Welcome() {
+  <UnreadNotice/>
   <Poster town={poster_town()}/>
   <section class="panel">
     <h2>"One alley moves " <em>"while you blink."</em></h2>
