@@ -31,7 +31,7 @@ test "a finished evening is kept, beside one that another tab finished meanwhile
     == ["Quicker when it altered your way: 4", "Quicker when it didn't: 1", "Tied: 1"]
   expect tab.texts(css(".verdict")) == ["It's too early to say."]
   expect tab.is_visible(
-    "That's over 2 evenings. It takes at least 1 more pair to tell a leaning from luck."
+    "That's over 2 evenings. It takes at least 3 more pairs to tell a leaning from luck."
   )
 }
 
@@ -98,21 +98,66 @@ test "forgetting also forgets which evenings have been seen" {
   expect beads(tab) == [0, 0, 3]
 }
 
-test "the verdict follows the pairs, and says how likely luck is" {
+// Saves pairs that add up to this tally, three to an evening. Some are won against a miss.
+fn save_tally(tab: BrowserTab, meaningful: Size, idle: Size, ties: Size = 0) {
+  var pairs = List<(Int?, Int?)>()
+  for i in 0..meaningful {
+    pairs.push((10, if i == 2 { none } else { 20 }))
+  }
+
+  for i in 0..idle {
+    pairs.push((if i == 2 { none } else { 20 }, 10))
+  }
+
+  for _ in 0..ties { pairs.push((30, 30)) }
+  save_evenings(tab, pairs.chunks(3).map(three => three.map(pair => pair)))
+}
+
+fn evidence(tab: BrowserTab) -> Text {
+  tab.texts(css(".beads + p"))[0].cut_text(". ").1 else panic("there's no second sentence")
+}
+
+test "it's too early until eight pairs have a winner" {
   tab = open_tab("/")
-  wins: List<(Int?, Int?)> = [(10, 20), (10, 20), (10, 20)]
-  losses: List<(Int?, Int?)> = [(20, 10), (20, 10), (none, 10)]
-  save_evenings(tab, [wins, wins])
-  expect tab.is_visible("You notice a change sooner when it alters your way home.")
-  expect tab.has_text(css(".history"), "at least this uneven 3% of the time")
-  save_evenings(tab, [wins, wins, losses])
-  expect tab.is_visible("So far, any difference could be luck.")
-  expect tab.has_text(css(".history"), "at least this uneven 51% of the time")
-  save_evenings(tab, [losses, losses, losses])
-  expect tab.is_visible("You notice a change sooner when it leaves your way home alone.")
-  expect tab.has_text(css(".history"), "at least this uneven under 1% of the time")
-  save_evenings(tab, [wins, losses])
-  expect tab.has_text(css(".history"), "The split is dead even.")
+  for (meaningful, idle, ties, needed) in [
+    (6, 0, 0, "2 more pairs"), (7, 0, 2, "1 more pair"), (3, 3, 0, "2 more pairs"),
+    (0, 0, 9, "8 more pairs"),
+  ] {
+    save_tally(tab, meaningful, idle, ties: ties)
+    expect tab.texts(css(".verdict")) == ["It's too early to say."]
+    expect evidence(tab) == "It takes at least {needed} to tell a leaning from luck."
+  }
+}
+
+test "a verdict is for the side that won more pairs, and its chance is under 1%" {
+  tab = open_tab("/")
+  for (more, fewer) in [(8, 0), (9, 0), (11, 1), (13, 2)] {
+    save_tally(tab, more, fewer)
+    expect tab.texts(css(".verdict"))
+      == ["You notice a change sooner when it alters your way home."]
+    expect evidence(tab) == "Luck alone gives a split at least this uneven under 1% of the time."
+    save_tally(tab, fewer, more)
+    expect tab.texts(css(".verdict"))
+      == ["You notice a change sooner when it leaves your way home alone."]
+    expect evidence(tab) == "Luck alone gives a split at least this uneven under 1% of the time."
+  }
+}
+
+test "a difference that could be luck says how likely that is, and what it takes to call it" {
+  tab = open_tab("/")
+  the_bar = "Since this is worked out after every evening, it takes under 1% to call it."
+  for (meaningful, idle, percent) in [
+    (8, 1, 4), (10, 1, 1), (12, 2, 1), (1, 10, 1), (6, 3, 51), (5, 4, 100),
+  ] {
+    save_tally(tab, meaningful, idle)
+    expect tab.texts(css(".verdict")) == ["So far, any difference could be luck."]
+    expect evidence(tab)
+      == "Luck alone gives a split at least this uneven {percent}% of the time. {the_bar}"
+  }
+
+  save_tally(tab, 4, 4)
+  expect tab.texts(css(".verdict")) == ["So far, any difference could be luck."]
+  expect evidence(tab) == "The split is dead even. {the_bar}"
 }
 
 test "the table lists every pair, and sorts a miss last" {

@@ -21,9 +21,9 @@ pub spec fn at_most(tosses: Int, heads: Int) -> Int {
 }
 
 // Whether luck gives a split at least as uneven as `a` to `b`, in either direction, no more than
-// one time in twenty.
+// one time in a hundred.
 pub spec fn is_rare(a: Int, b: Int) -> Bool {
-  20 * 2 * at_most(a + b, min(a, b)) <= power(2, a + b)
+  100 * 2 * at_most(a + b, min(a, b)) <= power(2, a + b)
 }
 
 pub fn is_beyond_luck(a: Size, b: Size) -> Bool {
@@ -45,7 +45,7 @@ pub fn is_beyond_luck(a: Size, b: Size) -> Bool {
     spec scale = scale * (heads + 1)
   }
 
-  as_uneven.mul_int(40).compare(outcomes) <= 0
+  as_uneven.mul_int(200).compare(outcomes) <= 0
 }
 
 // The chance itself, which is only shown. Working in logarithms keeps a long history from
@@ -74,7 +74,7 @@ proof fn along_a_row(tosses: Int, heads: Int) {
 
 pub proof fn a_narrow_lead_is_never_rare(a: Int, b: Int) {
   require a >= 0 and b >= 0
-  claim if (a - b).abs() < 6 { not is_rare(a, b) }
+  claim if (a - b).abs() < 8 { not is_rare(a, b) }
   decreases a + b
 
   // One more win for each side only makes the same lead likelier.

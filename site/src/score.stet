@@ -82,22 +82,22 @@ pub fn Tally.of(scores: [Score]) -> Tally {
 // How often luck would give a split at least this uneven. The sign test leaves ties out.
 pub fn Tally.chance_of_luck(self) -> F64 { luck.chance(@meaningful, @idle) }
 
-// With fewer pairs than this, even a clean sweep happens by luck more than one time in twenty.
-pub const fewest_to_tell = 6
+// With fewer pairs than this, even a clean sweep happens by luck more than one time in a hundred.
+pub const fewest_to_tell = 8
 
 pub type Verdict = too_early | unclear | meaning_helps | meaning_hinders
 
 pub fn Tally.verdict(self) -> Verdict {
   claim (result == :meaning_helps) == (@meaningful > @idle and is_rare(@meaningful, @idle))
   claim (result == :meaning_hinders) == (@idle > @meaningful and is_rare(@meaningful, @idle))
-  claim (result == :too_early) == (@meaningful + @idle < 6)
+  claim (result == :too_early) == (@meaningful + @idle < 8)
 
   // Nobody is told that they have a leaning on the strength of a few pairs, or against the count.
-  claim if result == :meaning_helps { @meaningful > @idle and @meaningful + @idle >= 6 }
-  claim if result == :meaning_hinders { @idle > @meaningful and @meaningful + @idle >= 6 }
+  claim if result == :meaning_helps { @meaningful > @idle and @meaningful + @idle >= 8 }
+  claim if result == :meaning_hinders { @idle > @meaningful and @meaningful + @idle >= 8 }
 
-  // Nor on a narrow lead, such as 4 to 3, however many pairs they've played.
-  claim if (@meaningful - @idle).abs() < 6 { result is :too_early | :unclear }
+  // Nor on a narrow lead, such as 8 to 1, however many pairs they've played.
+  claim if (@meaningful - @idle).abs() < 8 { result is :too_early | :unclear }
 
   proof luck.a_narrow_lead_is_never_rare(@meaningful, @idle)
   if @meaningful + @idle < fewest_to_tell { return :too_early }

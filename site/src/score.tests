@@ -20,15 +20,15 @@ test "the chance of luck is the sign test's" {
   expect split(1000, 1100).chance_of_luck().is_near(0.0307, 0.0001)
 }
 
-test "a verdict needs a split that luck would give under one time in twenty" {
-  expect split(5, 0).verdict() == :too_early
-  expect split(6, 0).verdict() == :meaning_helps and split(0, 6).verdict() == :meaning_hinders
-  expect split(7, 1).verdict() == :unclear and split(8, 1).verdict() == :meaning_helps
+test "a verdict needs a split that luck would give under one time in a hundred" {
+  expect split(7, 0).verdict() == :too_early
+  expect split(8, 0).verdict() == :meaning_helps and split(0, 8).verdict() == :meaning_hinders
+  expect split(10, 1).verdict() == :unclear and split(11, 1).verdict() == :meaning_helps
 }
 
 test "a narrow lead gives no verdict, and a long history turns on a single pair" {
-  expect split(4, 3).verdict() == :unclear and split(3, 4).verdict() == :unclear
-  expect split(60, 40).verdict() == :unclear and split(61, 39).verdict() == :meaning_helps
+  expect split(5, 4).verdict() == :unclear and split(4, 5).verdict() == :unclear
+  expect split(63, 37).verdict() == :unclear and split(64, 36).verdict() == :meaning_helps
 }
 
 test "the chance of luck is what trying every run of tosses gives" {
@@ -46,8 +46,30 @@ test "the chance that's shown agrees with the verdict" {
   for meaningful in 0..=60 {
     for idle in 0..=60 {
       tally = split(meaningful, idle)
-      expect (tally.chance_of_luck() <= 0.05)
+      expect (tally.chance_of_luck() <= 0.01)
         == (tally.verdict() is :meaning_helps | :meaning_hinders)
     }
   }
+}
+
+test "with no leaning and no ties, 4.5% of players get a verdict in thirty evenings, and more later" {
+  // The share of players who have had no verdict yet, by how many pairs one side has won.
+  var waiting: List<F64> = [1.0], ever_told = List<F64>()
+  for pairs in 1..=300 {
+    waiting = List.filled_by(pairs + 1, wins => {
+      ((waiting.get(wins - 1) else 0.0) + (waiting.get(wins) else 0.0)) / 2.0
+    })
+
+    if pairs % 3 != 0 { continue }
+    for wins in 0..=pairs {
+      if waiting[wins] == 0.0 { continue }
+      if split(wins, pairs - wins).verdict() is :meaning_helps | :meaning_hinders {
+        waiting[wins] = 0.0
+      }
+    }
+
+    ever_told.push(1.0 - waiting.sum())
+  }
+
+  expect ever_told[29].is_near(0.045, 0.0005) and ever_told[99].is_near(0.074, 0.0005)
 }

@@ -80,14 +80,21 @@ pub fn verdict(tally: Tally) -> Str {
 }
 
 pub fn evidence(tally: Tally) -> Text {
-  needed = fewest_to_tell - tally.meaningful - tally.idle
-  if needed > 0 {
-    return "It takes at least {needed.with_noun("more pair", "more pairs")} to tell a leaning from luck."
+  match tally.verdict() {
+    :too_early => {
+      needed = fewest_to_tell - tally.meaningful - tally.idle
+      "It takes at least {needed.with_noun("more pair", "more pairs")} to tell a leaning from luck."
+    }
+    :unclear => {
+      percent = (100.0 * tally.chance_of_luck()).round().to_int_clamped()
+      odds = if tally.meaningful == tally.idle { "The split is dead even." } else { luck_gives("{percent}%") }
+      "{odds} Since this is worked out after every evening, it takes under 1% to call it."
+    }
+    :meaning_helps | :meaning_hinders => luck_gives("under 1%")
   }
+}
 
-  if tally.meaningful == tally.idle { return "The split is dead even." }
-  percent = (100.0 * tally.chance_of_luck()).round().to_int_clamped()
-  often = if percent == 0 { "under 1%" } else { "{percent}%" }
+fn luck_gives(often: Str) -> Text {
   "Luck alone gives a split at least this uneven {often} of the time."
 }
 
