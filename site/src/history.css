@@ -1,5 +1,6 @@
 .history { display: grid; grid-column: 1 / -1; grid-template-columns: minmax(0, 1fr); gap: 0.9rem; padding-bottom: 3rem; }
 .verdict { margin: 0; font: italic 1.35rem var(--font-heading); }
+.caveat { max-width: 44rem; margin: 0; }
 
 .unread { grid-column: 1 / -1; justify-content: space-between; padding: 0.6rem 1rem; border: 1px solid var(--lamp); border-radius: 10px; }
 .unread p { margin: 0; }

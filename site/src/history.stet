@@ -17,6 +17,12 @@ pub view History() {
     <section class="history">
       <h2 class="chapter">"Meaning, or mere size?"</h2>
       <p class="verdict">{wording.verdict(@tally)}</p>
+      if @tally.verdict() == :meaning_helps {
+        <p class="caveat">
+          "That may be because it matters, or because you search along your way first. "
+          "These rounds can't tell which."
+        </p>
+      }
       <Beads/>
       <p class="lead">"That's over {@evenings}. {wording.evidence(@tally)}"</p>
       <p class="hint lead">

@@ -133,13 +133,26 @@ test "a verdict is for the side that won more pairs, and its chance is under 1%"
   tab = open_tab("/")
   for (more, fewer) in [(8, 0), (9, 0), (11, 1), (13, 2)] {
     save_tally(tab, more, fewer)
-    expect tab.texts(css(".verdict"))
-      == ["You notice a change sooner when it alters your way home."]
+    expect tab.texts(css(".verdict")) == ["You find a change sooner when it alters your way home."]
     expect evidence(tab) == "Luck alone gives a split at least this uneven under 1% of the time."
     save_tally(tab, fewer, more)
     expect tab.texts(css(".verdict"))
-      == ["You notice a change sooner when it leaves your way home alone."]
+      == ["You find a change sooner when it leaves your way home alone."]
     expect evidence(tab) == "Luck alone gives a split at least this uneven under 1% of the time."
+  }
+}
+
+test "only a verdict for the changes that alter the way is followed by what else could explain it" {
+  tab = open_tab("/")
+  caveat = "That may be because it matters, or because you search along your way first. These rounds can't tell which."
+  for (meaningful, idle) in [(8, 0), (11, 1), (13, 2)] {
+    save_tally(tab, meaningful, idle)
+    expect tab.texts(css(".verdict + p")) == [caveat]
+  }
+
+  for (meaningful, idle) in [(0, 8), (7, 0), (10, 1)] {
+    save_tally(tab, meaningful, idle)
+    expect not tab.is_visible(caveat)
   }
 }
 

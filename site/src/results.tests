@@ -10,7 +10,7 @@ test "the summary compares the changes that mattered with those that didn't" {
 
   // The second, third and fifth rounds matter. Their twins are the fourth, sixth and first.
   play_evening(tab, [9, 2, 8, none, 4, 3])
-  expect tab.texts(css(".summary h2")) == ["Tonight, meaning caught your eye."]
+  expect tab.texts(css(".summary h2")) == ["Tonight, you were quicker when it altered your way."]
   expect tab.texts(css(".summary .story")) == [
     "You were quicker on the change that altered your way in 2 of 3 pairs, and on the other change in 1.",
   ]
@@ -22,12 +22,22 @@ test "the summary compares the changes that mattered with those that didn't" {
   expect tab.is_visible("Round 1 of 6") and tab.is_visible("Find your way home")
 }
 
-test "an evening in which nothing was found is a draw" {
+test "an evening in which one side won every pair is headed by that side" {
+  set_time_limit(120s)
+  tab = start()
+  play_evening(tab, [5, 3, 8, none, 4, 12])
+  expect tab.texts(css(".summary h2")) == ["Tonight, you were quicker when it altered your way."]
+}
+
+test "an evening in which nothing was found says so, and is saved as three ties" {
   set_time_limit(120s)
   tab = start()
   play_evening(tab, [none, none, none, none, none, none])
-  expect tab.texts(css(".summary h2")) == ["Tonight, it was a draw."]
+  expect tab.texts(css(".summary h2")) == ["Tonight, every change slipped past you."]
   expect tab.has_text(css(".summary .story"), "That leaves 3 tied.")
+  tab.reload()
+  expect tab.texts(css(".beads li"))
+    == ["Quicker when it altered your way: 0", "Quicker when it didn't: 0", "Tied: 3"]
 }
 
 test "each pair's card has its own times, bars and measurements" {

@@ -51,15 +51,19 @@ pub fn effect_in_brief(trial: Trial) -> Text {
 // The averages are shown beside this, so it only picks a side if they agree with the count of
 // pairs.
 pub fn evening_headline(scores: [Score]) -> Str {
+  if scores.all(it => it.meaningful is none and it.idle is none) {
+    return "Tonight, every change slipped past you."
+  }
+
   tally = Tally.of(scores)
   lead = tally.meaningful - tally.idle
   head_start = average(scores.map(it => it.idle)) - average(scores.map(it => it.meaningful))
   if lead == 0 { return "Tonight, it was a draw." }
   if lead.sign() != head_start.sign() { return "Tonight, the signs were mixed." }
   if lead > 0 {
-    "Tonight, meaning caught your eye."
+    "Tonight, you were quicker when it altered your way."
   } else {
-    "Tonight, meaning gave you no head start."
+    "Tonight, you were quicker when it didn't alter your way."
   }
 }
 
@@ -74,8 +78,8 @@ pub fn verdict(tally: Tally) -> Str {
   match tally.verdict() {
     :too_early => "It's too early to say."
     :unclear => "So far, any difference could be luck."
-    :meaning_helps => "You notice a change sooner when it alters your way home."
-    :meaning_hinders => "You notice a change sooner when it leaves your way home alone."
+    :meaning_helps => "You find a change sooner when it alters your way home."
+    :meaning_hinders => "You find a change sooner when it leaves your way home alone."
   }
 }
 
@@ -87,7 +91,12 @@ pub fn evidence(tally: Tally) -> Text {
     }
     :unclear => {
       percent = (100.0 * tally.chance_of_luck()).round().to_int_clamped()
-      odds = if tally.meaningful == tally.idle { "The split is dead even." } else { luck_gives("{percent}%") }
+      odds = if tally.meaningful == tally.idle {
+        "The split is dead even."
+      } else {
+        luck_gives("{percent}%")
+      }
+
       "{odds} Since this is worked out after every evening, it takes under 1% to call it."
     }
     :meaning_helps | :meaning_hinders => luck_gives("under 1%")
@@ -106,6 +115,17 @@ test "the evening's headline doesn't contradict its averages" {
     Score { kind: :opened, meaningful: 20, idle: 10 },
   )
   never_saw_the_idle_one = Score { kind: :closed, meaningful: 70 }
-  expect evening_headline([lost, lost, won]) == "Tonight, meaning gave you no head start."
+  expect evening_headline([lost, lost, won])
+    == "Tonight, you were quicker when it didn't alter your way."
   expect evening_headline([lost, lost, never_saw_the_idle_one]) == "Tonight, the signs were mixed."
+}
+
+test "one find is enough for an evening not to have slipped past" {
+  missed = Score { kind: :opened }
+  expect evening_headline([missed, missed, Score { ..missed, meaningful: 50 }])
+    == "Tonight, you were quicker when it altered your way."
+  expect evening_headline([missed, Score { ..missed, idle: 50 }, missed])
+    == "Tonight, you were quicker when it didn't alter your way."
+  expect evening_headline([Score { ..missed, meaningful: 50, idle: 50 }, missed, missed])
+    == "Tonight, it was a draw."
 }
