@@ -71,6 +71,8 @@ fn any_number() -> Number { Random.below(number_limit) }
 
 // The pace is fixed for an evening, since both changes of a pair have to be seen alike.
 pub fn set_pace(pace: Pace) {
+  claim @pace == if old @has_begun { old @pace } else { pace }
+
   if @phase == :welcome { @pace = pace }
 }
 
@@ -157,6 +159,9 @@ pub fn start_over() {
 }
 
 pub fn begin_hunt() {
+  // Someone who asked for gentle blinks never gets brisk ones, in any round.
+  claim if old @hunt is none and @hunt is some(hunt) { hunt.pace == @pace }
+
   if @phase != :tracing or not @walk.is_home() { return }
   if @evening.rounds_played == 0 { note_evening_as_seen() }
   @hunt = Hunt(@town, @current.trial.change, @pace)

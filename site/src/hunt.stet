@@ -20,7 +20,7 @@ pub type Outcome = found(Elapsed) | out_of_time | out_of_guesses | gave_up
 
 pub type Hunt {
   targets: List<Point>,
-  pace: Pace,
+  pub readonly pace: Pace,
   pub readonly elapsed_ms: Elapsed = 0,
   // How far the blinking has got. It falls behind the clock when frames are late.
   blink_ms: Elapsed = 0,

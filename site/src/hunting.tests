@@ -1,4 +1,4 @@
-import test_tabs { BrowserTab, css, role, wait }
+import test_tabs { BrowserTab, css, open_tab, role, wait }
 import ./helpers { model_area }
 import ./player { read_points, click_at, drawn_difference, guess_by_keys, middle_of, start_hunting }
 
@@ -28,6 +28,56 @@ test "day and dusk take turns, with a blank between them, and no route to give a
 
   expect seen == ["blank", "day", "blank", "dusk", "blank", "day", "blank", "dusk", "blank", "day"]
   expect tab.count(css(".route")) == 0
+}
+
+// How long each of the next few views of the day or the dusk lasts, at twenty frames a second.
+fn time_views(tab: BrowserTab, count: Int) -> List<Int> {
+  while showing(tab) != "blank" { wait(50ms) }
+  var lengths = List<Int>(), ms = 0
+  while lengths.size < count {
+    wait(50ms)
+    if showing(tab) != "blank" { ms += 50 } else if ms > 0 { lengths.push(replace(edit ms, 0)) }
+  }
+
+  lengths
+}
+
+test "all six hunts blink at the chosen pace, whatever happens in them, and so do the next six" {
+  set_time_limit(120s)
+  (other, chosen, view_ms) = each(("Brisk", "Gentle", 1500), ("Gentle", "Brisk", 650))
+  tab = open_tab("/?evening=7")
+  tab.set_frame_rate(20)
+  tab.click(other)
+  tab.click(chosen)
+  tab.click("Begin the evening")
+  for played in 0..12 {
+    if played == 6 { tab.click("Play another evening") }
+    player.walk_by_keys(tab, player.drawn_way_home(tab))
+    tab.click("Wait for dusk")
+    expect time_views(tab, 2) == [view_ms, view_ms]
+
+    if played % 3 == 0 {
+      tab.click("Pause")
+    } else {
+      tab.click("Leave")
+      tab.click("Stay")
+    }
+
+    tab.click("Resume")
+    expect time_views(tab, 2) == [view_ms, view_ms]
+
+    match played % 4 {
+      0 => tab.click("Give up")
+      1 => guess_by_keys(tab, middle_of(drawn_difference(tab)[0]))
+      2 => for step in [Point { x: -910, y: -910 }, Point { x: 140 }, Point { x: -140, y: 140 }] {
+        guess_by_keys(tab, step)
+        if tab.is_visible("Pause") { expect time_views(tab, 1) == [view_ms] }
+      }
+      else => while tab.is_visible("Pause") { wait(1s) }
+    }
+
+    tab.click(css(".primary"))
+  }
 }
 
 test "clicking the house that only one map has wins the round" {

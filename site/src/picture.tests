@@ -4,37 +4,15 @@ import ./evening { Evening }
 import ./geometry { Quad }
 import ./helpers { model_area, model_meters_home }
 import ./player {
-  drawn_difference, drawn_infill, guess_by_keys, middle_of, read_points, walk_by_keys,
+  drawn_difference, drawn_junctions, drawn_plan, guess_by_keys, middle_of, walk_by_keys,
 }
 import ./round { waypoints }
 
 with test_tabs
 
-// There's a lamp at each junction, in order.
-fn drawn_junctions(tab: BrowserTab) -> List<Point> {
-  List.filled_by(100, junction => {
-    lamp = css(".board .by-day .lamps circle:nth-of-type({junction + 1})")
-    (x, y) = (tab.attribute(lamp, "cx")?.to_int(), tab.attribute(lamp, "cy")?.to_int())
-    Point { x: x else panic("no x"), y: y else panic("no y") }
-  })
-}
-
 fn junction_under(tab: BrowserTab, marker: Str, junctions: [Point]) -> Int {
   place = tab.attribute(css("[data-showing=true] .{marker}"), "transform")
   junctions.find_where(it => place == "translate({it.x} {it.y})") else panic("it's on no junction")
-}
-
-// A lane is closed if there are houses halfway along it.
-fn drawn_plan(tab: BrowserTab, light: Str, junctions: [Point]) -> Plan {
-  houses = drawn_infill(tab, light).map(house => middle_of(read_points(house)))
-  plan = List.filled_by(180, lane => {
-    (from, step) = if lane < 90 { (lane + lane / 9, 1) } else { (lane - 90, 10) }
-    halfway = middle_of([junctions[from], junctions[from + step]])
-    not houses.any(house => F64(house.x - halfway.x).hypot(F64(house.y - halfway.y)) < 15.0)
-  })
-
-  expect plan.count(is_open => not is_open) == houses.size
-  plan
 }
 
 // What one round's two maps show. Its area is in square decimeters, and its distance in decimeters.

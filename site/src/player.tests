@@ -1,8 +1,10 @@
 // A player for page tests.
 import test_tabs { BrowserTab, css, open_tab, wait }
 import ./evening { Evening }
-import ./geometry { Point }
+import ./geometry { Point, Quad }
+import ./helpers { ruler_way_home }
 import ./round { Round, waypoints }
+import ./town { Plan, Town }
 
 // Evening 7 has an idle opening, a shift and a closing that matter, and then the other three.
 pub fn round_at(index: Int) -> Round { Evening(7).round(index) }
@@ -102,6 +104,39 @@ pub fn drawn_infill(tab: BrowserTab, light: Str) -> List<Text> {
     tab.attribute(css("{houses}:nth-of-type({i + 1})"), "points")
       else panic("a house has no outline")
   })
+}
+
+// There's a lamp at each junction, in order.
+pub fn drawn_junctions(tab: BrowserTab) -> List<Point> {
+  List.filled_by(100, junction => {
+    lamp = css(".board .by-day .lamps circle:nth-of-type({junction + 1})")
+    (x, y) = (tab.attribute(lamp, "cx")?.to_int(), tab.attribute(lamp, "cy")?.to_int())
+    Point { x: x else panic("no x"), y: y else panic("no y") }
+  })
+}
+
+// A lane is closed if there are houses halfway along it.
+pub fn drawn_plan(tab: BrowserTab, light: Str, junctions: [Point]) -> Plan {
+  houses = drawn_infill(tab, light).map(house => middle_of(read_points(house)))
+  plan = List.filled_by(180, lane => {
+    (from, step) = if lane < 90 { (lane + lane / 9, 1) } else { (lane - 90, 10) }
+    halfway = middle_of([junctions[from], junctions[from + step]])
+    not houses.any(house => F64(house.x - halfway.x).hypot(F64(house.y - halfway.y)) < 15.0)
+  })
+
+  expect plan.count(is_open => not is_open) == houses.size
+  plan
+}
+
+// The way home as the tracing screen draws the town, for an evening whose number isn't known.
+pub fn drawn_way_home(tab: BrowserTab) -> List<Point> {
+  junctions = drawn_junctions(tab)
+  house = tab.attribute(css(".board .home"), "transform")
+  home = junctions.find_where(it => house == "translate({it.x} {it.y})") else panic("no home")
+  gate = junctions.find(drawn_route(tab, "walked")[0]) else panic("no gate")
+  plan = drawn_plan(tab, "day", junctions)
+  town = Town(junctions.map(it => Quad { a: it, b: it, c: it, d: it }), plan, gate, home)
+  ruler_way_home(town, plan).map(junction => junctions[junction])
 }
 
 pub fn middle_of(corners: [Point]) -> Point {
