@@ -4,6 +4,7 @@ import widgets/toasts
 import ./evening { round_count }
 import ./game
 import ./hunting { Hunting }
+import ./notebook { Notebook }
 import ./picture { Gradients }
 import ./results { Results }
 import ./reveal { Reveal }
@@ -18,6 +19,9 @@ claim never uses Storage.set except [
 ]
 
 claim before game.forget_evenings() { dialog.confirm returned true }
+
+// A notebook only grows, so the way to lose evenings is to put a new one in its place.
+claim never uses Notebook.new except [game.forget_evenings, game.stand_in]
 
 view Page() {
   <div class="page dark" on.keydown.escape={pause_by_key(event)}>

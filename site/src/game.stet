@@ -24,12 +24,12 @@ pub var pace: Pace = if Window.matches_media("(prefers-reduced-motion: reduce)")
 pub var evening = Evening(linked_number() else any_number())
 var has_begun = false
 
-live saved = storage.slot("notebook", Notebook())
+live saved = storage.slot("notebook", stand_in())
 pub live is_notebook_unreadable = @saved.is_unreadable
 
 // If the text is damaged while the page is open, the slot holds on to what it last read, and saves
 // that again with the next evening. Until then, those evenings aren't counted.
-pub live notebook = if @is_notebook_unreadable { Notebook() } else { @saved.value }
+pub live notebook = if @is_notebook_unreadable { stand_in() } else { @saved.value }
 
 // Finishing an evening replaces a notebook that can't be read. If the player wasn't told of it
 // before the evening, they have to be told after.
@@ -65,6 +65,9 @@ pub live round_index = min(@evening.rounds_played, round_count - 1)
 pub live current = @evening.round(@round_index)
 pub live town = @current.town()
 pub live scenery = Scenery.of(@town, @current.look)
+
+// What's counted while no notebook can be read. It mustn't be saved over one that can.
+fn stand_in() -> Notebook { Notebook() }
 
 fn linked_number() -> Number? { Number.of(try router.query("evening")?.to_int()) }
 fn any_number() -> Number { Random.below(number_limit) }

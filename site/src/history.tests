@@ -1,5 +1,6 @@
 import json
 import test_tabs { BrowserTab, css, open_tab, wait }
+import ./change { Kind }
 import ./notebook { Entry, Notebook }
 import ./player { play_evening, start }
 
@@ -33,6 +34,57 @@ test "a finished evening is kept, beside one that another tab finished meanwhile
   expect tab.is_visible(
     "That's over 2 evenings. It takes at least 3 more pairs to tell a leaning from luck."
   )
+}
+
+// Evenings from 101 on, which differ in their times, their misses and their kinds.
+fn earlier_evenings(count: Size) -> List<Entry> {
+  List.filled_by(count, i => {
+    played = List.filled_by(3, pair => {
+      Score {
+        kind: Kind.all[(i + pair) % 3],
+        meaningful: if i % 5 == pair { none } else { (7 * i + pair) % 601 },
+        idle: if i % 4 == pair { none } else { 600 - (11 * i + pair) % 601 },
+      }
+    })
+
+    Entry { number: 101 + i, scores: played }
+  })
+}
+
+// If it isn't heard, the page ends its evening without knowing that the others have been saved.
+fn finish_evening_after(count: Size, is_heard: Bool) {
+  (tab, earlier) = (start(), earlier_evenings(count))
+  tab.set_frame_rate(10)
+  tab.store(:local, "notebook", `{"entries":` + json.encode(earlier) + "}", is_heard: is_heard)
+  play_evening(tab, [5, 3, 8, none, 4, 12])
+  tab.reload()
+  expect tab.has_text(
+    css(".history"),
+    "That's over {(count + 1).with_noun("evening", "evenings")}.",
+  )
+  entries = saved_entries(tab)
+  expect entries[..entries.size - 1] == earlier and entries[count].number == 7
+}
+
+test "finishing an evening keeps forty earlier ones, or a thousand, with the times that they had" {
+  set_time_limit(120s)
+  finish_evening_after(each(40, 1000), each(true, false))
+}
+
+test "finishing an evening loses no earlier one, at each size where a notebook might be cut" {
+  set_time_limit(120s)
+  finish_evening_after(each(0, 1, 2, 3, 5, 9, 10, 11, 20, 30, 50, 100), true)
+}
+
+test "evenings that one tab has forgotten aren't saved again by another" {
+  set_time_limit(120s)
+  (playing, forgetting) = (start(), open_tab("/"))
+  save_evenings(playing, [[(10, 20)]])
+  playing.store(:local, "notebook", cut_short)
+  forget(forgetting)
+  play_evening(playing, [none, none, none, none, none, none])
+  expect saved_entries(playing).map(entry => entry.number) == [7]
+  expect playing.count(css(".unread")) == 0
 }
 
 test "of two tabs that play the same evening, only the first to hunt counts" {

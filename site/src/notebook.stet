@@ -12,6 +12,8 @@ pub type Notebook { pub readonly entries: List<Entry> }
   claim every later in 0..@entries.size {
     every earlier in 0..later { @entries[earlier].number != @entries[later].number }
   }
+  // No method drops an evening, or alters one.
+  claim every method { (old @entries).is_prefix_of(@entries) }
 
 pub Notebook is Json
 
