@@ -8,6 +8,7 @@ import ./wording
 
 live scores = game.notebook.scores()
 live tally = Tally.of(@scores)
+live verdict = @tally.verdict()
 
 pub view History() {
   var has_opened = false
@@ -16,15 +17,15 @@ pub view History() {
   if not @scores.is_empty() {
     <section class="history">
       <h2 class="chapter">"Meaning, or mere size?"</h2>
-      <p class="verdict">{wording.verdict(@tally)}</p>
-      if @tally.verdict() == :meaning_helps {
+      <p class="verdict">{wording.conclusion(@verdict)}</p>
+      if @verdict == :meaning_helps {
         <p class="caveat">
           "That may be because it matters, or because you search along your way first. "
           "These rounds can't tell which."
         </p>
       }
       <Beads/>
-      <p class="lead">"That's over {@evenings}. {wording.evidence(@tally)}"</p>
+      <p class="lead">"That's over {@evenings}. {wording.evidence(@tally, @verdict)}"</p>
       <p class="hint lead">
         "This is a game, and not a study. A change that alters your way usually lies near it, so "
         "searching along your way first will favor those."

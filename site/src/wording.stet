@@ -2,7 +2,7 @@
 import ./hunt { Outcome }
 import ./round { Round }
 import ./routes
-import ./score { Score, Tally, Tenths, average, fewest_to_tell }
+import ./score { Score, Tally, Tenths, Verdict, average, fewest_to_tell }
 import ./trial { Trial }
 
 const alley_names: List<Text> = [
@@ -74,8 +74,8 @@ pub fn who_won(tally: Tally) -> Text {
     + "and on the other change in {tally.idle}.{ties}"
 }
 
-pub fn verdict(tally: Tally) -> Str {
-  match tally.verdict() {
+pub fn conclusion(verdict: Verdict) -> Str {
+  match verdict {
     :too_early => "It's too early to say."
     :unclear => "So far, any difference could be luck."
     :meaning_helps => "You find a change sooner when it alters your way home."
@@ -83,8 +83,8 @@ pub fn verdict(tally: Tally) -> Str {
   }
 }
 
-pub fn evidence(tally: Tally) -> Text {
-  match tally.verdict() {
+pub fn evidence(tally: Tally, verdict: Verdict) -> Text {
+  match verdict {
     :too_early => {
       needed = fewest_to_tell - tally.meaningful - tally.idle
       "It takes at least {needed.with_noun("more pair", "more pairs")} to tell a leaning from luck."
