@@ -71,14 +71,15 @@ that panics or never ends, or of what a view draws.
 | A round's time is filed under the change that the round played, and alters no other time. | That the page hunts for that round's change, hands over that hunt's outcome, and shows each time on the right card. |
 | A traced walk never jumps, and uses only its town's open lanes. | That the pointer and the keys move it, and where they should. |
 | Day and dusk take turns, for equally long. However late a frame is, there's a blank of at least 150 ms between them. | That the hunt is given the frames' real times, and that the screen shows day alone, a flat blank and dusk alone. Pausing, and that a held key can't make the map flash faster. |
+| A hunt begins at the pace that's set, and choosing a pace does nothing once the evening has begun. | That nothing else resets the pace. A test times the views of twelve hunts in a row, at each pace. |
 | No answer counts before dusk has come. After that, a guess is a find exactly when it's near one of the hunt's targets, and is timed by the clock. A wrong guess is a miss unless it's near an earlier one. A hunt runs out of time just at a minute, and out of guesses just at three misses, and its outcome then stays. | That the targets cover the change, and not the lane across the block. |
 | The quicker find wins its pair, a find beats a miss, and anything else is a tie. An average is the mean to a tenth of a second, with a miss as 60 s. | The headlines and sentences that are made from them. |
 | There's a verdict exactly when the sign test gives 1% or less, and it's for the side that won more pairs. It's too early exactly while under eight pairs have a winner, and a lead of under eight never gives one. | The percentage that's shown without a verdict, which is worked out in floats. How luck adds up over the evenings. That the page tallies every saved pair. |
-| No evening is in the notebook twice, and adding one loses no other. Only noting an evening as seen, finishing a round or forgetting writes to storage, and forgetting needs a yes. | That just finished evenings are saved, that one that was seen before isn't, and that tabs share them. |
+| No evening is in the notebook twice, and none of its methods drops or alters one. A notebook is started afresh only by forgetting, or to stand in for one that's missing or unreadable. Only noting an evening as seen, finishing a round or forgetting writes to storage, and forgetting needs a yes. | That finishing an evening saves all of the earlier ones with it, which is tried with up to 1,000. That just finished evenings are saved, that one that was seen before isn't, and that tabs share them. That you're told of a notebook that can't be read, and that forgetting leaves nothing stored. A browser has no lock on its storage, so if two tabs finish within a few milliseconds, one of those two evenings may be lost. |
 
 Two things are checked at run time. A new town's squares have to be on the map and its lanes at least
 a meter long, or else it panics. A saved notebook that has an evening twice, or a time that's out of
-range, is treated as empty.
+range, is one that can't be read.
 
 The tests are of three sorts.
 
