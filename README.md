@@ -6,9 +6,9 @@ better when they alter your way home.
 An evening is six rounds. In each, you trace a way home through a walled town, by dragging, tapping
 or with the arrow keys. Then the map blinks between day and dusk, with a blank in between, and you
 have a minute and three guesses to click the passage that opened, closed or shifted. (On a keyboard,
-aim with the arrows and press Enter. Escape pauses.) Each town comes twice, turned and retiled: once
-with a change that alters the shortest way home, and once with a matched change that doesn't. The
-last screen compares your times, and adds them to those of your earlier evenings.
+aim with the arrows and press Enter. Escape pauses.) Each town comes twice, turned and retiled, with
+two changes that differ in what the evening asks about. The last screen compares your times, and adds
+them to those of your earlier evenings of that question.
 
 The map flashes about once a second, or half as often at the gentle pace. All six hunts blink at the
 pace that you chose.
@@ -19,6 +19,32 @@ It's written in Stet, whose pages are experimental. It has only been tried in Ch
     stet prove          # proves the claims
     stet test           # runs the tests, and with --scripts those in test/, which need Chromium
     stet release        # writes the site to site/dist, to be served at the top of a site
+
+## The four questions
+
+You choose a question on the first screen. It's fixed once the evening begins, and it stays chosen
+for the next.
+
+| Question | Its link ends in | One change | The other |
+|-|-|-|-|
+| Way home | `/?evening=7` | Alters the shortest way home | Doesn't |
+| Meaning | `/?evening=7&ask=meaning` | The shortcut, which saves at least 5 m | The other opening, which doesn't matter |
+| Nearness | `/?evening=7&ask=nearness` | The nearer change, at most 25 m from the way | The farther change, at least 50 m from it |
+| Size | `/?evening=7&ask=size` | The bigger change, with at least 1.5 times the area | The smaller change |
+
+- **The last three vary just one thing.** Apart from what's asked, a pair's changes have one town, one
+  kind, areas within 2%, distances from the center within 1 m and distances from the way within 2 m,
+  and neither matters. They share no lane, and touch no junction of the day's route. In Meaning and
+  Size, either is about as often the one that you'd pass first.
+- **A change's distance from the way** runs from the middle of its lane to the nearest point of the
+  day's shortest route. For a shift it's the average of its two lanes, and so is the place where you'd
+  pass it.
+- **All three Meaning pairs are openings.** The other questions have a pair of each kind.
+- **Each question has its own towns for a number,** and so is a separate evening, both for counting
+  and for having been seen. Choosing a question keeps the number, and leaves the address alone. A
+  missing or unknown `ask` means Way home, as does an evening that was saved before there were others.
+- **Each question has its own tally and verdict,** and a pair counts only toward its own evening's.
+  Four tallies give luck four chances. Forgetting clears all four.
 
 ## Where the brief was silent
 
