@@ -62,3 +62,22 @@ test "a number gives the rounds that it always has" {
   expect rounds_of(Evening(999_999_999)).map(round => round.trial.change)
     == [:closed(124), :shifted(46, 37), :opened(30), :shifted(152, 153), :opened(59), :closed(50)]
 }
+
+// This boils the rounds' towns, changes and disguises down to one number.
+fn fingerprint(evenings: [Evening]) -> Int {
+  var print = 0
+  for round in evenings.flat_map(evening => rounds_of(evening)) {
+    (town, change) = (round.trial.town, round.trial.change)
+    facts = [round.turn, round.look, town.gate, town.home, change.area(town)]
+    for fact in change.lanes().map(lane => Int(lane)) + facts {
+      print = (print * 31 + fact) % 1_000_000_007
+    }
+  }
+
+  print
+}
+
+test "the first hundred links give the rounds that they always have" {
+  set_time_limit(120s)
+  expect fingerprint(List.filled_by(100, number => Evening(number))) == 944_020_874
+}
