@@ -12,8 +12,8 @@
   --rule: #ffffff22;
   --lamp: #f8c174;
   --way: #1668d8;
-  --meaningful: #74b6ff;
-  --idle: #f8c174;
+  --featured: #74b6ff;
+  --foil: #f8c174;
   --map-size: max(18rem, min(100dvh - 6rem, 100vw - 27rem, 60rem));
 }
 
@@ -90,8 +90,8 @@ button.primary:hover { background-color: #ffd494; }
 .hint { color: var(--soft-ink); font-size: 0.9rem; }
 .hint[role="status"] { min-height: 3em; }
 .nudge { color: var(--lamp); }
-.meaningful { color: var(--meaningful); }
-.idle { color: var(--idle); }
+.featured { color: var(--featured); }
+.foil { color: var(--foil); }
 h2:focus-visible { outline: none; }
 
 /* On a small screen the way on stays in view, and what's only nice to have goes below it. */

@@ -16,7 +16,7 @@ pub const number_limit = 1_000_000_000
 pub type Number = Int where 0 <= it < number_limit
 
 // Which trial a round plays, and how its town is disguised.
-data Visit { pair: Int, is_meaningful: Bool, turn: Quarters, look: Int }
+data Visit { pair: Int, is_featured: Bool, turn: Quarters, look: Int }
 
 pub type Evening {
   pub readonly number: Number,
@@ -30,22 +30,22 @@ pub type Evening {
   claim 0 <= @rounds_played <= round_count
   claim is_schedule(@visits)
   claim every i, pair in @pairs {
-    is_fair(pair) and @scores[i].kind == pair.meaningful.change.kind()
+    is_fair(pair) and @scores[i].kind == pair.featured.change.kind()
   }
   claim every i in 0..pair_count {
     every j in 0..i { @scores[i].kind != @scores[j].kind }
   }
   // A change has no time until it has been played.
   claim every visit in @visits[@rounds_played..] {
-    if visit.is_meaningful {
-      @scores[visit.pair].meaningful is none
+    if visit.is_featured {
+      @scores[visit.pair].featured is none
     } else {
-      @scores[visit.pair].idle is none
+      @scores[visit.pair].foil is none
     }
   }
 
 spec fn are_twins(a: Visit, b: Visit) -> Bool {
-  a.pair == b.pair and a.is_meaningful != b.is_meaningful and a.turn != b.turn
+  a.pair == b.pair and a.is_featured != b.is_featured and a.turn != b.turn
 }
 
 // Two visits to one town play different changes, face different ways, and aren't in a row.
@@ -80,16 +80,16 @@ fn plan_visits(edit rng: Rng) -> List<Visit> {
   claim is_schedule(result)
 
   // The towns take turns over which change comes first, so that practice favors neither sort.
-  var is_meaningful = rng.chance(0.5), firsts = List<Visit>(), seconds = List<Visit>()
+  var is_featured = rng.chance(0.5), firsts = List<Visit>(), seconds = List<Visit>()
   for pair in 0..pair_count {
     invariant firsts.size == pair and seconds.size == pair
     invariant every i in 0..pair { firsts[i].pair == i and are_twins(firsts[i], seconds[i]) }
 
     turn = rng.below(4)
-    firsts.push(Visit { pair, is_meaningful, turn, look: rng.below(number_limit) })
-    is_meaningful = not is_meaningful
+    firsts.push(Visit { pair, is_featured, turn, look: rng.below(number_limit) })
+    is_featured = not is_featured
     other_turn = (turn + 1 + rng.below(3)) % 4
-    seconds.push(Visit { pair, is_meaningful, turn: other_turn, look: rng.below(number_limit) })
+    seconds.push(Visit { pair, is_featured, turn: other_turn, look: rng.below(number_limit) })
   }
 
   rng.shuffle(edit firsts)
@@ -113,7 +113,7 @@ fn plan_visits(edit rng: Rng) -> List<Visit> {
 pub fn Evening.round(self, index: Int) -> Round {
   visit = @visits[index]
   pair = @pairs[visit.pair]
-  trial = if visit.is_meaningful { pair.meaningful } else { pair.idle }
+  trial = if visit.is_featured { pair.featured } else { pair.foil }
   Round { trial, turn: visit.turn, look: visit.look }
 }
 
@@ -122,8 +122,8 @@ pub proof fn plays_each_change_once(evening: Evening, index: Int) {
   require 0 <= index < pair_count
 
   spec pair = evening.pairs[index]
-  claim any i in 0..round_count { evening.round(i).trial == pair.meaningful }
-  claim any i in 0..round_count { evening.round(i).trial == pair.idle }
+  claim any i in 0..round_count { evening.round(i).trial == pair.featured }
+  claim any i in 0..round_count { evening.round(i).trial == pair.foil }
   claim every i in 0..round_count {
     every j in 0..i { evening.round(i).trial != evening.round(j).trial }
   }
@@ -165,24 +165,16 @@ pub fn Evening.finish_round(edit self, outcome: Outcome) {
   claim if not old @is_over() {
     played = (old self).round(old @rounds_played).trial
     every i, pair in @pairs {
-      @scores[i].meaningful
-          == (if played == pair.meaningful {
-            time_of(outcome)
-          } else {
-            (old @scores)[i].meaningful
-          })
-        and @scores[i].idle
-          == (if played == pair.idle { time_of(outcome) } else { (old @scores)[i].idle })
+      @scores[i].featured
+          == (if played == pair.featured { time_of(outcome) } else { (old @scores)[i].featured })
+        and @scores[i].foil
+          == (if played == pair.foil { time_of(outcome) } else { (old @scores)[i].foil })
     }
   }
 
   visit = @visits.get(@rounds_played) else return
   edit score = @scores[visit.pair]
-  if visit.is_meaningful {
-    score.meaningful = time_of(outcome)
-  } else {
-    score.idle = time_of(outcome)
-  }
+  if visit.is_featured { score.featured = time_of(outcome) } else { score.foil = time_of(outcome) }
 
   @rounds_played += 1
 }

@@ -18,7 +18,7 @@ test "each town comes twice, never in a row, turned another way and with its oth
 // Each of these evenings can be paired with a change that opens a shortcut, or a way just as short.
 test "a change that's said not to matter leaves the way home alone, by the ruler too" {
   for pair in Evening(each(55, 82, 241, 370, 427)).pairs {
-    (trial, town) = (pair.idle, pair.idle.town)
+    (trial, town) = (pair.foil, pair.foil.town)
     expect ruler_way_home(town, trial.dusk_plan) == ruler_way_home(town, town.plan)
     expect trial.dusk_route == trial.day_route
   }
@@ -28,7 +28,7 @@ test "the change that matters comes first about half the time" {
   var first = 0
   for seed in 0..400 {
     var rng = random.new(seed)
-    first += plan_visits(edit rng)[..3].count(visit => visit.is_meaningful)
+    first += plan_visits(edit rng)[..3].count(visit => visit.is_featured)
   }
 
   expect 570 <= first <= 630
@@ -45,8 +45,8 @@ test "each time is filed under its own pair, and its own sort of change" {
   evening.finish_round(:gave_up)
   expect evening.is_over()
   for i, score in evening.scores {
-    expect score.kind == evening.pairs[i].idle.change.kind()
-    expect score.meaningful == 10 * Int(score.kind) + 1 and score.idle == 10 * Int(score.kind) + 2
+    expect score.kind == evening.pairs[i].foil.change.kind()
+    expect score.featured == 10 * Int(score.kind) + 1 and score.foil == 10 * Int(score.kind) + 2
   }
 }
 

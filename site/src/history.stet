@@ -18,7 +18,7 @@ pub view History() {
     <section class="history">
       <h2 class="chapter">"Meaning, or mere size?"</h2>
       <p class="verdict">{wording.conclusion(@verdict)}</p>
-      if @verdict == :meaning_helps {
+      if @verdict == :sooner {
         <p class="caveat">
           "That may be because it matters, or because you search along your way first. "
           "These rounds can't tell which."
@@ -55,10 +55,10 @@ pub view UnreadNotice() {
 // There's one bead for each pair, by the change that was found sooner.
 view Beads() {
   <ul class="beads">
-    <li class="meaningful">
-      <BeadRow label="Quicker when it altered your way" count={@tally.meaningful}/>
+    <li class="featured">
+      <BeadRow label="Quicker when it altered your way" count={@tally.featured}/>
     </li>
-    <li class="idle"><BeadRow label="Quicker when it didn't" count={@tally.idle}/></li>
+    <li class="foil"><BeadRow label="Quicker when it didn't" count={@tally.foil}/></li>
     if @tally.ties > 0 {
       <li class="tied"><BeadRow label="Tied" count={@tally.ties}/></li>
     }
@@ -73,7 +73,7 @@ view BeadRow(label: Str, count: Int) {
 }
 
 // A miss sorts as the slowest time of all.
-data Row { pair: Int, passage: Text, meaningful: Int, idle: Int }
+data Row { pair: Int, passage: Text, featured: Int, foil: Int }
 Row is fields.Fields
 
 const missed: Int = score.limit_tenths + 1
@@ -82,8 +82,8 @@ fn row_of(index: Int, scored: Score) -> Row {
   Row {
     pair: index + 1,
     passage: scored.kind.name,
-    meaningful: scored.meaningful else missed,
-    idle: scored.idle else missed,
+    featured: scored.featured else missed,
+    foil: scored.foil else missed,
   }
 }
 
@@ -91,8 +91,8 @@ view PairTable() {
   live columns = [
     data_table.column("pair", "Pair"),
     data_table.column("passage", "Passage"),
-    data_table.column("meaningful", "Altered your way", numeric: true),
-    data_table.column("idle", "Left it alone", numeric: true),
+    data_table.column("featured", "Altered your way", numeric: true),
+    data_table.column("foil", "Left it alone", numeric: true),
   ]
   live rows = List.filled_by(@scores.size, index => row_of(index, @scores[index]))
   live table = data_table.table(@rows, row => "{row.pair}", @columns, is_paged: false)
@@ -100,8 +100,8 @@ view PairTable() {
   <data_table.Table table={@table} label="Every pair" style.max-height="24rem">
     view cell(row, field) {
       match field {
-        "meaningful" => "{wording.time_or_miss(score.Tenths.of(row.meaningful))}"
-        "idle" => "{wording.time_or_miss(score.Tenths.of(row.idle))}"
+        "featured" => "{wording.time_or_miss(score.Tenths.of(row.featured))}"
+        "foil" => "{wording.time_or_miss(score.Tenths.of(row.foil))}"
         else => "{@table.cell_text(row, field)}"
       }
     }

@@ -10,7 +10,7 @@ with test_tabs
 fn save_evenings(tab: BrowserTab, evenings: List<List<(Int?, Int?)>>) {
   var notebook = Notebook()
   for i, times in evenings {
-    played = times.map(((meaningful, idle)) => Score { kind: :closed, meaningful, idle })
+    played = times.map(((featured, foil)) => Score { kind: :closed, featured, foil })
     expect notebook.add(Entry { number: 100 + i, scores: played })
   }
 
@@ -18,7 +18,7 @@ fn save_evenings(tab: BrowserTab, evenings: List<List<(Int?, Int?)>>) {
 }
 
 fn beads(tab: BrowserTab) -> List<Int> {
-  ["meaningful", "idle", "tied"].map(side => tab.count(css(".beads .{side} i")))
+  ["featured", "foil", "tied"].map(side => tab.count(css(".beads .{side} i")))
 }
 
 test "a finished evening is kept, beside one that another tab finished meanwhile" {
@@ -42,8 +42,8 @@ fn earlier_evenings(count: Size) -> List<Entry> {
     played = List.filled_by(3, pair => {
       Score {
         kind: Kind.all[(i + pair) % 3],
-        meaningful: if i % 5 == pair { none } else { (7 * i + pair) % 601 },
-        idle: if i % 4 == pair { none } else { 600 - (11 * i + pair) % 601 },
+        featured: if i % 5 == pair { none } else { (7 * i + pair) % 601 },
+        foil: if i % 4 == pair { none } else { 600 - (11 * i + pair) % 601 },
       }
     })
 
@@ -151,13 +151,13 @@ test "forgetting also forgets which evenings have been seen" {
 }
 
 // Saves pairs that add up to this tally, three to an evening. Some are won against a miss.
-fn save_tally(tab: BrowserTab, meaningful: Size, idle: Size, ties: Size = 0) {
+fn save_tally(tab: BrowserTab, featured: Size, foil: Size, ties: Size = 0) {
   var pairs = List<(Int?, Int?)>()
-  for i in 0..meaningful {
+  for i in 0..featured {
     pairs.push((10, if i == 2 { none } else { 20 }))
   }
 
-  for i in 0..idle {
+  for i in 0..foil {
     pairs.push((if i == 2 { none } else { 20 }, 10))
   }
 
@@ -171,11 +171,11 @@ fn evidence(tab: BrowserTab) -> Text {
 
 test "it's too early until eight pairs have a winner" {
   tab = open_tab("/")
-  for (meaningful, idle, ties, needed) in [
+  for (featured, foil, ties, needed) in [
     (6, 0, 0, "2 more pairs"), (7, 0, 2, "1 more pair"), (3, 3, 0, "2 more pairs"),
     (0, 0, 9, "8 more pairs"),
   ] {
-    save_tally(tab, meaningful, idle, ties: ties)
+    save_tally(tab, featured, foil, ties: ties)
     expect tab.texts(css(".verdict")) == ["It's too early to say."]
     expect evidence(tab) == "It takes at least {needed} to tell a leaning from luck."
   }
@@ -197,13 +197,13 @@ test "a verdict is for the side that won more pairs, and its chance is under 1%"
 test "only a verdict for the changes that alter the way is followed by what else could explain it" {
   tab = open_tab("/")
   caveat = "That may be because it matters, or because you search along your way first. These rounds can't tell which."
-  for (meaningful, idle) in [(8, 0), (11, 1), (13, 2)] {
-    save_tally(tab, meaningful, idle)
+  for (featured, foil) in [(8, 0), (11, 1), (13, 2)] {
+    save_tally(tab, featured, foil)
     expect tab.texts(css(".verdict + p")) == [caveat]
   }
 
-  for (meaningful, idle) in [(0, 8), (7, 0), (10, 1)] {
-    save_tally(tab, meaningful, idle)
+  for (featured, foil) in [(0, 8), (7, 0), (10, 1)] {
+    save_tally(tab, featured, foil)
     expect not tab.is_visible(caveat)
   }
 }
@@ -211,10 +211,10 @@ test "only a verdict for the changes that alter the way is followed by what else
 test "a difference that could be luck says how likely that is, and what it takes to call it" {
   tab = open_tab("/")
   the_bar = "Since this is worked out after every evening, it takes under 1% to call it."
-  for (meaningful, idle, percent) in [
+  for (featured, foil, percent) in [
     (8, 1, 4), (10, 1, 1), (12, 2, 1), (1, 10, 1), (6, 3, 51), (5, 4, 100),
   ] {
-    save_tally(tab, meaningful, idle)
+    save_tally(tab, featured, foil)
     expect tab.texts(css(".verdict")) == ["So far, any difference could be luck."]
     expect evidence(tab)
       == "Luck alone gives a split at least this uneven {percent}% of the time. {the_bar}"

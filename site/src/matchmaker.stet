@@ -10,13 +10,13 @@ import ./trial { Trial }
 
 // Beyond the rules of a Pair, this is what makes one fair to play.
 pub spec fn is_fair(pair: Pair) -> Bool {
-  (meaningful, idle) = (pair.meaningful, pair.idle)
-  (total(meaningful.dusk_route) - total(meaningful.day_route)).abs() >= 5
-    and idle.town.has_no_rival(idle.town.plan, idle.day_route)
-    and idle.town.has_no_rival(idle.dusk_plan, idle.day_route)
-    and (every leg in idle.day_route { not ends_at(idle.change, leg.to) })
-    and is_clear_of_markers(meaningful.change, meaningful.town)
-    and is_clear_of_markers(idle.change, idle.town)
+  (featured, foil) = (pair.featured, pair.foil)
+  (total(featured.dusk_route) - total(featured.day_route)).abs() >= 5
+    and foil.town.has_no_rival(foil.town.plan, foil.day_route)
+    and foil.town.has_no_rival(foil.dusk_plan, foil.day_route)
+    and (every leg in foil.day_route { not ends_at(foil.change, leg.to) })
+    and is_clear_of_markers(featured.change, featured.town)
+    and is_clear_of_markers(foil.change, foil.town)
 }
 
 spec fn is_clear_of_markers(change: Change, town: Town) -> Bool {
@@ -31,7 +31,7 @@ spec fn ends_at(change: Change, junction: Junction) -> Bool {
 
 // Most towns have a pair, so this seldom goes round more than a few times.
 pub fn find_pair(edit rng: Rng, kind: Kind) -> Pair {
-  claim result.meaningful.change.kind() == kind and is_fair(result)
+  claim result.featured.change.kind() == kind and is_fair(result)
 
   loop {
     if pair_in(found_town(edit rng), kind, edit rng) is some(pair) { return pair }
@@ -39,7 +39,7 @@ pub fn find_pair(edit rng: Rng, kind: Kind) -> Pair {
 }
 
 fn pair_in(town: Town, kind: Kind, edit rng: Rng) -> Pair? {
-  claim if result is some(pair) { pair.meaningful.change.kind() == kind and is_fair(pair) }
+  claim if result is some(pair) { pair.featured.change.kind() == kind and is_fair(pair) }
 
   way = try town.way_home(town.plan)
   var changes = possible_changes(town, kind).filter(change => is_in_plain_sight(town, change))
@@ -52,13 +52,13 @@ fn pair_in(town: Town, kind: Kind, edit rng: Rng) -> Pair? {
     every leg in way { not ends_at(change, leg.to) }
   }
 
-  for meaningful in changes {
-    if not clearly_matters(town, meaningful) { continue }
-    for idle in aside {
-      if Pair.of(town, meaningful, idle) is some(pair) and clearly_does_not_matter(pair.idle) {
-        prove pair.idle.day_route == way
-        prove is_clear_of_markers(meaningful, town) and is_clear_of_markers(idle, town)
-        prove every leg in way { not ends_at(idle, leg.to) }
+  for featured in changes {
+    if not clearly_matters(town, featured) { continue }
+    for foil in aside {
+      if Pair.of(town, featured, foil) is some(pair) and clearly_does_not_matter(pair.foil) {
+        prove pair.foil.day_route == way
+        prove is_clear_of_markers(featured, town) and is_clear_of_markers(foil, town)
+        prove every leg in way { not ends_at(foil, leg.to) }
         return pair
       }
     }

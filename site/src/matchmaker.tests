@@ -30,30 +30,30 @@ fn model_extra_meters(trial: Trial) -> Int {
 test "every kind of pair is found, and a plain model agrees that it keeps the rules" {
   kind = each(Kind.opened, Kind.closed, Kind.shifted)
   pair = pair_from(each(0..25), kind)
-  (meaningful, idle) = (pair.meaningful, pair.idle)
+  (featured, foil) = (pair.featured, pair.foil)
   lanes = if kind == :shifted { 2 } else { 1 }
-  expect meaningful.change.kind() == kind
-  expect differing_lanes(meaningful).size == lanes and differing_lanes(idle).size == lanes
+  expect featured.change.kind() == kind
+  expect differing_lanes(featured).size == lanes and differing_lanes(foil).size == lanes
 
-  expect model_extra_meters(meaningful) == meaningful.extra_meters()
-  expect model_extra_meters(meaningful).abs() >= 5
-  expect model_extra_meters(idle) == 0 and idle.dusk_route == idle.day_route
+  expect model_extra_meters(featured) == featured.extra_meters()
+  expect model_extra_meters(featured).abs() >= 5
+  expect model_extra_meters(foil) == 0 and foil.dusk_route == foil.day_route
 
   // The rules round to whole units, which is what the last digits allow for.
-  expect (differing_area(meaningful) / differing_area(idle)).is_near(1.0, 0.0205)
-  expect differing_distance(meaningful).is_near(differing_distance(idle), 11.5)
+  expect (differing_area(featured) / differing_area(foil)).is_near(1.0, 0.0205)
+  expect differing_distance(featured).is_near(differing_distance(foil), 11.5)
 }
 
 test "no change is under a marker, and an idle one is away from the way home" {
   pair = pair_from(each(0..10), each(Kind.opened, Kind.closed, Kind.shifted))
-  town = pair.idle.town
-  for lane in differing_lanes(pair.meaningful) + differing_lanes(pair.idle) {
+  town = pair.foil.town
+  for lane in differing_lanes(pair.featured) + differing_lanes(pair.foil) {
     (from, to) = grid.ends(lane)
     expect not [from, to].has(town.gate) and not [from, to].has(town.home)
   }
 
-  walked = pair.idle.day_route.map(leg => leg.to)
-  for lane in differing_lanes(pair.idle) {
+  walked = pair.foil.day_route.map(leg => leg.to)
+  for lane in differing_lanes(pair.foil) {
     expect not walked.has(grid.ends(lane).0) and not walked.has(grid.ends(lane).1)
   }
 }

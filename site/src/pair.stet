@@ -3,14 +3,12 @@ import ./change { Change, Measures }
 import ./town { Town }
 import ./trial { Trial }
 
-pub type Pair { pub readonly meaningful: Trial, pub readonly idle: Trial }
-  claim @meaningful.town == @idle.town
-  claim @meaningful.matters() and not @idle.matters()
-  claim @meaningful.change != @idle.change and @meaningful.change.kind() == @idle.change.kind()
-  claim are_matched(
-    @meaningful.change.measures(@meaningful.town),
-    @idle.change.measures(@idle.town),
-  )
+// The featured change has what's asked about, and its foil doesn't.
+pub type Pair { pub readonly featured: Trial, pub readonly foil: Trial }
+  claim @featured.town == @foil.town
+  claim @featured.matters() and not @foil.matters()
+  claim @featured.change != @foil.change and @featured.change.kind() == @foil.change.kind()
+  claim are_matched(@featured.change.measures(@featured.town), @foil.change.measures(@foil.town))
 
 pub spec fn are_matched(a: Measures, b: Measures) -> Bool {
   a.kind == b.kind
@@ -32,17 +30,15 @@ fn look_alike(a: Measures, b: Measures) -> Bool {
     and (a.distance - b.distance).abs() <= distance_tolerance
 }
 
-pub fn Pair.of(town: Town, meaningful: Change, idle: Change) -> Pair? {
+pub fn Pair.of(town: Town, featured: Change, foil: Change) -> Pair? {
   claim if result is some(pair) {
-    pair.meaningful.town == town
-      and pair.meaningful.change == meaningful
-      and pair.idle.change == idle
+    pair.featured.town == town and pair.featured.change == featured and pair.foil.change == foil
   }
 
-  if not look_alike(meaningful.measures(town), idle.measures(town)) { return none }
-  (first, second) = (try Trial.of(town, meaningful), try Trial.of(town, idle))
+  if not look_alike(featured.measures(town), foil.measures(town)) { return none }
+  (first, second) = (try Trial.of(town, featured), try Trial.of(town, foil))
   if first.matters() and not second.matters() {
-    Pair { meaningful: first, idle: second }
+    Pair { featured: first, foil: second }
   } else {
     none
   }

@@ -22,15 +22,15 @@ pub view PairCard(pair: Pair, score: Score, longest: Tenths) {
   <article class="pair">
     <PairMap pair={pair}/>
     <h3>{title(score.kind)}</h3>
-    <div class="meaningful">
-      <Side trial={pair.meaningful} time={score.meaningful} longest={longest}/>
+    <div class="featured">
+      <Side trial={pair.featured} time={score.featured} longest={longest}/>
     </div>
-    <div class="idle"><Side trial={pair.idle} time={score.idle} longest={longest}/></div>
+    <div class="foil"><Side trial={pair.foil} time={score.foil} longest={longest}/></div>
   </article>
 }
 
 view PairMap(pair: Pair) {
-  live town = pair.meaningful.town
+  live town = pair.featured.town
 
   <div
     class="map"
@@ -40,13 +40,13 @@ view PairMap(pair: Pair) {
     <Sheet>
       <Quarter town={@town} plan={@town.plan} scenery={Scenery.of(@town, 1)} light={:dusk}/>
       <rect class="veil" x="-1000" y="-1000" width="2000" height="2000"/>
-      <circle class="orbit" r={pair.meaningful.change.distance_from_center(@town)}/>
+      <circle class="orbit" r={pair.featured.change.distance_from_center(@town)}/>
       <path class="crosshair" d="M-24 0H24M0-24V24"/>
-      <RouteLine town={@town} route={pair.meaningful.day_route} style={:walked}/>
+      <RouteLine town={@town} route={pair.featured.day_route} style={:walked}/>
       <Home at={@town.position(@town.home)}/>
       <Walker at={@town.position(@town.gate)}/>
-      <g class="meaningful"><Patch trial={pair.meaningful}/></g>
-      <g class="idle"><Patch trial={pair.idle}/></g>
+      <g class="featured"><Patch trial={pair.featured}/></g>
+      <g class="foil"><Patch trial={pair.foil}/></g>
     </Sheet>
   </div>
 }

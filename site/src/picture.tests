@@ -78,12 +78,12 @@ test "an evening's meters, matches and times are those of the maps that it drew"
     first = rounds.find_where(it => it.kind == kind and it.matters()) else panic("none mattered")
     second =
       rounds.find_where(it => it.kind == kind and not it.matters()) else panic("none was idle")
-    (meaningful, idle) = (rounds[first], rounds[second])
-    expect meaningful.day_meters == idle.day_meters
+    (featured, foil) = (rounds[first], rounds[second])
+    expect featured.day_meters == foil.day_meters
 
     // The rules round areas down to whole units, and distances too, from a rounded middle.
-    expect max(meaningful.area, idle.area) <= 1.02 * min(meaningful.area, idle.area) + 1.0
-    expect meaningful.distance.is_near(idle.distance, 11.5)
+    expect max(featured.area, foil.area) <= 1.02 * min(featured.area, foil.area) + 1.0
+    expect featured.distance.is_near(foil.distance, 11.5)
 
     card = tab.texts(css(".pair h3")).find("Two alleys {kind}") else panic("there's no card")
     expect tab.texts(css(".pair:nth-of-type({card + 1}) .result strong"))

@@ -43,10 +43,10 @@ view Summary() {
       </div>
     </div>
     <dl class="averages">
-      <div class="meaningful">
-        <Average label="Altered your way" times={@scores.map(it => it.meaningful)}/>
+      <div class="featured">
+        <Average label="Altered your way" times={@scores.map(it => it.featured)}/>
       </div>
-      <div class="idle"><Average label="Left it alone" times={@scores.map(it => it.idle)}/></div>
+      <div class="foil"><Average label="Left it alone" times={@scores.map(it => it.foil)}/></div>
     </dl>
   </section>
 }
@@ -63,7 +63,7 @@ action copy_link() {
 }
 
 view Pairs() {
-  live times = @scores.flat_map(it => [it.meaningful else limit_tenths, it.idle else limit_tenths])
+  live times = @scores.flat_map(it => [it.featured else limit_tenths, it.foil else limit_tenths])
 
   <section>
     <h2 class="chapter">"You saw each town twice"</h2>

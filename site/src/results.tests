@@ -14,8 +14,8 @@ test "the summary compares the changes that mattered with those that didn't" {
   expect tab.texts(css(".summary .story")) == [
     "You were quicker on the change that altered your way in 2 of 3 pairs, and on the other change in 1.",
   ]
-  expect tab.texts(css(".averages .meaningful dd")) == ["4.7 s", "on average"]
-  expect tab.texts(css(".averages .idle dd"))
+  expect tab.texts(css(".averages .featured dd")) == ["4.7 s", "on average"]
+  expect tab.texts(css(".averages .foil dd"))
     == ["24.0 s", "on average, with 1 miss counted as 60 s"]
 
   tab.click("Play another evening")
@@ -53,7 +53,7 @@ test "each pair's card has its own times, bars and measurements" {
     card = ".pair:nth-of-type({position + 1})"
     expect tab.texts(css("{card} .result strong")) == [times[0], times[1]]
     orbit = tab.attribute(css("{card} .orbit"), "r")?.to_float() else panic("there's no circle")
-    for i, side in ["meaningful", "idle"] {
+    for i, side in ["featured", "foil"] {
       expect (tab.attribute(css("{card} .{side} .bar"), "style") else "").contains(
         "width: {widths[i]}"
       )
@@ -73,9 +73,9 @@ test "each pair's card has its own times, bars and measurements" {
     }
   }
 
-  expect tab.texts(css(".pair .meaningful .result span")).sorted()
+  expect tab.texts(css(".pair .featured .result span")).sorted()
     == ["Added 11 m to your way", "Added 32 m to your way", "Cut your way by 32 m"]
-  expect tab.texts(css(".pair .idle .result span")) == List.filled(3, "Left your way alone")
+  expect tab.texts(css(".pair .foil .result span")) == List.filled(3, "Left your way alone")
 }
 
 test "the copied link is a whole address, and gives a friend the same towns" {

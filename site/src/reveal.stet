@@ -39,9 +39,9 @@ pub view Reveal(outcome: Outcome) {
     </div>
     <p class="effect">
       if @trial.matters() {
-        <strong class="meaningful">"It altered your way home."</strong>
+        <strong class="featured">"It altered your way home."</strong>
       } else {
-        <strong class="idle">"It left your way home alone."</strong>
+        <strong class="foil">"It left your way home alone."</strong>
       }
       " {wording.what_it_did(@trial)}"
     </p>

@@ -10,8 +10,13 @@ pub const limit_tenths: Int = time_limit_ms / 100
 pub type Tenths = Int where 0 <= it <= limit_tenths
 
 // How long each change of a pair took to find. It's none for one that was never found.
-pub data Score { kind: Kind, meaningful: Tenths? = none, idle: Tenths? = none }
-pub Score is Json
+pub data Score { kind: Kind, featured: Tenths? = none, foil: Tenths? = none }
+
+// These are the names that notebooks have always been saved with.
+pub Score is Json {
+  featured as "meaningful"
+  foil as "idle"
+}
 
 pub fn time_of(outcome: Outcome) -> Tenths? {
   claim match outcome {
@@ -22,7 +27,7 @@ pub fn time_of(outcome: Outcome) -> Tenths? {
   if outcome is :found(ms) { ms / 100 } else { none }
 }
 
-pub type Winner = meaningful | idle | neither
+pub type Winner = featured | foil | neither
 
 // Whether `time` is a find, and the other was found later or never.
 spec fn beats(time: Tenths?, other: Tenths?) -> Bool {
@@ -32,26 +37,26 @@ spec fn beats(time: Tenths?, other: Tenths?) -> Bool {
 }
 
 pub fn Score.winner(self) -> Winner {
-  claim (result == :meaningful) == beats(@meaningful, @idle)
-  claim (result == :idle) == beats(@idle, @meaningful)
+  claim (result == :featured) == beats(@featured, @foil)
+  claim (result == :foil) == beats(@foil, @featured)
 
   // A change that was never found doesn't win, however soon the player gave up on it.
-  claim if @meaningful is none { result != :meaningful }
-  claim if @idle is none { result != :idle }
+  claim if @featured is none { result != :featured }
+  claim if @foil is none { result != :foil }
 
-  match (@meaningful, @idle) {
-    (some(first), some(second)) if first < second => :meaningful
-    (some(first), some(second)) if second < first => :idle
-    (some(_), none) => :meaningful
-    (none, some(_)) => :idle
+  match (@featured, @foil) {
+    (some(first), some(second)) if first < second => :featured
+    (some(first), some(second)) if second < first => :foil
+    (some(_), none) => :featured
+    (none, some(_)) => :foil
     else => :neither
   }
 }
 
 // The rule favors neither sort of change: with the times swapped, so is the winner.
 pub proof fn winning_is_even_handed(score: Score) {
-  spec swapped = Score { ..score, meaningful: score.idle, idle: score.meaningful }
-  claim (score.winner() == :meaningful) == (swapped.winner() == :idle)
+  spec swapped = Score { ..score, featured: score.foil, foil: score.featured }
+  claim (score.winner() == :featured) == (swapped.winner() == :foil)
 }
 
 // A change that was never found counts as the whole minute.
@@ -65,42 +70,43 @@ pub fn average(times: [Tenths?]) -> Int {
 }
 
 // How many pairs each sort of change won.
-pub data Tally { meaningful: Size, idle: Size, ties: Size }
+pub data Tally { featured: Size, foil: Size, ties: Size }
 
 pub fn Tally.of(scores: [Score]) -> Tally {
-  claim result.meaningful == scores.count(score => beats(score.meaningful, score.idle))
-  claim result.idle == scores.count(score => beats(score.idle, score.meaningful))
-  claim result.meaningful + result.idle + result.ties == scores.size
+  claim result.featured == scores.count(score => beats(score.featured, score.foil))
+  claim result.foil == scores.count(score => beats(score.foil, score.featured))
+  claim result.featured + result.foil + result.ties == scores.size
 
   Tally {
-    meaningful: scores.count(score => score.winner() == :meaningful),
-    idle: scores.count(score => score.winner() == :idle),
+    featured: scores.count(score => score.winner() == :featured),
+    foil: scores.count(score => score.winner() == :foil),
     ties: scores.count(score => score.winner() == :neither),
   }
 }
 
 // How often luck would give a split at least this uneven. The sign test leaves ties out.
-pub fn Tally.chance_of_luck(self) -> F64 { luck.chance(@meaningful, @idle) }
+pub fn Tally.chance_of_luck(self) -> F64 { luck.chance(@featured, @foil) }
 
 // With fewer pairs than this, even a clean sweep happens by luck more than one time in a hundred.
 pub const fewest_to_tell = 8
 
-pub type Verdict = too_early | unclear | meaning_helps | meaning_hinders
+// The last two say how the featured change is found, compared with its foil.
+pub type Verdict = too_early | unclear | sooner | later
 
 pub fn Tally.verdict(self) -> Verdict {
-  claim (result == :meaning_helps) == (@meaningful > @idle and is_rare(@meaningful, @idle))
-  claim (result == :meaning_hinders) == (@idle > @meaningful and is_rare(@meaningful, @idle))
-  claim (result == :too_early) == (@meaningful + @idle < 8)
+  claim (result == :sooner) == (@featured > @foil and is_rare(@featured, @foil))
+  claim (result == :later) == (@foil > @featured and is_rare(@featured, @foil))
+  claim (result == :too_early) == (@featured + @foil < 8)
 
   // Nobody is told that they have a leaning on the strength of a few pairs, or against the count.
-  claim if result == :meaning_helps { @meaningful > @idle and @meaningful + @idle >= 8 }
-  claim if result == :meaning_hinders { @idle > @meaningful and @meaningful + @idle >= 8 }
+  claim if result == :sooner { @featured > @foil and @featured + @foil >= 8 }
+  claim if result == :later { @foil > @featured and @featured + @foil >= 8 }
 
   // Nor on a narrow lead, such as 8 to 1, however many pairs they've played.
-  claim if (@meaningful - @idle).abs() < 8 { result is :too_early | :unclear }
+  claim if (@featured - @foil).abs() < 8 { result is :too_early | :unclear }
 
-  proof luck.a_narrow_lead_is_never_rare(@meaningful, @idle)
-  if @meaningful + @idle < fewest_to_tell { return :too_early }
-  if not luck.is_beyond_luck(@meaningful, @idle) { return :unclear }
-  if @meaningful > @idle { :meaning_helps } else { :meaning_hinders }
+  proof luck.a_narrow_lead_is_never_rare(@featured, @foil)
+  if @featured + @foil < fewest_to_tell { return :too_early }
+  if not luck.is_beyond_luck(@featured, @foil) { return :unclear }
+  if @featured > @foil { :sooner } else { :later }
 }

@@ -1,5 +1,5 @@
-fn score(meaningful: Tenths?, idle: Tenths?) -> Score { Score { kind: :opened, meaningful, idle } }
-fn split(meaningful: Size, idle: Size) -> Tally { Tally { meaningful, idle, ties: 4 } }
+fn score(featured: Tenths?, foil: Tenths?) -> Score { Score { kind: :opened, featured, foil } }
+fn split(featured: Size, foil: Size) -> Tally { Tally { featured, foil, ties: 4 } }
 
 expect time_of(:found(4290)) == 42 and time_of(:gave_up) is none
 expect average([30, none, 11]) == 214
@@ -8,8 +8,8 @@ test "the quicker find wins a pair, and any find beats a miss" {
   scores = [
     score(10, 11), score(600, none), score(0, 5), score(11, 10), score(7, 7), score(none, none),
   ]
-  expect Tally.of(scores) == Tally { meaningful: 3, idle: 1, ties: 2 }
-  expect score(none, 600).winner() == :idle
+  expect Tally.of(scores) == Tally { featured: 3, foil: 1, ties: 2 }
+  expect score(none, 600).winner() == :foil
 }
 
 test "the chance of luck is the sign test's" {
@@ -22,13 +22,13 @@ test "the chance of luck is the sign test's" {
 
 test "a verdict needs a split that luck would give under one time in a hundred" {
   expect split(7, 0).verdict() == :too_early
-  expect split(8, 0).verdict() == :meaning_helps and split(0, 8).verdict() == :meaning_hinders
-  expect split(10, 1).verdict() == :unclear and split(11, 1).verdict() == :meaning_helps
+  expect split(8, 0).verdict() == :sooner and split(0, 8).verdict() == :later
+  expect split(10, 1).verdict() == :unclear and split(11, 1).verdict() == :sooner
 }
 
 test "a narrow lead gives no verdict, and a long history turns on a single pair" {
   expect split(5, 4).verdict() == :unclear and split(4, 5).verdict() == :unclear
-  expect split(63, 37).verdict() == :unclear and split(64, 36).verdict() == :meaning_helps
+  expect split(63, 37).verdict() == :unclear and split(64, 36).verdict() == :sooner
 }
 
 test "the chance of luck is what trying every run of tosses gives" {
@@ -43,11 +43,10 @@ test "the chance of luck is what trying every run of tosses gives" {
 }
 
 test "the chance that's shown agrees with the verdict" {
-  for meaningful in 0..=60 {
-    for idle in 0..=60 {
-      tally = split(meaningful, idle)
-      expect (tally.chance_of_luck() <= 0.01)
-        == (tally.verdict() is :meaning_helps | :meaning_hinders)
+  for featured in 0..=60 {
+    for foil in 0..=60 {
+      tally = split(featured, foil)
+      expect (tally.chance_of_luck() <= 0.01) == (tally.verdict() is :sooner | :later)
     }
   }
 }
@@ -63,9 +62,7 @@ test "with no leaning and no ties, 4.5% of players get a verdict in thirty eveni
     if pairs % 3 != 0 { continue }
     for wins in 0..=pairs {
       if waiting[wins] == 0.0 { continue }
-      if split(wins, pairs - wins).verdict() is :meaning_helps | :meaning_hinders {
-        waiting[wins] = 0.0
-      }
+      if split(wins, pairs - wins).verdict() is :sooner | :later { waiting[wins] = 0.0 }
     }
 
     ever_told.push(1.0 - waiting.sum())

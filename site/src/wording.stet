@@ -51,13 +51,13 @@ pub fn effect_in_brief(trial: Trial) -> Text {
 // The averages are shown beside this, so it only picks a side if they agree with the count of
 // pairs.
 pub fn evening_headline(scores: [Score]) -> Str {
-  if scores.all(it => it.meaningful is none and it.idle is none) {
+  if scores.all(it => it.featured is none and it.foil is none) {
     return "Tonight, every change slipped past you."
   }
 
   tally = Tally.of(scores)
-  lead = tally.meaningful - tally.idle
-  head_start = average(scores.map(it => it.idle)) - average(scores.map(it => it.meaningful))
+  lead = tally.featured - tally.foil
+  head_start = average(scores.map(it => it.foil)) - average(scores.map(it => it.featured))
   if lead == 0 { return "Tonight, it was a draw." }
   if lead.sign() != head_start.sign() { return "Tonight, the signs were mixed." }
   if lead > 0 {
@@ -68,30 +68,30 @@ pub fn evening_headline(scores: [Score]) -> Str {
 }
 
 pub fn who_won(tally: Tally) -> Text {
-  pairs = (tally.meaningful + tally.idle + tally.ties).with_noun("pair", "pairs")
+  pairs = (tally.featured + tally.foil + tally.ties).with_noun("pair", "pairs")
   ties = if tally.ties > 0 { " That leaves {tally.ties} tied." } else { "" }
-  "You were quicker on the change that altered your way in {tally.meaningful} of {pairs}, "
-    + "and on the other change in {tally.idle}.{ties}"
+  "You were quicker on the change that altered your way in {tally.featured} of {pairs}, "
+    + "and on the other change in {tally.foil}.{ties}"
 }
 
 pub fn conclusion(verdict: Verdict) -> Str {
   match verdict {
     :too_early => "It's too early to say."
     :unclear => "So far, any difference could be luck."
-    :meaning_helps => "You find a change sooner when it alters your way home."
-    :meaning_hinders => "You find a change sooner when it leaves your way home alone."
+    :sooner => "You find a change sooner when it alters your way home."
+    :later => "You find a change sooner when it leaves your way home alone."
   }
 }
 
 pub fn evidence(tally: Tally, verdict: Verdict) -> Text {
   match verdict {
     :too_early => {
-      needed = fewest_to_tell - tally.meaningful - tally.idle
+      needed = fewest_to_tell - tally.featured - tally.foil
       "It takes at least {needed.with_noun("more pair", "more pairs")} to tell a leaning from luck."
     }
     :unclear => {
       percent = (100.0 * tally.chance_of_luck()).round().to_int_clamped()
-      odds = if tally.meaningful == tally.idle {
+      odds = if tally.featured == tally.foil {
         "The split is dead even."
       } else {
         luck_gives("{percent}%")
@@ -99,7 +99,7 @@ pub fn evidence(tally: Tally, verdict: Verdict) -> Text {
 
       "{odds} Since this is worked out after every evening, it takes under 1% to call it."
     }
-    :meaning_helps | :meaning_hinders => luck_gives("under 1%")
+    :sooner | :later => luck_gives("under 1%")
   }
 }
 
@@ -111,21 +111,21 @@ expect seconds(5) == "0.5 s" and seconds(600) == "60.0 s"
 
 test "the evening's headline doesn't contradict its averages" {
   (won, lost) = (
-    Score { kind: :opened, meaningful: 10, idle: 20 },
-    Score { kind: :opened, meaningful: 20, idle: 10 },
+    Score { kind: :opened, featured: 10, foil: 20 },
+    Score { kind: :opened, featured: 20, foil: 10 },
   )
-  never_saw_the_idle_one = Score { kind: :closed, meaningful: 70 }
+  never_saw_the_foil = Score { kind: :closed, featured: 70 }
   expect evening_headline([lost, lost, won])
     == "Tonight, you were quicker when it didn't alter your way."
-  expect evening_headline([lost, lost, never_saw_the_idle_one]) == "Tonight, the signs were mixed."
+  expect evening_headline([lost, lost, never_saw_the_foil]) == "Tonight, the signs were mixed."
 }
 
 test "one find is enough for an evening not to have slipped past" {
   missed = Score { kind: :opened }
-  expect evening_headline([missed, missed, Score { ..missed, meaningful: 50 }])
+  expect evening_headline([missed, missed, Score { ..missed, featured: 50 }])
     == "Tonight, you were quicker when it altered your way."
-  expect evening_headline([missed, Score { ..missed, idle: 50 }, missed])
+  expect evening_headline([missed, Score { ..missed, foil: 50 }, missed])
     == "Tonight, you were quicker when it didn't alter your way."
-  expect evening_headline([Score { ..missed, meaningful: 50, idle: 50 }, missed, missed])
+  expect evening_headline([Score { ..missed, featured: 50, foil: 50 }, missed, missed])
     == "Tonight, it was a draw."
 }
