@@ -1,6 +1,7 @@
 // What can happen to one passage between day and dusk.
 import ./geometry { Point, Quarters, center }
 import ./grid { Lane, lane_count }
+import ./routes { Leg }
 import ./town { Plan, Town }
 
 pub type Kind = opened | closed | shifted
@@ -104,6 +105,20 @@ pub fn Change.distance_from_center(self, town: Town) -> Int {
 
 fn lane_distance(town: Town, lane: Lane) -> Int {
   town.footprint(lane).middle().distance_to(center)
+}
+
+// For a shift, these two are the averages of its lanes too.
+pub fn Change.distance_from_way(self, town: Town, way: [Leg]) -> Int {
+  claim result == @lanes().sum(lane => town.distance_from_way(lane, way)) / @lanes().size
+
+  match self {
+    :opened(lane) | :closed(lane) => town.distance_from_way(lane, way)
+    :shifted(from, to) => (town.distance_from_way(from, way) + town.distance_from_way(to, way)) / 2
+  }
+}
+
+pub fn Change.distance_along_way(self, town: Town, way: [Leg]) -> Int {
+  @lanes().sum(lane => town.distance_along_way(lane, way)) / @lanes().size
 }
 
 // What has to be alike in the two changes of a pair.

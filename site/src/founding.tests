@@ -1,4 +1,5 @@
-import ./helpers { model_area, model_meters_home, plain_town }
+import ./helpers { model_approach, model_area, model_meters_home, plain_town }
+import ./round { waypoints }
 import ./routes
 
 fn town_from(seed: Int) -> Town {
@@ -44,5 +45,16 @@ test "turning a town keeps each lane's area and its distance from the center" {
     (before, after) = (town.footprint(lane), turned.footprint(lane))
     expect after != before and after.area() == before.area()
     expect after.middle().distance_to(Point {}) == before.middle().distance_to(Point {})
+  }
+}
+
+test "a lane is as far from the way as the nearest place on a walk along it" {
+  town = town_from(each(0..10))
+  way = town.way_home(town.plan) else panic("there's no way home")
+  for lane in 0..lane_count {
+    walked = model_approach(waypoints(town, way), town.footprint(lane).middle())
+
+    // The rule rounds down to a whole unit, and the walk's steps are up to 3 units long.
+    expect -0.001 <= walked.from_way - F64(town.distance_from_way(lane, way)) < 2.0
   }
 }

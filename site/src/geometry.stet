@@ -14,6 +14,7 @@ pub const center = Point {}
 
 pub fn Point.plus(self, other: Point) -> Point { Point { x: @x + other.x, y: @y + other.y } }
 pub fn Point.minus(self, other: Point) -> Point { Point { x: @x - other.x, y: @y - other.y } }
+fn Point.dot(self, other: Point) -> Int { @x * other.x + @y * other.y }
 
 // The point that's `percent` of the way from this one to the other. It may be beyond either.
 pub fn Point.toward(self, other: Point, percent: Int) -> Point {
@@ -45,6 +46,52 @@ pub fn Point.distance_to(self, other: Point) -> Int {
 
   gap = @minus(other)
   (gap.x * gap.x + gap.y * gap.y).isqrt()
+}
+
+// A straight line with two ends.
+pub data Stretch { from: Point, to: Point }
+
+// The square of `whole` times the distance to the spot that's `part / whole` of the way along.
+spec fn Stretch.scaled_gap(self, point: Point, part: Int, whole: Int) -> Int {
+  x = whole * (point.x - @from.x) - part * (@to.x - @from.x)
+  y = whole * (point.y - @from.y) - part * (@to.y - @from.y)
+  x * x + y * y
+}
+
+// The distance to the stretch's nearest spot, rounded down.
+pub fn Stretch.distance_to(self, point: Point) -> Int {
+  claim result >= 0
+  claim every whole in 1..=Int.max_value() {
+    every part in 0..=whole {
+      result * result * whole * whole <= @scaled_gap(point, part, whole)
+    }
+  }
+
+  claim any whole in 1..=Int.max_value() {
+    any part in 0..=whole {
+      @scaled_gap(point, part, whole) < (result + 1) * (result + 1) * whole * whole
+    }
+  }
+
+  (run, gap) = (@to.minus(@from), point.minus(@from))
+  if gap.dot(run) <= 0 { return point.distance_to(@from) }
+  if gap.dot(run) >= run.dot(run) { return point.distance_to(@to) }
+  across = run.x * gap.y - run.y * gap.x
+  (across * across / run.dot(run)).isqrt()
+}
+
+pub fn Stretch.length(self) -> Int { @from.distance_to(@to) }
+
+// How far along the stretch its nearest spot is.
+pub fn Stretch.distance_along(self, point: Point) -> Int {
+  (point.minus(@from).dot(@to.minus(@from)) / @length()).clamp(0, @length())
+}
+
+pub proof fn turning_keeps_distance_to(stretch: Stretch, point: Point, quarters: Quarters) {
+  require stretch.from.is_on_map() and stretch.to.is_on_map() and point.is_on_map()
+
+  spec turned = Stretch { from: stretch.from.turned(quarters), to: stretch.to.turned(quarters) }
+  claim turned.distance_to(point.turned(quarters)) == stretch.distance_to(point)
 }
 
 // Four corners, in clockwise order.

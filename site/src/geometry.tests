@@ -9,3 +9,10 @@ test "a trapezoid has the area and the middle that it should" {
   expect trapezoid.area() == 400
   expect trapezoid.middle() == at(25, 5)
 }
+
+test "a stretch's nearest spot is beside the point, or else at an end" {
+  slope = Stretch { from: at(10, 10), to: at(90, 70) }
+  expect slope.distance_to(at(20, 80)) == 50 and slope.distance_along(at(20, 80)) == 50
+  expect slope.distance_to(at(-20, -30)) == 50 and slope.distance_along(at(-20, -30)) == 0
+  expect slope.distance_to(at(120, 110)) == 50 and slope.distance_along(at(120, 110)) == 100
+}

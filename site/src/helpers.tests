@@ -75,3 +75,28 @@ pub fn model_area(corners: [Point]) -> F64 {
 
   F64(twice) / 2.0
 }
+
+// How far a spot is from a way, and how far along the way that nearest point is.
+pub data Approach { from_way: F64, along_way: F64 }
+
+// This walks each leg of the way in a hundred steps, and keeps the place that came nearest.
+pub fn model_approach(way: [Point], spot: Point) -> Approach {
+  var nearest = Approach { from_way: 1e9, along_way: 0.0 }, walked = 0.0
+  for i in 1..way.size {
+    (x, y) = (F64(way[i - 1].x - spot.x), F64(way[i - 1].y - spot.y))
+    (east, south) = (F64(way[i].x - way[i - 1].x), F64(way[i].y - way[i - 1].y))
+    length = east.hypot(south)
+    for step in 0..=100 {
+      part = F64(step) / 100.0
+      (gap_x, gap_y) = (x + part * east, y + part * south)
+      from_way = (gap_x * gap_x + gap_y * gap_y).sqrt()
+      if from_way < nearest.from_way {
+        nearest = Approach { from_way, along_way: walked + part * length }
+      }
+    }
+
+    walked += length
+  }
+
+  nearest
+}

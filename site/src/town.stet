@@ -1,5 +1,5 @@
 // A town, as it stands by day.
-import ./geometry { Point, Quad, Quarters, are_meters_apart }
+import ./geometry { Point, Quad, Quarters, Stretch, are_meters_apart }
 import ./grid { Junction, Lane, junction_count, lane_count }
 import ./routes { Leg, is_unbroken, total }
 
@@ -76,6 +76,33 @@ pub fn Town.footprint(self, lane: Lane) -> Quad {
   } else {
     Quad { a: first.c, b: second.b, c: second.a, d: first.d }
   }
+}
+
+// A leg is drawn straight, from the middle of one square to the middle of the next.
+pub fn Town.stretch(self, leg: Leg) -> Stretch {
+  Stretch { from: @position(leg.from), to: @position(leg.to) }
+}
+
+// How far it is from the middle of a lane to the nearest point of a way from the gate.
+pub fn Town.distance_from_way(self, lane: Lane, way: [Leg]) -> Int {
+  spec spot = @footprint(lane).middle()
+  claim every leg in way { result <= @stretch(leg).distance_to(spot) }
+  claim way.is_empty() or any leg in way { result == @stretch(leg).distance_to(spot) }
+
+  middle = @footprint(lane).middle()
+  way.map(leg => @stretch(leg).distance_to(middle)).min() else @position(@gate).distance_to(middle)
+}
+
+// How far it is along that way, from the gate to that nearest point.
+pub fn Town.distance_along_way(self, lane: Lane, way: [Leg]) -> Int {
+  middle = @footprint(lane).middle()
+  var walked = 0, places = List<(Int, Int)>()
+  for stretch in way.map(leg => @stretch(leg)) {
+    places.push((stretch.distance_to(middle), walked + stretch.distance_along(middle)))
+    walked += stretch.length()
+  }
+
+  places.min()?.1 else 0
 }
 
 pub fn Town.open_legs(self, plan: Plan) -> List<Leg> {

@@ -46,3 +46,20 @@ test "a change that changes nothing, or moves a passage too far, is refused" {
   change = each(Change.opened(0), Change.closed(9), Change.shifted(19, 19), Change.shifted(19, 11))
   expect Trial.of(ring_town(), change) is none
 }
+
+test "a change's distance from the way is to the way's nearest point, and a shift has the average" {
+  town = ring_town()
+  way = tried(town, :closed(19)).day_route
+  for (change, from_way, along_way) in [
+    // This is level with the middle of a leg, whose ends are both further off.
+    (Change.opened(9), 160, 80),
+    (Change.closed(1), 0, 240),
+    // These are beyond a corner, and beyond home.
+    (Change.opened(3), 80, 480),
+    (Change.closed(103), 80, 640),
+    (Change.shifted(18, 9), 240, 80),
+  ] {
+    expect change.distance_from_way(town, way) == from_way
+    expect change.distance_along_way(town, way) == along_way
+  }
+}
