@@ -121,32 +121,39 @@ pub fn Change.distance_along_way(self, town: Town, way: [Leg]) -> Int {
   @lanes().sum(lane => town.distance_along_way(lane, way)) / @lanes().size
 }
 
-// What has to be alike in the two changes of a pair.
-pub data Measures { kind: Kind, area: Int, distance: Int }
+// What the two changes of a pair are compared by.
+pub data Measures { kind: Kind, area: Int, from_center: Int, from_way: Int }
 
-pub fn Change.measures(self, town: Town) -> Measures {
+pub fn Change.measures(self, town: Town, way: [Leg]) -> Measures {
   claim result.kind == @kind() and result.area == @area(town)
-  claim result.distance == @distance_from_center(town)
+  claim result.from_center == @distance_from_center(town)
+  claim result.from_way == @distance_from_way(town, way)
 
-  Measures { kind: @kind(), area: @area(town), distance: @distance_from_center(town) }
+  Measures {
+    kind: @kind(),
+    area: @area(town),
+    from_center: @distance_from_center(town),
+    from_way: @distance_from_way(town, way),
+  }
 }
 
 // A pair is matched before its maps are turned, so turning mustn't spoil the match.
-pub proof fn turning_keeps_its_measures(change: Change, town: Town, quarters: Quarters) {
-  claim change.measures(town.turned(quarters)) == change.measures(town)
+pub proof fn turning_keeps_its_measures(change: Change, town: Town, way: [Leg], quarters: Quarters) {
+  claim change.measures(town.turned(quarters), way) == change.measures(town, way)
 
   match change {
-    :opened(lane) | :closed(lane) => turning_keeps_a_lane(town, lane, quarters)
+    :opened(lane) | :closed(lane) => turning_keeps_a_lane(town, lane, way, quarters)
     :shifted(from, to) => {
-      turning_keeps_a_lane(town, from, quarters)
-      turning_keeps_a_lane(town, to, quarters)
+      turning_keeps_a_lane(town, from, way, quarters)
+      turning_keeps_a_lane(town, to, way, quarters)
     }
   }
 }
 
-proof fn turning_keeps_a_lane(town: Town, lane: Lane, quarters: Quarters) {
+proof fn turning_keeps_a_lane(town: Town, lane: Lane, way: [Leg], quarters: Quarters) {
   claim town.turned(quarters).footprint(lane).area() == town.footprint(lane).area()
   claim lane_distance(town.turned(quarters), lane) == lane_distance(town, lane)
+  claim town.turned(quarters).distance_from_way(lane, way) == town.distance_from_way(lane, way)
 
   prove town.turned(quarters).footprint(lane) == town.footprint(lane).turned(quarters)
 

@@ -143,7 +143,7 @@ pub proof fn rounds_come_as_twins(evening: Evening, i: Int, j: Int) {
 
   claim first.trial.town == second.trial.town and first.turn != second.turn and j > i + 1
   claim first.trial.matters() != second.trial.matters()
-  claim are_matched(a.measures(first.trial.town), b.measures(second.trial.town))
+  claim are_matched(:way_home, first.trial.measures(), second.trial.measures())
 
   prove evening.visits[i].pair == evening.visits[j].pair
   prove are_twins(evening.visits[i], evening.visits[j]) and j > i + 1

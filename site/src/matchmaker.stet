@@ -3,7 +3,7 @@ import random { Rng }
 import ./change { Change, Kind }
 import ./founding { found_town }
 import ./grid { Junction, lane_count }
-import ./pair { Pair }
+import ./pair { Pair, measure_up }
 import ./routes { Leg, total }
 import ./town { Town, clear_lead_meters }
 import ./trial { Trial }
@@ -52,10 +52,13 @@ fn pair_in(town: Town, kind: Kind, edit rng: Rng) -> Pair? {
     every leg in way { not ends_at(change, leg.to) }
   }
 
+  measured = aside.map(change => change.measures(town, way))
   for featured in changes {
     if not clearly_matters(town, featured) { continue }
-    for foil in aside {
-      if Pair.of(town, featured, foil) is some(pair) and clearly_does_not_matter(pair.foil) {
+    measures = featured.measures(town, way)
+    for i, foil in aside {
+      if not measure_up(:way_home, measures, measured[i]) { continue }
+      if Pair.of(:way_home, town, featured, foil) is some(pair) and clearly_does_not_matter(pair.foil) {
         prove pair.foil.day_route == way
         prove is_clear_of_markers(featured, town) and is_clear_of_markers(foil, town)
         prove every leg in way { not ends_at(foil, leg.to) }

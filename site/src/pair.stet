@@ -1,45 +1,78 @@
-// Two changes to one town that are alike to the eye, of which only one alters the way home.
+// Two changes to one town, which differ in what a question asks and are otherwise alike to the eye.
 import ./change { Change, Measures }
+import ./question { Question }
 import ./town { Town }
 import ./trial { Trial }
 
-// The featured change has what's asked about, and its foil doesn't.
-pub type Pair { pub readonly featured: Trial, pub readonly foil: Trial }
-  claim @featured.town == @foil.town
-  claim @featured.matters() and not @foil.matters()
+pub type Pair {
+  pub readonly question: Question,
+  pub readonly featured: Trial,
+  pub readonly foil: Trial,
+}
+  claim @featured.town == @foil.town and @featured.day_route == @foil.day_route
+  claim @featured.matters() == (@question is :way_home | :meaning) and not @foil.matters()
   claim @featured.change != @foil.change and @featured.change.kind() == @foil.change.kind()
-  claim are_matched(@featured.change.measures(@featured.town), @foil.change.measures(@foil.town))
+  claim are_matched(@question, @featured.measures(), @foil.measures())
+  // Two shifts may have a lane in common in Way home, whose links were shared before this rule.
+  claim @question == :way_home
+    or every lane in @featured.change.lanes() { not @foil.change.lanes().has(lane) }
 
-pub spec fn are_matched(a: Measures, b: Measures) -> Bool {
-  a.kind == b.kind
-    // Neither change covers over 2% more of the map than the other.
-    and 100 * a.area <= 102 * b.area
-    and 100 * b.area <= 102 * a.area
-    // Neither is over a meter, which is 10 units, further from the center than the other.
-    and -10 <= a.distance - b.distance <= 10
+// A meter is 10 units.
+pub spec fn are_matched(question: Question, featured: Measures, foil: Measures) -> Bool {
+  // Neither change covers over 2% more of the map than the other.
+  as_large = 100 * featured.area <= 102 * foil.area and 100 * foil.area <= 102 * featured.area
+  as_central = -10 <= featured.from_center - foil.from_center <= 10
+  as_near = -20 <= featured.from_way - foil.from_way <= 20
+  featured.kind == foil.kind and as_central and match question {
+    :way_home => as_large
+    :meaning => as_large and as_near and featured.kind == :opened
+    :nearness => as_large and featured.from_way <= 250 and foil.from_way >= 500
+    :size => 10 * featured.area >= 15 * foil.area and as_near
+  }
 }
 
 const area_tolerance_percent = 2
-const distance_tolerance = 10
+const center_tolerance = 10
+const way_tolerance = 20
+const near_the_way = 250
+const far_from_the_way = 500
+const bigger_percent = 150
 
-fn look_alike(a: Measures, b: Measures) -> Bool {
-  claim result == are_matched(a, b)
+pub fn measure_up(question: Question, featured: Measures, foil: Measures) -> Bool {
+  claim result == are_matched(question, featured, foil)
 
-  a.kind == b.kind
-    and 100 * (a.area - b.area).abs() <= area_tolerance_percent * min(a.area, b.area)
-    and (a.distance - b.distance).abs() <= distance_tolerance
+  if featured.kind != foil.kind { return false }
+  if (featured.from_center - foil.from_center).abs() > center_tolerance { return false }
+  match question {
+    :way_home => are_as_large(featured, foil)
+    :meaning =>
+      featured.kind == :opened and are_as_large(featured, foil) and are_as_near(featured, foil)
+    :nearness => are_as_large(featured, foil)
+      and featured.from_way <= near_the_way
+      and foil.from_way >= far_from_the_way
+    :size => 100 * featured.area >= bigger_percent * foil.area and are_as_near(featured, foil)
+  }
 }
 
-pub fn Pair.of(town: Town, featured: Change, foil: Change) -> Pair? {
+fn are_as_large(a: Measures, b: Measures) -> Bool {
+  100 * (a.area - b.area).abs() <= area_tolerance_percent * min(a.area, b.area)
+}
+
+fn are_as_near(a: Measures, b: Measures) -> Bool {
+  (a.from_way - b.from_way).abs() <= way_tolerance
+}
+
+pub fn Pair.of(question: Question, town: Town, featured: Change, foil: Change) -> Pair? {
   claim if result is some(pair) {
-    pair.featured.town == town and pair.featured.change == featured and pair.foil.change == foil
+    pair.question == question
+      and pair.featured.town == town
+      and pair.featured.change == featured
+      and pair.foil.change == foil
   }
 
-  if not look_alike(featured.measures(town), foil.measures(town)) { return none }
+  if question != :way_home and featured.lanes().any(lane => foil.lanes().has(lane)) { return none }
   (first, second) = (try Trial.of(town, featured), try Trial.of(town, foil))
-  if first.matters() and not second.matters() {
-    Pair { featured: first, foil: second }
-  } else {
-    none
-  }
+  if not measure_up(question, first.measures(), second.measures()) { return none }
+  if first.matters() != (question is :way_home | :meaning) or second.matters() { return none }
+  Pair { question, featured: first, foil: second }
 }

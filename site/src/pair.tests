@@ -1,3 +1,4 @@
+import ./change { Kind }
 import ./helpers { plain_town }
 
 // The way home goes along the top row, from junction 0 to 3, and there's a longer way below it.
@@ -5,19 +6,62 @@ import ./helpers { plain_town }
 fn mirrored_town() -> Town { plain_town([0, 1, 2, 90, 9, 10, 11, 93, 82, 84], 0, 3) }
 
 test "changes that mirror each other make a pair, if just the first one matters" {
-  expect Pair.of(mirrored_town(), :closed(1), :closed(82)) is not none
-  expect Pair.of(mirrored_town(), :closed(82), :closed(1)) is none
-  expect Pair.of(mirrored_town(), :closed(1), :closed(1)) is none
+  expect Pair.of(:way_home, mirrored_town(), :closed(1), :closed(82)) is not none
+  expect Pair.of(:way_home, mirrored_town(), :closed(82), :closed(1)) is none
+  expect Pair.of(:way_home, mirrored_town(), :closed(1), :closed(1)) is none
 }
 
 test "changes of different kinds, or at different distances from the center, don't" {
-  expect Pair.of(mirrored_town(), :closed(1), :opened(88)) is none
-  expect Pair.of(mirrored_town(), :closed(1), :closed(84)) is none
+  expect Pair.of(:way_home, mirrored_town(), :closed(1), :opened(88)) is none
+  expect Pair.of(:way_home, mirrored_town(), :closed(1), :closed(84)) is none
 }
 
 test "changes of different sizes don't" {
   town = mirrored_town()
   var squares = town.squares
   squares[91].c.y += 2
-  expect Pair.of(Town(squares, town.plan, 0, 3), :closed(1), :closed(82)) is none
+  expect Pair.of(:way_home, Town(squares, town.plan, 0, 3), :closed(1), :closed(82)) is none
+}
+
+// The area is in square decimeters, and the distances are in decimeters.
+fn opening(area: Int, from_center: Int, from_way: Int) -> Measures {
+  Measures { kind: :opened, area, from_center, from_way }
+}
+
+test "a Meaning pair may be 2% apart in area, 1 m from the center and 2 m from the way, and no more" {
+  first = opening(5000, 400, 200)
+  for (second, is_match) in [
+    (opening(5100, 410, 220), true), (opening(5100, 410, 221), false),
+    (opening(5100, 411, 220), false), (opening(5101, 410, 220), false),
+  ] {
+    expect measure_up(:meaning, first, second) == is_match
+    expect measure_up(:meaning, second, first) == is_match
+  }
+
+  other_kind = Measures { ..first, kind: each(Kind.closed, Kind.shifted) }
+  expect not measure_up(:meaning, other_kind, other_kind)
+}
+
+test "the bigger change has at least 1.5 times the area, and is as central and as near the way" {
+  smaller = opening(3600, 400, 200)
+  expect measure_up(:size, opening(5400, 410, 220), smaller)
+  expect not measure_up(:size, opening(5390, 400, 200), smaller)
+  expect not measure_up(:size, opening(5400, 411, 200), smaller)
+  expect not measure_up(:size, opening(5400, 400, 221), smaller)
+  expect not measure_up(:size, smaller, opening(5400, 400, 200))
+}
+
+test "the nearer change is at most 25 m from the way, and the farther at least 50 m" {
+  expect measure_up(:nearness, opening(5000, 400, 250), opening(5100, 410, 500))
+  expect not measure_up(:nearness, opening(5000, 400, 251), opening(5000, 400, 500))
+  expect not measure_up(:nearness, opening(5000, 400, 250), opening(5000, 400, 499))
+  expect not measure_up(:nearness, opening(5000, 400, 250), opening(5101, 400, 500))
+  expect not measure_up(:nearness, opening(5000, 400, 250), opening(5000, 411, 500))
+  expect not measure_up(:nearness, opening(5000, 400, 500), opening(5000, 400, 250))
+}
+
+// Lane 10 is a row below the way, and lane 73 mirrors it.
+test "a Nearness pair has no change that matters" {
+  expect Pair.of(:nearness, plain_town([0, 1, 2], 0, 3), :opened(10), :opened(73)) is not none
+  expect Pair.of(:nearness, mirrored_town(), :closed(1), :closed(82)) is none
 }

@@ -15,9 +15,9 @@ pub fn Round.town(self) -> Town {
   claim is_only_difference(@trial.change, result.plan, @trial.dusk_plan)
   claim result.is_best_way(result.plan, @trial.day_route)
   claim result.is_best_way(@trial.dusk_plan, @trial.dusk_route)
-  claim @trial.change.measures(result) == @trial.change.measures(@trial.town)
+  claim @trial.change.measures(result, @trial.day_route) == @trial.measures()
 
-  proof change.turning_keeps_its_measures(@trial.change, @trial.town, @turn)
+  proof change.turning_keeps_its_measures(@trial.change, @trial.town, @trial.day_route, @turn)
   @trial.town.turned(@turn)
 }
 

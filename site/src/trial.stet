@@ -1,5 +1,5 @@
 // One town by day and at dusk. The page only ever plays a Trial, so its claims hold on every map.
-import ./change { Change, is_only_difference }
+import ./change { Change, Measures, is_only_difference }
 import ./routes { Leg, total }
 import ./town { Plan, Town }
 
@@ -47,3 +47,5 @@ pub fn Trial.extra_meters(self) -> Int {
 
   routes.length(@dusk_route) - routes.length(@day_route)
 }
+
+pub fn Trial.measures(self) -> Measures { @change.measures(@town, @day_route) }
