@@ -1,17 +1,19 @@
-// An evening is six rounds: a pair of openings, a pair of closings and a pair of shifts.
+// An evening is six rounds that ask one question: a pair of openings, a pair of closings and a pair
+// of shifts. Only an opening makes a shortcut, so Meaning has three pairs of those.
 import random { Rng }
 import ./change { Kind }
 import ./geometry { Quarters }
 import ./hunt { Outcome }
 import ./matchmaker { is_fair }
 import ./pair { Pair, are_matched }
+import ./question { Question }
 import ./round { Round }
 import ./score { Score, time_of }
 
 pub const pair_count = 3
 pub const round_count: Int = 2 * pair_count
 
-// An evening's number decides all of its towns, so that it can be shared.
+// An evening's number and its question decide all of its towns, so that it can be shared.
 pub const number_limit = 1_000_000_000
 pub type Number = Int where 0 <= it < number_limit
 
@@ -20,6 +22,7 @@ data Visit { pair: Int, is_featured: Bool, turn: Quarters, look: Int }
 
 pub type Evening {
   pub readonly number: Number,
+  pub readonly question: Question,
   pub readonly pairs: List<Pair>,
   // There's one for each pair.
   pub readonly scores: List<Score>,
@@ -30,10 +33,13 @@ pub type Evening {
   claim 0 <= @rounds_played <= round_count
   claim is_schedule(@visits)
   claim every i, pair in @pairs {
-    is_fair(pair) and @scores[i].kind == pair.featured.change.kind()
+    pair.question == @question and is_fair(pair) and @scores[i].kind == pair.featured.change.kind()
   }
   claim every i in 0..pair_count {
-    every j in 0..i { @scores[i].kind != @scores[j].kind }
+    every j in 0..i {
+      @pairs[i].featured.town != @pairs[j].featured.town
+        and (@question == :meaning or @scores[i].kind != @scores[j].kind)
+    }
   }
   // A change has no time until it has been played.
   claim every visit in @visits[@rounds_played..] {
@@ -61,14 +67,21 @@ spec fn is_schedule(visits: [Visit]) -> Bool {
     }
 }
 
-pub fn Evening.new(number: Number) -> Evening {
-  claim result.number == number and result.rounds_played == 0
+pub fn Evening.new(number: Number, question: Question = :way_home) -> Evening {
+  claim result.number == number and result.question == question and result.rounds_played == 0
 
-  var rng = random.new(number), kinds: List<Kind> = Kind.all, pairs = List<Pair>()
+  // No two evenings have one seed, and Way home's is the number itself.
+  var rng = random.new(Int(question) * number_limit + number), pairs = List<Pair>()
+  var kinds: List<Kind> = if question == :meaning { [:opened, :opened, :opened] } else { Kind.all }
   rng.shuffle(edit kinds)
-  for kind in kinds { pairs.push(matchmaker.find_pair(edit rng, kind)) }
+  while pairs.size < pair_count {
+    pair = matchmaker.find_pair(edit rng, question, kinds[pairs.size])
+    if pairs.all(it => it.featured.town != pair.featured.town) { pairs.push(pair) }
+  }
+
   Evening {
     number,
+    question,
     pairs,
     scores: kinds.map(kind => Score { kind }),
     visits: plan_visits(edit rng),
@@ -129,21 +142,27 @@ pub proof fn plays_each_change_once(evening: Evening, index: Int) {
   }
 }
 
-// The two rounds with one kind of change are in one town, and just one of them matters. Their
-// changes match, and `Round.town` claims that they measure the same on the maps that are shown.
+// The two rounds in one town are a pair's two changes, and but for Meaning, so are any two of one
+// kind. They match, and `Round.town` claims that they measure the same on the maps that are shown.
 pub proof fn rounds_come_as_twins(evening: Evening, i: Int, j: Int) {
   require 0 <= i < j < round_count
 
   spec first = evening.round(i)
   spec second = evening.round(j)
-  spec a = first.trial.change
-  spec b = second.trial.change
+  spec a = first.trial
+  spec b = second.trial
 
-  require a.kind() == b.kind()
+  require a.town == b.town or (evening.question != :meaning and a.change.kind() == b.change.kind())
 
-  claim first.trial.town == second.trial.town and first.turn != second.turn and j > i + 1
-  claim first.trial.matters() != second.trial.matters()
-  claim are_matched(:way_home, first.trial.measures(), second.trial.measures())
+  claim a.town == b.town and first.turn != second.turn and j > i + 1
+  claim if evening.question is :way_home | :meaning {
+    a.matters() != b.matters()
+  } else {
+    not a.matters() and not b.matters()
+  }
+
+  claim are_matched(evening.question, a.measures(), b.measures())
+    or are_matched(evening.question, b.measures(), a.measures())
 
   prove evening.visits[i].pair == evening.visits[j].pair
   prove are_twins(evening.visits[i], evening.visits[j]) and j > i + 1

@@ -81,3 +81,15 @@ test "the first hundred links give the rounds that they always have" {
   set_time_limit(120s)
   expect fingerprint(List.filled_by(100, number => Evening(number))) == 944_020_874
 }
+
+test "each question has its own towns for a number, and only Meaning lacks a pair of each kind" {
+  set_time_limit(120s)
+  evenings = Question.all.map(question => Evening(7, question: question))
+  towns = evenings.flat_map(evening => evening.pairs.map(pair => pair.foil.town.plan))
+  expect Set.of(towns).size == 12
+  for evening in evenings {
+    kinds = evening.pairs.map(pair => pair.foil.change.kind().name).sorted()
+    expect kinds.join(" ")
+      == if evening.question == :meaning { "opened opened opened" } else { "closed opened shifted" }
+  }
+}

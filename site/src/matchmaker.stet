@@ -1,9 +1,10 @@
 // Searches for a pair of changes. It only proposes them, and `Pair.of` decides.
 import random { Rng }
-import ./change { Change, Kind }
+import ./change { Change, Kind, Measures }
 import ./founding { found_town }
 import ./grid { Junction, lane_count }
 import ./pair { Pair, measure_up }
+import ./question { Question }
 import ./routes { Leg, total }
 import ./town { Town, clear_lead_meters }
 import ./trial { Trial }
@@ -11,12 +12,26 @@ import ./trial { Trial }
 // Beyond the rules of a Pair, this is what makes one fair to play.
 pub spec fn is_fair(pair: Pair) -> Bool {
   (featured, foil) = (pair.featured, pair.foil)
-  (total(featured.dusk_route) - total(featured.day_route)).abs() >= 5
-    and foil.town.has_no_rival(foil.town.plan, foil.day_route)
-    and foil.town.has_no_rival(foil.dusk_plan, foil.day_route)
-    and (every leg in foil.day_route { not ends_at(foil.change, leg.to) })
+  foil.town.has_no_rival(foil.town.plan, foil.day_route)
+    and is_clear_cut(featured)
+    and is_clear_cut(foil)
+    and (pair.question == :way_home or is_aside(featured.change, featured.day_route))
+    and is_aside(foil.change, foil.day_route)
     and is_clear_of_markers(featured.change, featured.town)
     and is_clear_of_markers(foil.change, foil.town)
+}
+
+// Whether the change matters isn't down to how the lanes were rounded.
+spec fn is_clear_cut(trial: Trial) -> Bool {
+  if trial.matters() {
+    (total(trial.dusk_route) - total(trial.day_route)).abs() >= 5
+  } else {
+    trial.town.has_no_rival(trial.dusk_plan, trial.day_route)
+  }
+}
+
+spec fn is_aside(change: Change, way: [Leg]) -> Bool {
+  every leg in way { not ends_at(change, leg.to) }
 }
 
 spec fn is_clear_of_markers(change: Change, town: Town) -> Bool {
@@ -29,45 +44,57 @@ spec fn ends_at(change: Change, junction: Junction) -> Bool {
   }
 }
 
-// Most towns have a pair, so this seldom goes round more than a few times.
-pub fn find_pair(edit rng: Rng, kind: Kind) -> Pair {
-  claim result.featured.change.kind() == kind and is_fair(result)
+// Which change of a pair someone would pass first, walking from the gate.
+type Order = featured_first | foil_first | either
+
+pub fn find_pair(edit rng: Rng, question: Question, kind: Kind) -> Pair {
+  claim result.question == question and result.featured.change.kind() == kind and is_fair(result)
+
+  // The coin is tossed before the search, which would find one order more easily than the other.
+  order: Order = match question {
+    :way_home | :nearness => :either
+    :meaning | :size => if rng.chance(0.5) { :featured_first } else { :foil_first }
+  }
 
   loop {
-    if pair_in(found_town(edit rng), kind, edit rng) is some(pair) { return pair }
+    if pair_in(found_town(edit rng), question, kind, order, edit rng) is some(pair) { return pair }
   }
 }
 
-fn pair_in(town: Town, kind: Kind, edit rng: Rng) -> Pair? {
-  claim if result is some(pair) { pair.featured.change.kind() == kind and is_fair(pair) }
+data Candidate { change: Change, measures: Measures }
+
+fn pair_in(town: Town, question: Question, kind: Kind, order: Order, edit rng: Rng) -> Pair? {
+  claim if result is some(pair) {
+    pair.question == question and pair.featured.change.kind() == kind and is_fair(pair)
+  }
 
   way = try town.way_home(town.plan)
   var changes = possible_changes(town, kind).filter(change => is_in_plain_sight(town, change))
   rng.shuffle(edit changes)
-  prove every change in changes { is_clear_of_markers(change, town) }
 
-  // An idle change stays off the way home altogether, so that it can't be met while walking it.
-  aside = changes.filter(change => not touches(change, way))
-  prove every change in aside {
-    every leg in way { not ends_at(change, leg.to) }
-  }
-
-  measured = aside.map(change => change.measures(town, way))
-  for featured in changes {
-    if not clearly_matters(town, featured) { continue }
-    measures = featured.measures(town, way)
-    for i, foil in aside {
-      if not measure_up(:way_home, measures, measured[i]) { continue }
-      if Pair.of(:way_home, town, featured, foil) is some(pair) and clearly_does_not_matter(pair.foil) {
-        prove pair.foil.day_route == way
-        prove is_clear_of_markers(featured, town) and is_clear_of_markers(foil, town)
-        prove every leg in way { not ends_at(foil, leg.to) }
+  // A change that's off the way home altogether can't be met while walking it.
+  candidates = changes.map(change => Candidate { change, measures: change.measures(town, way) })
+  aside = candidates.filter(it => not touches(it.change, way))
+  for featured in if question == :way_home { candidates } else { aside } {
+    for foil in aside {
+      if not measure_up(question, featured.measures, foil.measures) { continue }
+      if not come_in(order, featured.change, foil.change, town, way) { continue }
+      pair = Pair.of(question, town, featured.change, foil.change) else continue
+      if has_clear_effect(pair.featured)
+          and has_clear_effect(pair.foil)
+          and town.leads_clearly(town.plan, way) {
         return pair
       }
     }
   }
 
   none
+}
+
+fn come_in(order: Order, featured: Change, foil: Change, town: Town, way: [Leg]) -> Bool {
+  if order == :either { return true }
+  lead = foil.distance_along_way(town, way) - featured.distance_along_way(town, way)
+  if order == :featured_first { lead > 0 } else { lead < 0 }
 }
 
 fn possible_changes(town: Town, kind: Kind) -> List<Change> {
@@ -92,17 +119,14 @@ fn is_in_plain_sight(town: Town, change: Change) -> Bool {
 }
 
 fn touches(change: Change, way: [Leg]) -> Bool {
-  claim result == any leg in way { ends_at(change, leg.to) }
+  claim result == not is_aside(change, way)
 
   change.lanes().any(lane => way.any(leg => grid.meets(lane, leg.to)))
 }
 
-fn clearly_matters(town: Town, change: Change) -> Bool {
-  trial = Trial.of(town, change) else return false
-  trial.extra_meters().abs() >= clear_lead_meters
-}
+fn has_clear_effect(trial: Trial) -> Bool {
+  claim result == is_clear_cut(trial)
 
-fn clearly_does_not_matter(trial: Trial) -> Bool {
-  trial.town.leads_clearly(trial.town.plan, trial.day_route)
-    and trial.town.leads_clearly(trial.dusk_plan, trial.day_route)
+  if trial.matters() { return trial.extra_meters().abs() >= clear_lead_meters }
+  trial.town.leads_clearly(trial.dusk_plan, trial.day_route)
 }

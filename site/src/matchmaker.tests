@@ -2,7 +2,7 @@ import ./helpers { model_area, model_meters_home }
 
 fn pair_from(seed: Int, kind: Kind) -> Pair {
   var rng = random.new(seed)
-  find_pair(edit rng, kind)
+  find_pair(edit rng, :way_home, kind)
 }
 
 // These read a trial's two plans, and never its `change`.
