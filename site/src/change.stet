@@ -138,7 +138,12 @@ pub fn Change.measures(self, town: Town, way: [Leg]) -> Measures {
 }
 
 // A pair is matched before its maps are turned, so turning mustn't spoil the match.
-pub proof fn turning_keeps_its_measures(change: Change, town: Town, way: [Leg], quarters: Quarters) {
+pub proof fn turning_keeps_its_measures(
+  change: Change,
+  town: Town,
+  way: [Leg],
+  quarters: Quarters,
+) {
   claim change.measures(town.turned(quarters), way) == change.measures(town, way)
 
   match change {

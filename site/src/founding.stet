@@ -3,7 +3,7 @@ import graph { UnionFind }
 import math { pi }
 import random { Rng }
 import ./geometry { Point, Quad }
-import ./grid { Junction, junction_count, lane_count, side }
+import ./grid { Junction, Lane, junction_count, lane_count, side }
 import ./town { Plan, Squares, Town }
 
 // A maze has only one way between two places. These extra alleys give it loops.
@@ -21,25 +21,26 @@ pub fn found_town(edit rng: Rng) -> Town {
   }
 }
 
-fn has_one_good_way_home(town: Town) -> Bool {
+pub fn has_one_good_way_home(town: Town) -> Bool {
   best = town.way_home(town.plan) else return false
   fewest_legs_home <= best.size <= most_legs_home and town.leads_clearly(town.plan, best)
 }
 
 // The gate is in the western wall, and home is over in the east. The map is turned when it's shown.
-fn choose_gate_and_home(edit rng: Rng) -> (Junction, Junction) {
+pub fn choose_gate_and_home(edit rng: Rng) -> (Junction, Junction) {
   gate = grid.junction_at(0, 2 + rng.below(side - 4))
   home = grid.junction_at(side - 3 + rng.below(2), 1 + rng.below(side - 2))
   (gate, home)
 }
 
-// This is Kruskal's maze, which joins every junction to every other.
-fn dig_alleys(edit rng: Rng) -> Plan {
-  var lanes = List.filled_by(lane_count, lane => lane)
+// This is Kruskal's maze, which joins every junction to every other. It only digs a `spared` lane
+// if there's no other way to do that.
+pub fn dig_alleys(edit rng: Rng, spared: List<Lane> = []) -> Plan {
+  var lanes = List.filled_by(lane_count, lane => lane).filter(lane => not spared.has(lane))
   rng.shuffle(edit lanes)
 
   var plan = List.filled(lane_count, false), joined = UnionFind()
-  for lane in lanes {
+  for lane in lanes + spared {
     (from, to) = grid.ends(lane)
     plan[lane] = joined.union(from, to)
   }
@@ -51,7 +52,7 @@ fn dig_alleys(edit rng: Rng) -> Plan {
 // How one town's grid is pulled out of true.
 data Bend { swirl: F64, phase_x: F64, phase_y: F64 }
 
-fn lay_out_squares(edit rng: Rng) -> Squares {
+pub fn lay_out_squares(edit rng: Rng) -> Squares {
   bend = Bend {
     swirl: spread(edit rng, 0.3),
     phase_x: spread(edit rng, pi),

@@ -6,6 +6,7 @@ import ./grid { Junction, lane_count }
 import ./pair { Pair, measure_up }
 import ./question { Question }
 import ./routes { Leg, total }
+import ./scout { found_promising_town }
 import ./town { Town, clear_lead_meters }
 import ./trial { Trial }
 
@@ -57,7 +58,8 @@ pub fn find_pair(edit rng: Rng, question: Question, kind: Kind) -> Pair {
   }
 
   loop {
-    if pair_in(found_town(edit rng), question, kind, order, edit rng) is some(pair) { return pair }
+    town = if question == :meaning { found_promising_town(edit rng) } else { found_town(edit rng) }
+    if pair_in(town, question, kind, order, edit rng) is some(pair) { return pair }
   }
 }
 

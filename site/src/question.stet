@@ -3,8 +3,8 @@
 
 // A link names a question as it's spelled here, and a question's place in the list seeds its towns.
 pub table Question | label: Str {
-  way_home | "Way home"
-  meaning  | "Meaning"
-  nearness | "Nearness"
-  size     | "Size"
+  way_home         | "Way home"
+  meaning          | "Meaning"
+  nearness         | "Nearness"
+  size             | "Size"
 }

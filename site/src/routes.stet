@@ -61,6 +61,11 @@ pub fn shortest(open: [Leg], from: Junction, to: Junction) -> List<Leg>? {
   route
 }
 
+// For each junction, how far it is to the goal, if that can be reached.
+pub fn meters_to(open: [Leg], goal: Junction) -> List<Int?> {
+  signposts(open, goal).map(sign => sign?.meters)
+}
+
 // A signpost says how far it is to the goal, and which leg to take. The goal's own has no leg.
 data Signpost { meters: Int, leg: Leg? }
 

@@ -49,6 +49,11 @@ pub fn Town.new(take squares: Squares, take plan: Plan, gate: Junction, home: Ju
   Town { squares, plan, gate, home, legs }
 }
 
+// Another town on the same squares, which saves measuring its lanes again.
+pub fn Town.rebuilt(self, take plan: Plan, gate: Junction, home: Junction) -> Town {
+  Town { ..self, plan, gate, home }
+}
+
 // The same town, with its map turned clockwise.
 pub fn Town.turned(self, quarters: Quarters) -> Town {
   claim result.plan == @plan and result.gate == @gate and result.home == @home
