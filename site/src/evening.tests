@@ -34,6 +34,16 @@ test "the change that matters comes first about half the time" {
   expect 570 <= first <= 630
 }
 
+test "in any question, a time is filed under the very change that its round played" {
+  var evening = Evening(each(0..3), question: each(Question.all))
+  trials = rounds_of(evening).map(round => round.trial)
+  for index in 0..6 { evening.finish_round(:found(100 * index)) }
+  for i, pair in evening.pairs {
+    expect evening.scores[i].featured == trials.find(pair.featured)
+    expect evening.scores[i].foil == trials.find(pair.foil)
+  }
+}
+
 test "each time is filed under its own pair, and its own sort of change" {
   var evening = Evening(each(0..5))
   for round in rounds_of(evening) {
@@ -92,4 +102,13 @@ test "each question has its own towns for a number, and only Meaning lacks a pai
     expect kinds.join(" ")
       == if evening.question == :meaning { "opened opened opened" } else { "closed opened shifted" }
   }
+}
+
+test "the first twenty links of each new question give the rounds that they always have" {
+  set_time_limit(120s)
+  prints = [Question.meaning, :nearness, :size].map(question => {
+    fingerprint(List.filled_by(20, number => Evening(number, question: question)))
+  })
+
+  expect prints == [296_626_687, 107_647_380, 574_201_553]
 }

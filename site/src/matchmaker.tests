@@ -1,4 +1,5 @@
-import ./helpers { model_area, model_meters_home }
+import ./evening { Evening }
+import ./helpers { Approach, model_approach, model_area, model_meters_home, ruler_way_home }
 
 fn pair_from(seed: Int, kind: Kind) -> Pair {
   var rng = random.new(seed)
@@ -56,4 +57,78 @@ test "no change is under a marker, and an idle one is away from the way home" {
   for lane in differing_lanes(pair.foil) {
     expect not walked.has(grid.ends(lane).0) and not walked.has(grid.ends(lane).1)
   }
+}
+
+// A change as plain models measure it, in decimeters, and by the way that a ruler finds shortest.
+data Modeled { area: F64, from_center: F64, approach: Approach, extra_meters: Int }
+
+fn modeled(trial: Trial, way: [Int]) -> Modeled {
+  town = trial.town
+  points = way.map(junction => town.position(junction))
+  each_lane =
+    differing_lanes(trial).map(lane => model_approach(points, town.footprint(lane).middle()))
+  Modeled {
+    area: differing_area(trial),
+    from_center: differing_distance(trial),
+    approach: Approach {
+      from_way: each_lane.sum(it => it.from_way) / F64(each_lane.size),
+      along_way: each_lane.sum(it => it.along_way) / F64(each_lane.size),
+    },
+    extra_meters: model_extra_meters(trial),
+  }
+}
+
+// The rules round down to whole units, which is what the last digits allow for.
+fn expect_the_table(question: Question, featured: Modeled, foil: Modeled) {
+  expect featured.from_center.is_near(foil.from_center, 11.5)
+  if question == :size {
+    expect featured.area / foil.area >= 1.4995
+  } else {
+    expect max(featured.area, foil.area) / min(featured.area, foil.area) <= 1.0205
+  }
+
+  if question == :nearness {
+    expect featured.approach.from_way <= 251.6 and foil.approach.from_way >= 499.99
+  } else {
+    expect featured.approach.from_way.is_near(foil.approach.from_way, 21.6)
+  }
+
+  expect foil.extra_meters == 0
+  expect if question == :meaning { featured.extra_meters <= -5 } else { featured.extra_meters == 0 }
+}
+
+fn expect_apart_and_off_the_way(pair: Pair, way: [Int]) {
+  lanes = differing_lanes(pair.featured) + differing_lanes(pair.foil)
+  expect pair.featured.town == pair.foil.town and Set.of(lanes).size == lanes.size
+  expect lanes.size == if pair.foil.change.kind() == :shifted { 4 } else { 2 }
+  expect lanes.all(lane => not way.has(grid.ends(lane).0) and not way.has(grid.ends(lane).1))
+}
+
+test "in a thousand evenings of a new question, every pair keeps its rules, and neither side leads" {
+  set_time_limit(600s)
+  question = each(Question.meaning, Question.nearness, Question.size)
+  var played_first = 0, passed_first = 0, passed_apart = 0, savings = Set<Int>()
+  for number in 0..1000 {
+    evening = Evening(number, question: question)
+    first_half = List.filled_by(3, index => evening.round(index).trial)
+    for pair in evening.pairs {
+      way = ruler_way_home(pair.foil.town, pair.foil.town.plan)
+      (featured, foil) = (modeled(pair.featured, way), modeled(pair.foil, way))
+      expect_the_table(question, featured, foil)
+      expect_apart_and_off_the_way(pair, way)
+      savings.add(-featured.extra_meters)
+      if first_half.has(pair.featured) { played_first += 1 }
+      lead = foil.approach.along_way - featured.approach.along_way
+      if lead.abs() > 0.5 { passed_apart += 1 }
+      if lead > 0.5 { passed_first += 1 }
+    }
+  }
+
+  expect 45 * 3000 <= 100 * played_first <= 55 * 3000
+  if question != :nearness {
+    expect passed_apart > 2000 and 45 * passed_apart <= 100 * passed_first <= 55 * passed_apart
+  }
+
+  // A shortcut of just 5 m is enough.
+  if question == :meaning { expect savings.has(5) }
 }
