@@ -112,14 +112,15 @@ pub fn finish_round() {
   if @evening.is_over() and not @is_replay {
     @saved.read_again()
     @has_untold_loss = @is_notebook_unreadable and not @was_told_unreadable
+    question = @evening.question
     entry = Entry { number: @evening.number, scores: @evening.scores }
-    @is_replay = not @saved.change(it => it.add(entry))
+    @is_replay = not @saved.change(it => it.add(question, entry))
   }
 }
 
 pub fn note_evening_as_seen() {
-  number = @evening.number
-  @is_replay = not @seen.change(it => it.add(number))
+  (question, number) = (@evening.question, @evening.number)
+  @is_replay = not @seen.change(it => it.add(question, number))
 }
 
 pub fn forget_evenings() {

@@ -6,13 +6,13 @@ import ./game
 import ./score { Score, Tally }
 import ./wording
 
-live scores = game.notebook.scores()
+live scores = game.notebook.scores(:way_home)
 live tally = Tally.of(@scores)
 live verdict = @tally.verdict()
 
 pub view History() {
   var has_opened = false
-  live evenings = game.notebook.entries.size.with_noun("evening", "evenings")
+  live evenings = game.notebook.entries(:way_home).size.with_noun("evening", "evenings")
 
   if not @scores.is_empty() {
     <section class="history">

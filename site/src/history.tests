@@ -11,7 +11,7 @@ fn save_evenings(tab: BrowserTab, evenings: List<List<(Int?, Int?)>>) {
   var notebook = Notebook()
   for i, times in evenings {
     played = times.map(((featured, foil)) => Score { kind: :closed, featured, foil })
-    expect notebook.add(Entry { number: 100 + i, scores: played })
+    expect notebook.add(:way_home, Entry { number: 100 + i, scores: played })
   }
 
   tab.store(:local, "notebook", json.encode(notebook))
@@ -257,19 +257,22 @@ fn forget(tab: BrowserTab) {
   tab.click("Forget them")
 }
 
-// Each key that holds anything but an empty list of evenings, with its text.
+const empty_notebook = `{"entries":[],"meaning":[],"nearness":[],"size":[]}`
+const nothing_seen = `{"numbers":[],"meaning":[],"nearness":[],"size":[]}`
+
+// Each key that holds anything but empty lists of evenings, with its text.
 fn left_in_storage(tab: BrowserTab) -> List<Text> {
   test_tabs.TabStorageArea.all.flat_map(area => {
     tab.stored_keys(area).filter_map(key => {
       text = try tab.stored(area, key)
-      if text is `{"entries":[]}` | `{"numbers":[]}` { none } else { "{area.name} {key}: {text}" }
+      if text == empty_notebook or text == nothing_seen { none } else { "{area.name} {key}: {text}" }
     })
   })
 }
 
 fn saved_entries(tab: BrowserTab) -> List<Entry> {
   text = tab.stored(:local, "notebook") else panic("there's no notebook")
-  json.decode<Notebook>(text).entries
+  json.decode<Notebook>(text).entries(:way_home)
 }
 
 test "the first screen says that a notebook couldn't be read, and offers to forget it" {
