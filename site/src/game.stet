@@ -6,6 +6,7 @@ import ./evening { Evening, Number, number_limit, round_count }
 import ./geometry { Point }
 import ./hunt { Hunt }
 import ./notebook { Entry, Notebook, Seen }
+import ./question { Question }
 import ./round { nearest_junction }
 import ./scenery { Scenery }
 import ./walk { Walk }
@@ -21,7 +22,7 @@ pub var pace: Pace = if Window.matches_media("(prefers-reduced-motion: reduce)")
   :brisk
 }
 
-pub var evening = Evening(linked_number() else any_number())
+pub var evening = Evening(linked_number() else any_number(), question: linked_question() else :way_home)
 var has_begun = false
 
 live saved = storage.slot("notebook", stand_in())
@@ -70,7 +71,22 @@ pub live scenery = Scenery.of(@town, @current.look)
 fn stand_in() -> Notebook { Notebook() }
 
 fn linked_number() -> Number? { Number.of(try router.query("evening")?.to_int()) }
+fn linked_question() -> Question? { Question.from_name(try router.query("ask")) }
 fn any_number() -> Number { Random.below(number_limit) }
+
+// Way home's links are as they were before there were other questions.
+pub live link = if @evening.question == :way_home {
+  "/?evening={@evening.number}"
+} else {
+  "/?evening={@evening.number}&ask={@evening.question.name}"
+}
+
+pub fn set_question(question: Question) {
+  claim @evening.number == old @evening.number
+  claim if old @has_begun { @evening == old @evening } else { @evening.question == question }
+
+  if @phase == :welcome { @evening = Evening(@evening.number, question: question) }
+}
 
 // The pace is fixed for an evening, since both changes of a pair have to be seen alike.
 pub fn set_pace(pace: Pace) {
@@ -87,7 +103,9 @@ pub fn begin_evening() {
 
 // Goes back to the first screen. The next evening has new towns, since these have been seen.
 pub fn leave_evening() {
-  @evening = Evening(any_number())
+  claim @evening.question == old @evening.question
+
+  @evening = Evening(any_number(), question: @evening.question)
   @has_begun = false
   @has_untold_loss = false
   router.replace("/")

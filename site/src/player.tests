@@ -70,20 +70,12 @@ pub fn start_hunting() -> BrowserTab {
 }
 
 pub fn walk_home(tab: BrowserTab, index: Int) {
-  walk_by_keys(tab, best_way(index: index))
-  tab.click("Wait for dusk")
+  hunt_in(tab, round_at(index))
 }
 
 // Plays a round, in which the change is found after so many seconds, or else given up on.
 pub fn play_round(tab: BrowserTab, index: Int, seconds: Int?) {
-  walk_home(tab, index)
-  wait(1s * (seconds else 2) + 60ms)
-  if seconds is none {
-    tab.click("Give up")
-  } else {
-    guess_by_keys(tab, middle_of(drawn_difference(tab)[0]))
-  }
-
+  reveal_in(tab, round_at(index), seconds)
   tab.click(if index < 5 { "Next town" } else { "See what caught your eye" })
 }
 
@@ -154,4 +146,26 @@ pub fn guess_by_keys(tab: BrowserTab, point: Point) {
   }
 
   tab.press("enter")
+}
+
+// Walks home in a round of any evening, and waits for dusk.
+pub fn hunt_in(tab: BrowserTab, round: Round) {
+  walk_by_keys(tab, waypoints(round.town(), round.trial.day_route))
+  tab.click("Wait for dusk")
+}
+
+// Plays a round of any evening as far as its reveal. With no time, the change is given up on.
+pub fn reveal_in(tab: BrowserTab, round: Round, seconds: Int?) {
+  hunt_in(tab, round)
+  wait(1s * (seconds else 2) + 60ms)
+  if seconds is none {
+    tab.click("Give up")
+  } else {
+    guess_by_keys(tab, middle_of(drawn_difference(tab)[0]))
+  }
+}
+
+// The first screen's questions that are shown as chosen.
+pub fn chosen_questions(tab: BrowserTab) -> List<Text> {
+  tab.texts(css(".questions [aria-pressed=true]"))
 }

@@ -54,7 +54,7 @@ view Summary() {
 action copy_link() {
   skip if running
 
-  link = "{browser.window.location.origin}/?evening={game.evening.number}"
+  link = "{browser.window.location.origin}{game.link}"
   if await Clipboard.write(link) {
     toasts.show("Copied. Whoever opens it gets the same six rounds.")
   } else {

@@ -7,6 +7,7 @@ import ./game
 import ./history { History, UnreadNotice }
 import ./marks { Home, RouteLine, Walker }
 import ./picture { Quarter }
+import ./question { Question }
 import ./scenery { Scenery }
 import ./town { Town }
 
@@ -28,6 +29,7 @@ pub view Welcome() {
       <li><strong>"Spot the change"</strong> " as the map blinks between day and dusk."</li>
       <li><strong>"See what caught your eye:"</strong> " a change's meaning, or just its size."</li>
     </ol>
+    <Questions/>
     // Unlike the other screens' buttons, this one doesn't float, or it would hide the warning.
     <div class="stack">
       <p class="hint">
@@ -46,6 +48,23 @@ pub view Welcome() {
     </div>
   </section>
   <History/>
+}
+
+view Questions() {
+  <div class="questions">
+    <div class="row" role="group" aria-label="Question to ask">
+      for question in Question.all {
+        <button
+          class="small"
+          aria-pressed={game.evening.question == question}
+          on.click={game.set_question(question)}
+        >
+          {question.label}
+        </button>
+      }
+    </div>
+    <p class="hint" aria-live="polite">{game.evening.question.explanation}</p>
+  </div>
 }
 
 view Poster(town: Town) {
