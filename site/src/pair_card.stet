@@ -1,11 +1,11 @@
 // One pair in the results: where its two changes were, how they were matched, and how each went.
 import ./board { Sheet }
 import ./change { Kind }
-import ./geometry { units_per_meter }
 import ./marks { Home, RouteLine, Walker }
 import ./pair { Pair }
 import ./paths
 import ./picture { Quarter }
+import ./question { Question }
 import ./scenery { Scenery }
 import ./score { Score, Tenths, limit_tenths }
 import ./trial { Trial }
@@ -23,9 +23,9 @@ pub view PairCard(pair: Pair, score: Score, longest: Tenths) {
     <PairMap pair={pair}/>
     <h3>{title(score.kind)}</h3>
     <div class="featured">
-      <Side trial={pair.featured} time={score.featured} longest={longest}/>
+      <Side question={pair.question} side={:featured} trial={pair.featured} time={score.featured} longest={longest}/>
     </div>
-    <div class="foil"><Side trial={pair.foil} time={score.foil} longest={longest}/></div>
+    <div class="foil"><Side question={pair.question} side={:foil} trial={pair.foil} time={score.foil} longest={longest}/></div>
   </article>
 }
 
@@ -65,13 +65,13 @@ view Patch(trial: Trial) {
   }
 }
 
-view Side(trial: Trial, time: Tenths?, longest: Tenths) {
-  live meter = F64(units_per_meter)
-  live area = F64(trial.change.area(trial.town)) / (@meter * @meter)
-  live distance = F64(trial.change.distance_from_center(trial.town)) / @meter
+view Side(question: Question, side: wording.Side, trial: Trial, time: Tenths?, longest: Tenths) {
+  live measures = trial.measures()
 
   <p class="result">
-    <span>{wording.effect_in_brief(trial)}</span>
+    <span>
+      if question == :way_home { "{wording.effect_in_brief(trial)}" } else { "{wording.title_of(question, side)}" }
+    </span>
     <strong>{wording.time_or_miss(time)}</strong>
   </p>
   <div
@@ -79,5 +79,9 @@ view Side(trial: Trial, time: Tenths?, longest: Tenths) {
     class.missed={time is none}
     style.width="{100 * (time else limit_tenths) / longest}%"
   ></div>
-  <p class="hint">"{@area.to_fixed(1)} m², {@distance.to_fixed(1)} m from the center"</p>
+  <p class="hint">
+    "{wording.area(trial)}, {wording.distance(@measures.from_center)} from the center"
+    if question != :way_home { ", {wording.distance(@measures.from_way)} from your way" }
+  </p>
+  if question == :meaning { <p class="hint">{wording.effect_in_brief(trial)}</p> }
 }

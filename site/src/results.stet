@@ -8,6 +8,7 @@ import ./pair_card { PairCard }
 import ./score { Tally, Tenths, average, limit_tenths }
 import ./wording
 
+live asked = game.evening.question
 live scores = game.evening.scores
 
 pub view Results() {
@@ -20,8 +21,8 @@ pub view Results() {
 view Summary() {
   <section class="summary">
     <div class="panel">
-      <h2 tabindex="-1" autofocus>{wording.evening_headline(@scores)}</h2>
-      <p class="story">{wording.who_won(Tally.of(@scores))}</p>
+      <h2 tabindex="-1" autofocus>{wording.evening_headline(@asked, @scores)}</h2>
+      <p class="story">{wording.who_won(@asked, Tally.of(@scores))}</p>
       if game.is_replay {
         <p class="hint">
           "You've played these towns before, so this try isn't added to your evenings."
@@ -44,9 +45,14 @@ view Summary() {
     </div>
     <dl class="averages">
       <div class="featured">
-        <Average label="Altered your way" times={@scores.map(it => it.featured)}/>
+        <Average
+          label={wording.title_of(@asked, :featured)}
+          times={@scores.map(it => it.featured)}
+        />
       </div>
-      <div class="foil"><Average label="Left it alone" times={@scores.map(it => it.foil)}/></div>
+      <div class="foil">
+        <Average label={wording.title_of(@asked, :foil)} times={@scores.map(it => it.foil)}/>
+      </div>
     </dl>
   </section>
 }
@@ -68,8 +74,8 @@ view Pairs() {
   <section>
     <h2 class="chapter">"You saw each town twice"</h2>
     <p class="lead">
-      "The second time it was turned and retiled. Its two changes were matched for size and for "
-      "distance from the center, and only one of them altered your way home."
+      "The second time it was turned and retiled. Its two changes were matched for "
+      "{wording.how_matched(@asked)}."
     </p>
     <div class="pairs">
       for i, pair in game.evening.pairs key i {

@@ -1,6 +1,9 @@
-import test_tabs { css, open_tab }
-import ./helpers { model_area }
-import ./player { best_way, drawn_route, middle_of, play_evening, read_points, start }
+import test_tabs { BrowserTab, css, open_tab, wait }
+import ./evening { Evening }
+import ./geometry { Point }
+import ./helpers { model_approach, model_area }
+import ./player { best_way, drawn_route, middle_of, play_evening, read_points, reveal_in, start }
+import ./question { Question }
 
 with test_tabs
 
@@ -89,4 +92,109 @@ test "the copied link is a whole address, and gives a friend the same towns" {
   friend = open_tab("/?{link.cut('?').1 else ""}", browser: "friend")
   friend.click("Begin the evening")
   expect drawn_route(friend, "walked") == best_way()[..1]
+}
+
+// Plays evening 7, with the times of each pair's featured change and foil. Returns the six effects.
+fn play_pairs(tab: BrowserTab, question: Question, times: List<(Int?, Int?)>) -> List<Text> {
+  evening = Evening(7, question: question)
+  tab.click("Begin the evening")
+  List.filled_by(6, index => {
+    round = evening.round(index)
+    at = evening.pairs.find_where(it => it.foil.town == round.trial.town) else panic("no pair")
+    reveal_in(
+      tab,
+      round,
+      if round.trial == evening.pairs[at].foil { times[at].1 } else { times[at].0 },
+    )
+    effect = tab.texts(css(".effect"))[0]
+    tab.click(css(".primary"))
+    effect
+  })
+}
+
+test "a Size evening is summed up by its own sides, and its link and the next evening ask Size too" {
+  set_time_limit(180s)
+  tab = open_tab("/?evening=7&ask=size")
+  effects = play_pairs(tab, :size, [(3, 6), (5, 4), (8, none)])
+  expect effects.all(effect => effect.starts_with("It left your way home alone."))
+  expect tab.texts(css(".summary h2")) == ["Tonight, you were quicker on the bigger change."]
+  expect tab.texts(css(".summary .story"))
+    == ["You were quicker on the bigger change in 2 of 3 pairs, and on the smaller change in 1."]
+  expect tab.texts(css(".averages dt")) == ["The bigger change", "The smaller change"]
+  expect tab.texts(css(".averages .figure")) == ["5.3 s", "23.3 s"]
+  expect tab.texts(css(".pair .featured strong")) == ["3.0 s", "5.0 s", "8.0 s"]
+  expect tab.texts(css(".pair .foil strong")) == ["6.0 s", "4.0 s", "Missed"]
+
+  tab.click("Copy a link to these towns")
+  expect (tab.copied() else "").ends_with("/?evening=7&ask=size")
+
+  tab.set_frame_rate(10)
+  tab.click("Play another evening")
+  for _ in 0..6 {
+    player.walk_by_keys(tab, player.drawn_way_home(tab))
+    tab.click("Wait for dusk")
+    wait(2s)
+    tab.click("Give up")
+    tab.click(css(".primary"))
+  }
+
+  tab.click("Copy a link to these towns")
+  link = tab.copied() else panic("nothing was copied")
+  expect link.ends_with("&ask=size") and not link.contains("evening=7&")
+}
+
+// The number that stands before these words.
+fn figure_before(text: Str, words: Str) -> F64 {
+  text.cut_text(words).0.words().list().last()?.to_float() else panic("there's no figure")
+}
+
+test "a new question's cards name each side, and they and the reveals measure what's drawn" {
+  set_time_limit(180s)
+  (question, names) = each(
+    (Question.meaning, ["The shortcut", "The other opening"]),
+    (Question.nearness, ["The nearer change", "The farther change"]),
+    (Question.size, ["The bigger change", "The smaller change"]),
+  )
+  (tab, evening) = (open_tab("/?evening=7&ask={question.name}"), Evening(7, question: question))
+  tab.set_frame_rate(10)
+  tab.click("Begin the evening")
+  var revealed = List<(F64, F64)>()
+  for index in 0..6 {
+    player.hunt_in(tab, evening.round(index))
+    houses = player.drawn_difference(tab)
+    wait(2s)
+    tab.click("Give up")
+    way = drawn_route(tab, if tab.count(css(".route-former")) == 1 { "former" } else { "shortest" })
+    revealed.push(read_measures(tab.texts(css(".measures"))[0], houses, way))
+    tab.click(css(".primary"))
+  }
+
+  for card in 1..=3 {
+    at = ".pair:nth-of-type({card})"
+    way = read_points(tab.attribute(css("{at} .route-walked .line"), "points") else "")
+    expect tab.texts(css("{at} .result span")) == [names[0], names[1]]
+    carded = ["featured", "foil"].map(side => {
+      patches = List.filled_by(tab.count(css("{at} .{side} .patch")), n => {
+        read_points(
+          tab.attribute(css("{at} .{side} .patch:nth-of-type({n + 1})"), "points") else ""
+        )
+      })
+
+      read_measures(tab.texts(css("{at} .{side} .hint"))[0], patches, way)
+    })
+
+    expect carded.all(it => revealed.has(it))
+    if question == :size { expect carded[0].0 > 1.49 * carded[1].0 }
+    if question == :nearness { expect carded[0].1 <= 25.0 and carded[1].1 >= 50.0 }
+    expect tab.has_text(css("{at} div.featured"), "Cut your way by") == (question == :meaning)
+  }
+}
+
+// The area and the distance from the way that a text gives, which have to be those of the drawing.
+fn read_measures(text: Str, lanes: [List<Point>], way: [Point]) -> (F64, F64) {
+  (area, distance) = (figure_before(text, " m²"), figure_before(text, " m from your way"))
+  from_way = lanes.sum(lane => model_approach(way, middle_of(lane)).from_way) / F64(lanes.size)
+  expect area.is_near(lanes.sum(lane => model_area(lane)) / 100.0, 0.06)
+  expect distance.is_near(from_way / 10.0, 0.16)
+  (area, distance)
 }

@@ -45,6 +45,12 @@ pub view Reveal(outcome: Outcome) {
       }
       " {wording.what_it_did(@trial)}"
     </p>
+    if game.evening.question != :way_home {
+      <p class="measures">
+        "It covers {wording.area(@trial)}, and is {wording.distance(@trial.measures().from_way)} "
+        "from your way by day."
+      </p>
+    }
     if @trial.matters() {
       <p class="hint">"The dots show the way that you had by day."</p>
     }

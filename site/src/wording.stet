@@ -1,5 +1,7 @@
 // Sentences and figures that the page has to work out.
+import ./geometry { units_per_meter }
 import ./hunt { Outcome }
+import ./question { Question }
 import ./round { Round }
 import ./routes
 import ./score { Score, Tally, Tenths, Verdict, average, fewest_to_tell }
@@ -16,6 +18,41 @@ const alley_names: List<Text> = [
 pub fn seconds(tenths: Int) -> Text { "{tenths / 10}.{tenths % 10} s" }
 
 pub fn time_or_miss(time: Tenths?) -> Text { seconds(time else return "Missed") }
+
+pub fn area(trial: Trial) -> Text {
+  "{(F64(trial.measures().area) / F64(units_per_meter * units_per_meter)).to_fixed(1)} m²"
+}
+
+pub fn distance(units: Int) -> Text { "{(F64(units) / F64(units_per_meter)).to_fixed(1)} m" }
+
+pub type Side = featured | foil
+
+table name_of(question: Question, side: Side) -> Str {
+  :way_home | :featured => "change that altered your way"
+  :way_home | :foil => "other change"
+  :meaning | :featured => "shortcut"
+  :meaning | :foil => "other opening"
+  :nearness | :featured => "nearer change"
+  :nearness | :foil => "farther change"
+  :size | :featured => "bigger change"
+  :size | :foil => "smaller change"
+}
+
+// What stands over a side's times.
+pub fn title_of(question: Question, side: Side) -> Text {
+  match (question, side) {
+    (:way_home, :featured) => "Altered your way"
+    (:way_home, :foil) => "Left it alone"
+    else => "The {name_of(question, side)}"
+  }
+}
+
+pub table how_matched(question: Question) -> Str {
+  :way_home => "size and for distance from the center, and only one of them altered your way home"
+  :meaning => "size and for distance from the center and from your way, and only one was a shortcut"
+  :nearness => "size and for distance from the center, and only one of them was near your way"
+  :size => "distance from the center and from your way, and one was at least 1.5 times as big"
+}
 
 pub fn headline(outcome: Outcome) -> Text {
   match outcome {
@@ -50,7 +87,7 @@ pub fn effect_in_brief(trial: Trial) -> Text {
 
 // The averages are shown beside this, so it only picks a side if they agree with the count of
 // pairs.
-pub fn evening_headline(scores: [Score]) -> Str {
+pub fn evening_headline(question: Question, scores: [Score]) -> Text {
   if scores.all(it => it.featured is none and it.foil is none) {
     return "Tonight, every change slipped past you."
   }
@@ -60,18 +97,19 @@ pub fn evening_headline(scores: [Score]) -> Str {
   head_start = average(scores.map(it => it.foil)) - average(scores.map(it => it.featured))
   if lead == 0 { return "Tonight, it was a draw." }
   if lead.sign() != head_start.sign() { return "Tonight, the signs were mixed." }
-  if lead > 0 {
-    "Tonight, you were quicker when it altered your way."
-  } else {
-    "Tonight, you were quicker when it didn't alter your way."
+  side: Side = if lead > 0 { :featured } else { :foil }
+  match (question, side) {
+    (:way_home, :featured) => "Tonight, you were quicker when it altered your way."
+    (:way_home, :foil) => "Tonight, you were quicker when it didn't alter your way."
+    else => "Tonight, you were quicker on the {name_of(question, side)}."
   }
 }
 
-pub fn who_won(tally: Tally) -> Text {
+pub fn who_won(question: Question, tally: Tally) -> Text {
   pairs = (tally.featured + tally.foil + tally.ties).with_noun("pair", "pairs")
   ties = if tally.ties > 0 { " That leaves {tally.ties} tied." } else { "" }
-  "You were quicker on the change that altered your way in {tally.featured} of {pairs}, "
-    + "and on the other change in {tally.foil}.{ties}"
+  "You were quicker on the {name_of(question, :featured)} in {tally.featured} of {pairs}, "
+    + "and on the {name_of(question, :foil)} in {tally.foil}.{ties}"
 }
 
 pub fn conclusion(verdict: Verdict) -> Str {
@@ -115,17 +153,28 @@ test "the evening's headline doesn't contradict its averages" {
     Score { kind: :opened, featured: 20, foil: 10 },
   )
   never_saw_the_foil = Score { kind: :closed, featured: 70 }
-  expect evening_headline([lost, lost, won])
+  expect evening_headline(:way_home, [lost, lost, won])
     == "Tonight, you were quicker when it didn't alter your way."
-  expect evening_headline([lost, lost, never_saw_the_foil]) == "Tonight, the signs were mixed."
+  expect evening_headline(:way_home, [lost, lost, never_saw_the_foil]) == "Tonight, the signs were mixed."
 }
 
 test "one find is enough for an evening not to have slipped past" {
   missed = Score { kind: :opened }
-  expect evening_headline([missed, missed, Score { ..missed, featured: 50 }])
+  expect evening_headline(:way_home, [missed, missed, Score { ..missed, featured: 50 }])
     == "Tonight, you were quicker when it altered your way."
-  expect evening_headline([missed, Score { ..missed, foil: 50 }, missed])
+  expect evening_headline(:way_home, [missed, Score { ..missed, foil: 50 }, missed])
     == "Tonight, you were quicker when it didn't alter your way."
-  expect evening_headline([Score { ..missed, featured: 50, foil: 50 }, missed, missed])
+  expect evening_headline(:way_home, [Score { ..missed, featured: 50, foil: 50 }, missed, missed])
     == "Tonight, it was a draw."
+}
+
+test "a new question's headline names the side that was quicker" {
+  (question, featured, foil) = each(
+    (Question.meaning, "the shortcut", "the other opening"),
+    (Question.nearness, "the nearer change", "the farther change"),
+    (Question.size, "the bigger change", "the smaller change"),
+  )
+  (won, lost) = (Score { kind: :opened, featured: 10 }, Score { kind: :opened, foil: 10 })
+  expect evening_headline(question, [won, lost, won]) == "Tonight, you were quicker on {featured}."
+  expect evening_headline(question, [won, lost, lost]) == "Tonight, you were quicker on {foil}."
 }
