@@ -22,7 +22,9 @@ pub var pace: Pace = if Window.matches_media("(prefers-reduced-motion: reduce)")
   :brisk
 }
 
-pub var evening = Evening(linked_number() else any_number(), question: linked_question() else :way_home)
+pub var evening =
+  Evening(linked_number() else any_number(), question: linked_question() else :way_home)
+
 var has_begun = false
 
 live saved = storage.slot("notebook", stand_in())

@@ -1,4 +1,9 @@
 .history { display: grid; grid-column: 1 / -1; grid-template-columns: minmax(0, 1fr); gap: 0.9rem; padding-bottom: 3rem; }
+.standings { display: grid; grid-template-columns: repeat(auto-fit, minmax(min(100%, max(24rem, 40%)), 1fr)); gap: 1.75rem 3rem; margin-bottom: 0.75rem; }
+.standing { display: grid; grid-template-columns: minmax(0, 1fr); gap: 0.7rem; align-content: start; }
+h3 { margin: 0; font: 600 1.05rem var(--font-sans); }
+details h3 { margin-block: 1.25rem 0.5rem; }
+
 .verdict { margin: 0; font: italic 1.35rem var(--font-heading); }
 .caveat { max-width: 44rem; margin: 0; }
 

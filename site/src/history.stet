@@ -3,39 +3,61 @@ import fields
 import extra/data_table
 import widgets/dialog
 import ./game
+import ./question { Question }
 import ./score { Score, Tally }
 import ./wording
 
-live scores = game.notebook.scores(:way_home)
-live tally = Tally.of(@scores)
-live verdict = @tally.verdict()
+live asked = Question.all.filter(question => not game.notebook.entries(question).is_empty())
 
 pub view History() {
   var has_opened = false
-  live evenings = game.notebook.entries(:way_home).size.with_noun("evening", "evenings")
 
-  if not @scores.is_empty() {
+  if not @asked.is_empty() {
     <section class="history">
       <h2 class="chapter">"Meaning, or mere size?"</h2>
-      <p class="verdict">{wording.conclusion(@verdict)}</p>
-      if @verdict == :sooner {
-        <p class="caveat">
-          "That may be because it matters, or because you search along your way first. "
-          "These rounds can't tell which."
-        </p>
-      }
-      <Beads/>
-      <p class="lead">"That's over {@evenings}. {wording.evidence(@tally, @verdict)}"</p>
-      <p class="hint lead">
-        "This is a game, and not a study. A change that alters your way usually lies near it, so "
-        "searching along your way first will favor those."
-      </p>
+      <div class="standings">
+        for question in Question.all {
+          <section class="standing" data-question={question.name}>
+            <h3>{question.label}</h3>
+            if @asked.has(question) {
+              <Standing question={question}/>
+            } else {
+              <p class="lead">"Not asked yet."</p>
+            }
+          </section>
+        }
+      </div>
+      <p class="hint lead">"This is a game, and not a study."</p>
       <details on.toggle={@has_opened = true}>
         <summary>"Every pair that you've played"</summary>
-        if @has_opened { <PairTable/> }
+        if @has_opened {
+          for question in @asked { <PairTable question={question}/> }
+        }
         <ForgetButton/>
       </details>
     </section>
+  }
+}
+
+view Standing(question: Question) {
+  live evenings = game.notebook.entries(question).size.with_noun("evening", "evenings")
+  live tally = Tally.of(game.notebook.scores(question))
+  live verdict = @tally.verdict()
+
+  <p class="verdict">{wording.conclusion(question, @verdict)}</p>
+  if question == :way_home and @verdict == :sooner {
+    <p class="caveat">
+      "That may be because it matters, or because you search along your way first. "
+      "These rounds can't tell which. Ask Meaning and Nearness to find out."
+    </p>
+  }
+  <Beads question={question} tally={@tally}/>
+  <p class="lead">"That's over {@evenings}. {wording.evidence(@tally, @verdict)}"</p>
+  if question == :way_home {
+    <p class="hint lead">
+      "A change that alters your way usually lies near it, so searching along your way first will "
+      "favor those."
+    </p>
   }
 }
 
@@ -53,14 +75,14 @@ pub view UnreadNotice() {
 }
 
 // There's one bead for each pair, by the change that was found sooner.
-view Beads() {
+view Beads(question: Question, tally: Tally) {
   <ul class="beads">
     <li class="featured">
-      <BeadRow label="Quicker when it altered your way" count={@tally.featured}/>
+      <BeadRow label={wording.won_by(question, :featured)} count={tally.featured}/>
     </li>
-    <li class="foil"><BeadRow label="Quicker when it didn't" count={@tally.foil}/></li>
-    if @tally.ties > 0 {
-      <li class="tied"><BeadRow label="Tied" count={@tally.ties}/></li>
+    <li class="foil"><BeadRow label={wording.won_by(question, :foil)} count={tally.foil}/></li>
+    if tally.ties > 0 {
+      <li class="tied"><BeadRow label="Tied" count={tally.ties}/></li>
     }
   </ul>
 }
@@ -87,17 +109,19 @@ fn row_of(index: Int, scored: Score) -> Row {
   }
 }
 
-view PairTable() {
+view PairTable(question: Question) {
+  live scores = game.notebook.scores(question)
   live columns = [
     data_table.column("pair", "Pair"),
     data_table.column("passage", "Passage"),
-    data_table.column("featured", "Altered your way", numeric: true),
-    data_table.column("foil", "Left it alone", numeric: true),
+    data_table.column("featured", wording.title_of(question, :featured), numeric: true),
+    data_table.column("foil", wording.title_of(question, :foil), numeric: true),
   ]
   live rows = List.filled_by(@scores.size, index => row_of(index, @scores[index]))
   live table = data_table.table(@rows, row => "{row.pair}", @columns, is_paged: false)
 
-  <data_table.Table table={@table} label="Every pair" style.max-height="24rem">
+  <h3>{question.label}</h3>
+  <data_table.Table table={@table} label="Every pair of {question.label}" style.max-height="24rem">
     view cell(row, field) {
       match field {
         "featured" => "{wording.time_or_miss(score.Tenths.of(row.featured))}"

@@ -196,7 +196,7 @@ test "a verdict is for the side that won more pairs, and its chance is under 1%"
 
 test "only a verdict for the changes that alter the way is followed by what else could explain it" {
   tab = open_tab("/")
-  caveat = "That may be because it matters, or because you search along your way first. These rounds can't tell which."
+  caveat = "That may be because it matters, or because you search along your way first. These rounds can't tell which. Ask Meaning and Nearness to find out."
   for (featured, foil) in [(8, 0), (11, 1), (13, 2)] {
     save_tally(tab, featured, foil)
     expect tab.texts(css(".verdict + p")) == [caveat]
@@ -265,7 +265,11 @@ fn left_in_storage(tab: BrowserTab) -> List<Text> {
   test_tabs.TabStorageArea.all.flat_map(area => {
     tab.stored_keys(area).filter_map(key => {
       text = try tab.stored(area, key)
-      if text == empty_notebook or text == nothing_seen { none } else { "{area.name} {key}: {text}" }
+      if text == empty_notebook or text == nothing_seen {
+        none
+      } else {
+        "{area.name} {key}: {text}"
+      }
     })
   })
 }
@@ -450,4 +454,135 @@ test "a saved notebook that has an evening twice isn't counted" {
   )
   tab.reload()
   expect beads(tab) == if second == 1 { [0, 0, 0] } else { [0, 2, 0] }
+}
+
+// Saves each question's wins for the featured change and for the foil, three pairs to an evening.
+fn save_tallies(tab: BrowserTab, tallies: List<(Question, Size, Size)>) {
+  var notebook = Notebook()
+  for (question, featured, foil) in tallies {
+    time = 10 + Int(question)
+    pairs = List.filled(featured, Score { kind: :opened, featured: time, foil: 20 })
+      + List.filled(foil, Score { kind: :opened, featured: 30, foil: time })
+    for number, three in pairs.chunks(3) {
+      expect notebook.add(question, Entry { number, scores: three })
+    }
+  }
+
+  tab.store(:local, "notebook", json.encode(notebook))
+}
+
+// All that's said about one question, in order.
+fn standing(tab: BrowserTab, question: Question) -> List<Text> {
+  at = "[data-question={question.name}]"
+  tab.texts(css("{at} h3, {at} p, {at} li"))
+}
+
+test "a notebook from before there were questions is Way home's, and the others aren't asked yet" {
+  tab = open_tab("/")
+  (won, lost) = (`{"kind":"opened","meaningful":21,"idle":48}`, `{"kind":"closed","idle":40}`)
+  entries = List.filled_by(4, number => {
+    "\{\"number\":{number},\"scores\":[{won},{won},{if number == 3 { lost } else { won }}]}"
+  })
+
+  tab.store(:local, "notebook", `{"entries":[` + entries.join(",") + "]}")
+  tab.reload()
+  expect standing(tab, :way_home) == [
+    "Way home",
+    "You find a change sooner when it alters your way home.",
+    "That may be because it matters, or because you search along your way first. These rounds can't tell which. Ask Meaning and Nearness to find out.",
+    "Quicker when it altered your way: 11",
+    "Quicker when it didn't: 1",
+    "That's over 4 evenings. Luck alone gives a split at least this uneven under 1% of the time.",
+    "A change that alters your way usually lies near it, so searching along your way first will favor those.",
+  ]
+  expect standing(tab, :meaning) == ["Meaning", "Not asked yet."]
+  expect standing(tab, :nearness) == ["Nearness", "Not asked yet."]
+  expect standing(tab, :size) == ["Size", "Not asked yet."]
+}
+
+const four_tallies: List<(Question, Size, Size)> = [
+  (:way_home, 11, 1), (:meaning, 6, 3), (:nearness, 9, 0), (:size, 0, 8),
+]
+
+test "each question has its own tally and verdict, and only Way home's has the warnings" {
+  tab = open_tab("/")
+  save_tallies(tab, four_tallies)
+  expect standing(tab, :way_home)[1] == "You find a change sooner when it alters your way home."
+  expect standing(tab, :way_home)[2].ends_with("Ask Meaning and Nearness to find out.")
+  expect standing(tab, :meaning) == [
+    "Meaning",
+    "So far, any difference could be luck.",
+    "Quicker on the shortcut: 6",
+    "Quicker on the other opening: 3",
+    "That's over 3 evenings. Luck alone gives a split at least this uneven 51% of the time. Since this is worked out after every evening, it takes under 1% to call it.",
+  ]
+  rare =
+    "That's over 3 evenings. Luck alone gives a split at least this uneven under 1% of the time."
+  expect standing(tab, :nearness) == [
+    "Nearness",
+    "You find a change sooner when it's near your way.",
+    "Quicker on the nearer change: 9",
+    "Quicker on the farther change: 0",
+    rare,
+  ]
+  expect standing(tab, :size) == [
+    "Size",
+    "You find a bigger change later.",
+    "Quicker on the bigger change: 0",
+    "Quicker on the smaller change: 8",
+    rare,
+  ]
+}
+
+test "when the other side wins a new question, sooner becomes later" {
+  tab = open_tab("/")
+  for (question, verdict) in [
+    (Question.meaning, "You find a shortcut sooner than another opening that's as near your way."),
+    (Question.nearness, "You find a change sooner when it's near your way."),
+    (Question.size, "You find a bigger change sooner."),
+  ] {
+    save_tallies(tab, [(question, 8, 0)])
+    expect tab.texts(css(".verdict")) == [verdict]
+    expect standing(tab, :way_home) == ["Way home", "Not asked yet."]
+    expect not tab.has_text(css(".history"), "along your way")
+    save_tallies(tab, [(question, 0, 8)])
+    expect tab.texts(css(".verdict")) == [verdict.replace("sooner", "later")]
+  }
+}
+
+test "twelve wins that are spread over three questions give none of them a verdict" {
+  tab = open_tab("/")
+  save_tallies(tab, [(:way_home, 4, 0), (:meaning, 4, 0), (:size, 4, 0)])
+  expect tab.texts(css(".verdict")) == List.filled(3, "It's too early to say.")
+  expect tab.texts(css(".beads + p")) == List.filled(
+    3,
+    "That's over 2 evenings. It takes at least 4 more pairs to tell a leaning from luck.",
+  )
+  expect standing(tab, :nearness) == ["Nearness", "Not asked yet."]
+}
+
+test "each question that has been asked has a table of its own pairs, headed by its own sides" {
+  tab = open_tab("/")
+  save_tallies(tab, [(:meaning, 1, 0), (:size, 0, 1)])
+  tab.click("Every pair that you've played")
+  expect tab.texts(css("details h3")) == ["Meaning", "Size"]
+  expect tab.texts(css("thead th")).filter(cell => not cell.is_empty()) == [
+    "Pair", "Passage", "The shortcut", "The other opening", "Pair", "Passage", "The bigger change",
+    "The smaller change",
+  ]
+  expect tab.texts(css("tbody td")).filter(cell => not cell.is_empty())
+    == ["1", "opened", "1.1 s", "2.0 s", "1", "opened", "3.0 s", "1.3 s"]
+}
+
+test "on a phone, the four questions come one below another, each as wide as the page" {
+  tab = open_tab("/")
+  tab.resize(each(320, 390), 700)
+  save_tallies(tab, four_tallies)
+  tab.click("Every pair that you've played")
+  boxes = Question.all.map(question => tab.bounding_box(css("[data-question={question.name}]")))
+  for i in 1..4 {
+    expect boxes[i].y >= boxes[i - 1].y + boxes[i - 1].height and boxes[i].width >= 290.0
+  }
+
+  expect not tab.overflows_horizontally(css("html"))
 }

@@ -23,9 +23,23 @@ pub view PairCard(pair: Pair, score: Score, longest: Tenths) {
     <PairMap pair={pair}/>
     <h3>{title(score.kind)}</h3>
     <div class="featured">
-      <Side question={pair.question} side={:featured} trial={pair.featured} time={score.featured} longest={longest}/>
+      <Side
+        question={pair.question}
+        side={:featured}
+        trial={pair.featured}
+        time={score.featured}
+        longest={longest}
+      />
     </div>
-    <div class="foil"><Side question={pair.question} side={:foil} trial={pair.foil} time={score.foil} longest={longest}/></div>
+    <div class="foil">
+      <Side
+        question={pair.question}
+        side={:foil}
+        trial={pair.foil}
+        time={score.foil}
+        longest={longest}
+      />
+    </div>
   </article>
 }
 
@@ -70,7 +84,11 @@ view Side(question: Question, side: wording.Side, trial: Trial, time: Tenths?, l
 
   <p class="result">
     <span>
-      if question == :way_home { "{wording.effect_in_brief(trial)}" } else { "{wording.title_of(question, side)}" }
+      if question == :way_home {
+        "{wording.effect_in_brief(trial)}"
+      } else {
+        "{wording.title_of(question, side)}"
+      }
     </span>
     <strong>{wording.time_or_miss(time)}</strong>
   </p>

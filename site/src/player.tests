@@ -69,9 +69,7 @@ pub fn start_hunting() -> BrowserTab {
   tab
 }
 
-pub fn walk_home(tab: BrowserTab, index: Int) {
-  hunt_in(tab, round_at(index))
-}
+pub fn walk_home(tab: BrowserTab, index: Int) { hunt_in(tab, round_at(index)) }
 
 // Plays a round, in which the change is found after so many seconds, or else given up on.
 pub fn play_round(tab: BrowserTab, index: Int, seconds: Int?) {

@@ -125,6 +125,12 @@ test "a Size evening is summed up by its own sides, and its link and the next ev
   expect tab.texts(css(".pair .featured strong")) == ["3.0 s", "5.0 s", "8.0 s"]
   expect tab.texts(css(".pair .foil strong")) == ["6.0 s", "4.0 s", "Missed"]
 
+  expect tab.texts(css("[data-question=size] .beads li"))
+    == ["Quicker on the bigger change: 2", "Quicker on the smaller change: 1"]
+  expect tab.texts(css("[data-question=size] .beads + p"))
+    == ["That's over 1 evening. It takes at least 5 more pairs to tell a leaning from luck."]
+  expect tab.count(css(".standing p", text: "Not asked yet.")) == 3
+
   tab.click("Copy a link to these towns")
   expect (tab.copied() else "").ends_with("/?evening=7&ask=size")
 

@@ -29,13 +29,13 @@ pub type Side = featured | foil
 
 table name_of(question: Question, side: Side) -> Str {
   :way_home | :featured => "change that altered your way"
-  :way_home | :foil => "other change"
-  :meaning | :featured => "shortcut"
-  :meaning | :foil => "other opening"
+  :way_home | :foil     => "other change"
+  :meaning  | :featured => "shortcut"
+  :meaning  | :foil     => "other opening"
   :nearness | :featured => "nearer change"
-  :nearness | :foil => "farther change"
-  :size | :featured => "bigger change"
-  :size | :foil => "smaller change"
+  :nearness | :foil     => "farther change"
+  :size     | :featured => "bigger change"
+  :size     | :foil     => "smaller change"
 }
 
 // What stands over a side's times.
@@ -47,11 +47,20 @@ pub fn title_of(question: Question, side: Side) -> Text {
   }
 }
 
+// What stands beside the beads of the pairs that a side won.
+pub fn won_by(question: Question, side: Side) -> Text {
+  match (question, side) {
+    (:way_home, :featured) => "Quicker when it altered your way"
+    (:way_home, :foil) => "Quicker when it didn't"
+    else => "Quicker on the {name_of(question, side)}"
+  }
+}
+
 pub table how_matched(question: Question) -> Str {
   :way_home => "size and for distance from the center, and only one of them altered your way home"
-  :meaning => "size and for distance from the center and from your way, and only one was a shortcut"
+  :meaning  => "size and for distance from the center and from your way, and only one was a shortcut"
   :nearness => "size and for distance from the center, and only one of them was near your way"
-  :size => "distance from the center and from your way, and one was at least 1.5 times as big"
+  :size     => "distance from the center and from your way, and one was at least 1.5 times as big"
 }
 
 pub fn headline(outcome: Outcome) -> Text {
@@ -112,13 +121,17 @@ pub fn who_won(question: Question, tally: Tally) -> Text {
     + "and on the {name_of(question, :foil)} in {tally.foil}.{ties}"
 }
 
-pub fn conclusion(verdict: Verdict) -> Str {
-  match verdict {
-    :too_early => "It's too early to say."
-    :unclear => "So far, any difference could be luck."
-    :sooner => "You find a change sooner when it alters your way home."
-    :later => "You find a change sooner when it leaves your way home alone."
-  }
+pub table conclusion(question: Question, verdict: Verdict) -> Str {
+  _         | :too_early => "It's too early to say."
+  _         | :unclear   => "So far, any difference could be luck."
+  :way_home | :sooner    => "You find a change sooner when it alters your way home."
+  :way_home | :later     => "You find a change sooner when it leaves your way home alone."
+  :meaning  | :sooner    => "You find a shortcut sooner than another opening that's as near your way."
+  :meaning  | :later     => "You find a shortcut later than another opening that's as near your way."
+  :nearness | :sooner    => "You find a change sooner when it's near your way."
+  :nearness | :later     => "You find a change later when it's near your way."
+  :size     | :sooner    => "You find a bigger change sooner."
+  :size     | :later     => "You find a bigger change later."
 }
 
 pub fn evidence(tally: Tally, verdict: Verdict) -> Text {
@@ -155,7 +168,8 @@ test "the evening's headline doesn't contradict its averages" {
   never_saw_the_foil = Score { kind: :closed, featured: 70 }
   expect evening_headline(:way_home, [lost, lost, won])
     == "Tonight, you were quicker when it didn't alter your way."
-  expect evening_headline(:way_home, [lost, lost, never_saw_the_foil]) == "Tonight, the signs were mixed."
+  expect evening_headline(:way_home, [lost, lost, never_saw_the_foil])
+    == "Tonight, the signs were mixed."
 }
 
 test "one find is enough for an evening not to have slipped past" {
