@@ -1,8 +1,10 @@
 import test_tabs { BrowserTab, css, open_blank_tab, open_tab, role, wait }
+import ./evening { Evening }
 import ./helpers { model_area }
 import ./player {
   best_way, drawn_difference, drawn_route, play_round, start, start_hunting, walk_home,
 }
+import ./round { waypoints }
 
 with test_tabs
 
@@ -194,6 +196,27 @@ fn shows_map_and(tab: BrowserTab, button: Str, height: Int) -> Bool {
   is_in_view(tab, css(".map"), height)
     and is_in_view(tab, button, height)
     and not tab.overflows_horizontally(css("html"))
+}
+
+test "a new question's longer reveal still shows all of its map and its way on" {
+  set_time_limit(180s)
+  (width, height) = each(screens)
+  (tab, evening) = (open_tab("/?evening=7&ask=meaning"), Evening(7, question: :meaning))
+  tab.set_frame_rate(10)
+  tab.resize(width, height)
+  tab.click("Begin the evening")
+
+  // One of these is a shortcut, whose reveal is the longest.
+  expect evening.round(0).trial.matters() or evening.round(1).trial.matters()
+  for index in 0..2 {
+    round = evening.round(index)
+    player.walk_by_keys(tab, waypoints(round.town(), round.trial.day_route))
+    tab.press("enter")
+    wait(2s)
+    tab.press_in("Give up", "enter")
+    expect shows_map_and(tab, "Next town", height)
+    tab.click("Next town")
+  }
 }
 
 const flash_warning = css(".hint", showing: "if flashing pictures affect you")

@@ -1,6 +1,7 @@
 import json
 import test_tabs { BrowserTab, css, open_tab, wait }
 import ./change { Kind }
+import ./evening { Evening }
 import ./notebook { Entry, Notebook }
 import ./player { play_evening, start }
 
@@ -585,4 +586,60 @@ test "on a phone, the four questions come one below another, each as wide as the
   }
 
   expect not tab.overflows_horizontally(css("html"))
+}
+
+// Begins evening 7 of a question, and gives up on so many of its rounds.
+fn give_up_on(tab: BrowserTab, question: Question, rounds: Int = 6) {
+  tab.visit("/?evening=7&ask={question.name}")
+  tab.set_frame_rate(10)
+  tab.click("Begin the evening")
+  evening = Evening(7, question: question)
+  for index in 0..rounds {
+    player.reveal_in(tab, evening.round(index), none)
+    tab.click(css(".primary"))
+  }
+}
+
+fn ties(tab: BrowserTab) -> List<Int> {
+  Question.all.map(question => tab.count(css("[data-question={question.name}] .tied i")))
+}
+
+test "one number is a separate evening for each question, and forgetting clears them all" {
+  set_time_limit(300s)
+  tab = open_tab("/")
+  give_up_on(tab, :way_home)
+  give_up_on(tab, :size)
+  expect ties(tab) == [3, 0, 0, 3] and not tab.has_text(css(".summary"), "played these towns")
+  give_up_on(tab, :size)
+  expect ties(tab) == [3, 0, 0, 3] and tab.has_text(css(".summary"), "played these towns")
+
+  give_up_on(tab, :meaning, rounds: 0)
+  player.hunt_in(tab, Evening(7, question: :meaning).round(0))
+  tab.click("Leave")
+  tab.click("Leave the evening")
+  give_up_on(tab, :meaning)
+  expect ties(tab) == [3, 0, 0, 3] and tab.has_text(css(".summary"), "played these towns")
+  give_up_on(tab, :nearness)
+  expect ties(tab) == [3, 0, 3, 3] and not tab.has_text(css(".summary"), "played these towns")
+
+  tab.click("Every pair that you've played")
+  forget(tab)
+  expect left_in_storage(tab) == [] and tab.count(css(".history")) == 0
+}
+
+test "tabs that ask different questions at once each add to their own, and lose nothing of the rest" {
+  set_time_limit(180s)
+  (first, second) = (open_tab("/"), open_tab("/"))
+  save_tallies(first, four_tallies)
+  earlier = json.decode<Notebook>(first.stored(:local, "notebook") else "")
+  give_up_on(first, :size, rounds: 5)
+  give_up_on(second, :nearness)
+  player.reveal_in(first, Evening(7, question: :size).round(5), none)
+  first.click(css(".primary"))
+  expect ties(first) == [0, 0, 3, 3] and ties(second) == [0, 0, 3, 3]
+
+  later = json.decode<Notebook>(first.stored(:local, "notebook") else "")
+  for question in Question.all {
+    expect later.entries(question).filter(entry => entry.number != 7) == earlier.entries(question)
+  }
 }
