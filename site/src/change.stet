@@ -163,4 +163,25 @@ proof fn turning_keeps_a_lane(town: Town, lane: Lane, way: [Leg], quarters: Quar
   prove town.turned(quarters).footprint(lane) == town.footprint(lane).turned(quarters)
 
   geometry.turning_keeps_size_and_distance(town.footprint(lane), quarters)
+
+  spec turned = town.turned(quarters)
+  spec middle = town.footprint(lane).middle()
+  prove turned.footprint(lane).middle() == middle.turned(quarters)
+  prove every leg in way {
+    turned.stretch(leg).distance_to(middle.turned(quarters))
+      == town.stretch(leg).distance_to(middle)
+  } by {
+    turning_keeps_a_leg(town, leg, middle, quarters)
+  }
+}
+
+proof fn turning_keeps_a_leg(town: Town, leg: Leg, point: Point, quarters: Quarters) {
+  require point.is_on_map()
+  claim town.turned(quarters).stretch(leg).distance_to(point.turned(quarters))
+    == town.stretch(leg).distance_to(point)
+
+  prove town.turned(quarters).position(leg.from) == town.position(leg.from).turned(quarters)
+  prove town.turned(quarters).position(leg.to) == town.position(leg.to).turned(quarters)
+
+  geometry.turning_keeps_distance_to(town.stretch(leg), point, quarters)
 }

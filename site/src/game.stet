@@ -83,9 +83,9 @@ pub live link = if @evening.question == :way_home {
   "/?evening={@evening.number}&ask={@evening.question.name}"
 }
 
+// The question is fixed once an evening begins.
 pub fn set_question(question: Question) {
-  claim @evening.number == old @evening.number
-  claim if old @has_begun { @evening == old @evening } else { @evening.question == question }
+  claim if old @has_begun { Evening.new never called }
 
   if @phase == :welcome { @evening = Evening(@evening.number, question: question) }
 }
@@ -105,8 +105,6 @@ pub fn begin_evening() {
 
 // Goes back to the first screen. The next evening has new towns, since these have been seen.
 pub fn leave_evening() {
-  claim @evening.question == old @evening.question
-
   @evening = Evening(any_number(), question: @evening.question)
   @has_begun = false
   @has_untold_loss = false

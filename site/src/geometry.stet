@@ -60,24 +60,94 @@ spec fn Stretch.scaled_gap(self, point: Point, part: Int, whole: Int) -> Int {
 
 // The distance to the stretch's nearest spot, rounded down.
 pub fn Stretch.distance_to(self, point: Point) -> Int {
-  claim result >= 0
-  claim every whole in 1..=Int.max_value() {
-    every part in 0..=whole {
-      result * result * whole * whole <= @scaled_gap(point, part, whole)
-    }
-  }
-
-  claim any whole in 1..=Int.max_value() {
-    any part in 0..=whole {
-      @scaled_gap(point, part, whole) < (result + 1) * (result + 1) * whole * whole
-    }
-  }
+  claim result >= 0 and result * result <= @squared_gap(point) < (result + 1) * (result + 1)
 
   (run, gap) = (@to.minus(@from), point.minus(@from))
-  if gap.dot(run) <= 0 { return point.distance_to(@from) }
-  if gap.dot(run) >= run.dot(run) { return point.distance_to(@to) }
-  across = run.x * gap.y - run.y * gap.x
-  (across * across / run.dot(run)).isqrt()
+  (along, span) = (gap.dot(run), run.dot(run))
+  if along <= 0 { return point.distance_to(@from) }
+  if along >= span { return point.distance_to(@to) }
+  across = (run.x * gap.y - run.y * gap.x).abs()
+  (across * across / span).isqrt()
+}
+
+spec fn Stretch.along(self, point: Point) -> Int {
+  (point.x - @from.x) * (@to.x - @from.x) + (point.y - @from.y) * (@to.y - @from.y)
+}
+
+spec fn Stretch.across(self, point: Point) -> Int {
+  (@to.x - @from.x) * (point.y - @from.y) - (@to.y - @from.y) * (point.x - @from.x)
+}
+
+spec fn Stretch.squared_gap(self, point: Point) -> Int {
+  span = squared_distance(@to, @from)
+  if @along(point) <= 0 { return squared_distance(point, @from) }
+  if @along(point) >= span { return squared_distance(point, @to) }
+  @across(point) * @across(point) / span
+}
+
+// No spot on the stretch is nearer than that.
+pub proof fn no_spot_is_nearer(stretch: Stretch, point: Point, part: Int, whole: Int) {
+  require 0 <= part <= whole
+  claim stretch.squared_gap(point) * whole * whole <= stretch.scaled_gap(point, part, whole)
+
+  spec span = squared_distance(stretch.to, stretch.from)
+  spec along = stretch.along(point)
+  spec across = stretch.across(point)
+  spec gap = stretch.scaled_gap(point, part, whole)
+  spec rest = whole - part
+  if along <= 0 {
+    prove gap
+      == squared_distance(point, stretch.from) * whole * whole
+        - 2 * whole * part * along
+        + part * part * span
+    prove whole * part * along <= 0 and part * part * span >= 0
+  } else if along >= span {
+    prove gap
+      == squared_distance(point, stretch.to) * whole * whole
+        + 2 * whole * rest * (along - span)
+        + rest * rest * span
+    prove whole * rest * (along - span) >= 0 and rest * rest * span >= 0
+  } else {
+    prove gap * span
+      == across * across * whole * whole
+        + (whole * along - part * span) * (whole * along - part * span)
+    scale_down(across * across, span, whole * whole, gap)
+  }
+}
+
+proof fn scale_down(top: Int, span: Int, scale: Int, gap: Int) {
+  require top >= 0 and span > 0 and scale >= 0 and gap * span >= top * scale
+  claim top / span * scale <= gap
+
+  prove top / span * span * scale <= top * scale
+}
+
+// And one spot is that near.
+pub proof fn a_spot_is_that_near(stretch: Stretch, point: Point) {
+  spec whole = max(squared_distance(stretch.to, stretch.from), 1)
+  spec part = max(0, min(stretch.along(point), whole))
+  claim stretch.scaled_gap(point, part, whole) < (stretch.squared_gap(point) + 1) * whole * whole
+
+  spec along = stretch.along(point)
+  spec across = stretch.across(point)
+  spec gap = stretch.scaled_gap(point, part, whole)
+  prove whole * whole > 0
+  if along <= 0 {
+    prove gap == squared_distance(point, stretch.from) * whole * whole
+  } else if along >= squared_distance(stretch.to, stretch.from) {
+    prove gap == squared_distance(point, stretch.to) * whole * whole
+  } else {
+    prove whole == squared_distance(stretch.to, stretch.from) and part == along
+    prove gap == across * across * whole
+    scale_up(across * across, whole)
+  }
+}
+
+proof fn scale_up(top: Int, span: Int) {
+  require top >= 0 and span > 0
+  claim top * span < (top / span + 1) * span * span
+
+  prove top < (top / span + 1) * span
 }
 
 pub fn Stretch.length(self) -> Int { @from.distance_to(@to) }
@@ -92,6 +162,11 @@ pub proof fn turning_keeps_distance_to(stretch: Stretch, point: Point, quarters:
 
   spec turned = Stretch { from: stretch.from.turned(quarters), to: stretch.to.turned(quarters) }
   claim turned.distance_to(point.turned(quarters)) == stretch.distance_to(point)
+
+  prove turned.along(point.turned(quarters)) == stretch.along(point)
+  prove turned.across(point.turned(quarters)) == stretch.across(point)
+  prove squared_distance(turned.to, turned.from) == squared_distance(stretch.to, stretch.from)
+  prove turned.squared_gap(point.turned(quarters)) == stretch.squared_gap(point)
 }
 
 // Four corners, in clockwise order.

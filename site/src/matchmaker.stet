@@ -45,6 +45,29 @@ spec fn ends_at(change: Change, junction: Junction) -> Bool {
   }
 }
 
+// Nobody who asks a new question meets a change on their walk, or finds the walk longer at dusk.
+pub proof fn a_new_pair_is_off_the_way(pair: Pair) {
+  require is_fair(pair) and pair.question != :way_home
+
+  spec way = pair.foil.day_route
+  claim every leg in way {
+    every change in [pair.featured.change, pair.foil.change] {
+      not ends_at(change, leg.from) and not ends_at(change, leg.to)
+    }
+  }
+
+  claim total(pair.foil.dusk_route) <= total(way) and total(pair.featured.dusk_route) <= total(way)
+  claim if pair.question == :meaning { total(pair.featured.dusk_route) <= total(way) - 5 }
+
+  prove not pair.foil.matters() and pair.featured.matters() == (pair.question == :meaning)
+  prove every i in 0..way.size {
+    way[i].from == if i == 0 { pair.foil.town.gate } else { way[i - 1].to }
+  }
+
+  prove pair.featured.town.leads_home(pair.featured.dusk_plan, way)
+  prove pair.foil.town.leads_home(pair.foil.dusk_plan, way)
+}
+
 // Which change of a pair someone would pass first, walking from the gate.
 type Order = featured_first | foil_first | either
 
@@ -73,10 +96,19 @@ fn pair_in(town: Town, question: Question, kind: Kind, order: Order, edit rng: R
   way = try town.way_home(town.plan)
   var changes = possible_changes(town, kind).filter(change => is_in_plain_sight(town, change))
   rng.shuffle(edit changes)
+  prove every change in changes { change.kind() == kind and is_clear_of_markers(change, town) }
 
   // A change that's off the way home altogether can't be met while walking it.
   candidates = changes.map(change => Candidate { change, measures: change.measures(town, way) })
   aside = candidates.filter(it => not touches(it.change, way))
+  prove every it in candidates {
+    it.change.kind() == kind and is_clear_of_markers(it.change, town)
+  }
+
+  prove every it in aside {
+    it.change.kind() == kind and is_clear_of_markers(it.change, town) and is_aside(it.change, way)
+  }
+
   for featured in if question == :way_home { candidates } else { aside } {
     for foil in aside {
       if not measure_up(question, featured.measures, foil.measures) { continue }
@@ -85,6 +117,10 @@ fn pair_in(town: Town, question: Question, kind: Kind, order: Order, edit rng: R
       if has_clear_effect(pair.featured)
           and has_clear_effect(pair.foil)
           and town.leads_clearly(town.plan, way) {
+        prove pair.foil.day_route == way
+        prove featured.change.kind() == kind and is_clear_of_markers(featured.change, town)
+        prove question == :way_home or is_aside(featured.change, way)
+        prove is_clear_of_markers(foil.change, town) and is_aside(foil.change, way)
         return pair
       }
     }

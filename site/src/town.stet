@@ -92,7 +92,11 @@ pub fn Town.stretch(self, leg: Leg) -> Stretch {
 pub fn Town.distance_from_way(self, lane: Lane, way: [Leg]) -> Int {
   spec spot = @footprint(lane).middle()
   claim every leg in way { result <= @stretch(leg).distance_to(spot) }
-  claim way.is_empty() or any leg in way { result == @stretch(leg).distance_to(spot) }
+  claim if way.is_empty() {
+    result == @position(@gate).distance_to(spot)
+  } else {
+    any leg in way { result == @stretch(leg).distance_to(spot) }
+  }
 
   middle = @footprint(lane).middle()
   way.map(leg => @stretch(leg).distance_to(middle)).min() else @position(@gate).distance_to(middle)
