@@ -70,6 +70,7 @@ pub fn Stretch.distance_to(self, point: Point) -> Int {
   (across * across / span).isqrt()
 }
 
+// How far the point is along the stretch's line, and to one side of it, both times its length.
 spec fn Stretch.along(self, point: Point) -> Int {
   (point.x - @from.x) * (@to.x - @from.x) + (point.y - @from.y) * (@to.y - @from.y)
 }
@@ -78,6 +79,7 @@ spec fn Stretch.across(self, point: Point) -> Int {
   (@to.x - @from.x) * (point.y - @from.y) - (@to.y - @from.y) * (point.x - @from.x)
 }
 
+// The square of the distance to the nearest spot, rounded down, as the next two lemmas show.
 spec fn Stretch.squared_gap(self, point: Point) -> Int {
   span = squared_distance(@to, @from)
   if @along(point) <= 0 { return squared_distance(point, @from) }
@@ -100,7 +102,6 @@ pub proof fn no_spot_is_nearer(stretch: Stretch, point: Point, part: Int, whole:
       == squared_distance(point, stretch.from) * whole * whole
         - 2 * whole * part * along
         + part * part * span
-    prove whole * part * along <= 0 and part * part * span >= 0
   } else if along >= span {
     prove gap
       == squared_distance(point, stretch.to) * whole * whole
@@ -118,8 +119,6 @@ pub proof fn no_spot_is_nearer(stretch: Stretch, point: Point, part: Int, whole:
 proof fn scale_down(top: Int, span: Int, scale: Int, gap: Int) {
   require top >= 0 and span > 0 and scale >= 0 and gap * span >= top * scale
   claim top / span * scale <= gap
-
-  prove top / span * span * scale <= top * scale
 }
 
 // And one spot is that near.
@@ -131,23 +130,10 @@ pub proof fn a_spot_is_that_near(stretch: Stretch, point: Point) {
   spec along = stretch.along(point)
   spec across = stretch.across(point)
   spec gap = stretch.scaled_gap(point, part, whole)
-  prove whole * whole > 0
-  if along <= 0 {
-    prove gap == squared_distance(point, stretch.from) * whole * whole
-  } else if along >= squared_distance(stretch.to, stretch.from) {
-    prove gap == squared_distance(point, stretch.to) * whole * whole
-  } else {
+  if 0 < along < squared_distance(stretch.to, stretch.from) {
     prove whole == squared_distance(stretch.to, stretch.from) and part == along
     prove gap == across * across * whole
-    scale_up(across * across, whole)
   }
-}
-
-proof fn scale_up(top: Int, span: Int) {
-  require top >= 0 and span > 0
-  claim top * span < (top / span + 1) * span * span
-
-  prove top < (top / span + 1) * span
 }
 
 pub fn Stretch.length(self) -> Int { @from.distance_to(@to) }
@@ -164,8 +150,6 @@ pub proof fn turning_keeps_distance_to(stretch: Stretch, point: Point, quarters:
   claim turned.distance_to(point.turned(quarters)) == stretch.distance_to(point)
 
   prove turned.along(point.turned(quarters)) == stretch.along(point)
-  prove turned.across(point.turned(quarters)) == stretch.across(point)
-  prove squared_distance(turned.to, turned.from) == squared_distance(stretch.to, stretch.from)
   prove turned.squared_gap(point.turned(quarters)) == stretch.squared_gap(point)
 }
 

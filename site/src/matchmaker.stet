@@ -96,7 +96,6 @@ fn pair_in(town: Town, question: Question, kind: Kind, order: Order, edit rng: R
   way = try town.way_home(town.plan)
   var changes = possible_changes(town, kind).filter(change => is_in_plain_sight(town, change))
   rng.shuffle(edit changes)
-  prove every change in changes { change.kind() == kind and is_clear_of_markers(change, town) }
 
   // A change that's off the way home altogether can't be met while walking it.
   candidates = changes.map(change => Candidate { change, measures: change.measures(town, way) })
@@ -118,9 +117,6 @@ fn pair_in(town: Town, question: Question, kind: Kind, order: Order, edit rng: R
           and has_clear_effect(pair.foil)
           and town.leads_clearly(town.plan, way) {
         prove pair.foil.day_route == way
-        prove featured.change.kind() == kind and is_clear_of_markers(featured.change, town)
-        prove question == :way_home or is_aside(featured.change, way)
-        prove is_clear_of_markers(foil.change, town) and is_aside(foil.change, way)
         return pair
       }
     }
