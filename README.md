@@ -44,7 +44,12 @@ for the next.
   and for having been seen. Choosing a question keeps the number, and leaves the address alone. A
   missing or unknown `ask` means Way home, as does an evening that was saved before there were others.
 - **Each question has its own tally and verdict,** and a pair counts only toward its own evening's.
-  Four tallies give luck four chances. Forgetting clears all four.
+  Four tallies give luck four chances: after thirty evenings of each, about 17% of players who have no
+  leaning have had a verdict, where one tally gives 4.5%. Forgetting clears all four.
+- **An evening is ready within a second.** Only about one ordinary town in 100 has a Meaning pair, so
+  Meaning's towns are scouted: lanes that match in area and in distance from the center tend to keep
+  their houses. In Chromium on a desktop that took 73 ms on average, and at most 0.3 s, over 1,000
+  evenings.
 
 ## Where the brief was silent
 
@@ -55,28 +60,31 @@ for the next.
   still shorter by the ruler, by under 20 cm.
 - **What is one passage shifting?** It leaves its lane, and runs along the other side of the same
   block. Its area is that of both places, and its distance from the center is their average.
-- **How equal is a pair?** Its changes are of one kind, in one town. Their areas are within 2%, as
-  measured on the ground and not in pixels, and their distances from the center within 1 m, in a town
-  that's about 180 m across.
+- **How equal is a pair?** Its changes are of one kind, in one town. Except in Size, their areas are
+  within 2%, as measured on the ground and not in pixels. Their distances from the center are within
+  1 m, in a town that's about 180 m across.
 - **How short is the blank?** It's 250 ms. Below ten frames a second the blinking slows down, so that
   a late frame can't cut a blank to less than 150 ms. Below four, the clock slows down too.
 - **What about a miss?** It loses to any find, and counts as 60 s in an average.
 - **How near must a guess be?** Within 7.5 m of the change, which suits a finger. That can take in the
   middle of an adjoining lane that didn't change.
-- **When is there a verdict?** When a sign test over all of your pairs gives a chance of luck of 1%
+- **When is there a verdict?** When a sign test over a question's pairs gives a chance of luck of 1%
   or less, and just then the chance reads "under 1%". That takes at least eight pairs with a winner.
   It's so strict because it's worked out again after every evening: with no ties, 4.5% of players who
   have no leaning get a verdict by their thirtieth. Luck goes on adding up after thirty evenings, to
   7.4% by the hundredth.
-- **What does a verdict say?** Which sort of change you find sooner, and not what you notice. A change
-  that matters usually lies on your way, so the rounds can't tell noticing it from searching there
-  first, and a verdict for those changes says so.
+- **What does a verdict say?** Which sort of change you find sooner, and not what you notice. In Way
+  home, a change that matters usually lies on your way, so those rounds can't tell noticing it from
+  searching there first. A verdict for those changes says so, and points to Meaning and Nearness.
 - **What's kept?** Finished evenings are, in this browser. One that's left or reloaded is dropped,
   and you're asked first. A link such as `/?evening=7` always gives the same six rounds. Once you've
   begun its first hunt, no other try at it counts, even if you never finish that one.
 - **What if the saved evenings can't be read?** The first screen says so, and offers to forget them.
   Finishing an evening starts a new notebook, which gets back any evenings that the tab had read before
   the damage. If the damage came after that evening began, its last screen says so.
+- **What about a tab that still runs the page from before the four questions?** It counts Way home
+  alone, and never takes another question's pairs for those. But if you play on in it, it saves
+  without the other three's evenings, so reload it first.
 - **What does forgetting leave?** Nothing of any evening, readable or not.
 
 ## The rules, and how they're checked
@@ -91,17 +99,18 @@ that panics or never ends, or of what a view draws.
 | The day's and the dusk's plans differ in exactly one passage. | That the maps are drawn from those plans, and differ in nothing else but their light. |
 | A lane joins two neighboring junctions, and its length is the distance between them on the map, to the nearest meter. Home can be reached by open lanes in both plans, and by no shorter way than the one that's found. All of that holds on the turned map too. | That the junctions, the routes and the meters on the page are those. |
 | A change matters exactly when the day's shortest route isn't a shortest route at dusk. One that doesn't matter never blocks that route, or changes the distance home. | What the page says about it. |
-| A pair has one change that matters and one that doesn't, matched as above. What's measured is the ground of just the lanes that differ. | That this ground is what changes on the screen, and that the change is plain to see. Areas are rounded down to a square decimeter before they're matched, and distances to a decimeter. Counted in pixels, 60 pairs differed by up to 3.6%. |
-| In an evening, a change that matters moves the distance home by at least 5 m, and the other touches no junction of the day's route. By day, and after that other change, any way that leaves out a lane of the route is at least 5 m longer. Neither change is on a lane that ends at the gate or at home. | That the search finds a pair at all. These are rounded meters, and that a ruler agrees is only tested. |
-| An evening has a pair of each kind, and plays each of their six changes once. A town's two rounds aren't in a row, face different ways, and still match as they're turned. | That either change comes first about as often, and that a number always gives the same rounds. |
+| A pair's changes differ in what its question asks, and are matched as above. One of them matters in Way home and Meaning, and neither does in Nearness and Size. Outside Way home they share no lane. What's measured is the ground of just the lanes that differ, and its distance from the nearest point of the day's route. | That this ground is what changes on the screen, that the change is plain to see, and that the page shows those measures. Areas are rounded down to a square decimeter before they're matched, and distances to a decimeter, so by a ruler a distance may miss its limit by up to 16 cm. Counted in pixels, 60 pairs differed by up to 3.6%. |
+| In an evening, a change that matters moves the distance home by at least 5 m, and in Meaning it shortens it. Only Way home's change that matters may touch a junction of the day's route. By day, and after a change that doesn't matter, any way that leaves out a lane of the route is at least 5 m longer. Neither change is on a lane that ends at the gate or at home. | That the search finds a pair at all, and within a second. These are rounded meters, and that a ruler agrees is only tested. |
+| An evening's three pairs ask its question, in three different towns. They're all openings in Meaning, and otherwise one of each kind. It plays each of their six changes once. A town's two rounds aren't in a row, face different ways, and still match as they're turned. | That either change is played first about as often, and in Meaning and Size is passed first about as often. That a link always gives the same rounds, and each question other towns. |
 | A round's time is filed under the change that the round played, and alters no other time. | That the page hunts for that round's change, hands over that hunt's outcome, and shows each time on the right card. |
 | A traced walk never jumps, and uses only its town's open lanes. | That the pointer and the keys move it, and where they should. |
 | Day and dusk take turns, for equally long. However late a frame is, there's a blank of at least 150 ms between them. | That the hunt is given the frames' real times, and that the screen shows day alone, a flat blank and dusk alone. Pausing, and that a held key can't make the map flash faster. |
 | A hunt begins at the pace that's set, and choosing a pace does nothing once the evening has begun. | That nothing else resets the pace. A test times the views of twelve hunts in a row, at each pace. |
+| Choosing a question makes no new evening once one has begun. | That choosing keeps the number, that the next evening keeps the question, and that links carry it. |
 | No answer counts before dusk has come. After that, a guess is a find exactly when it's near one of the hunt's targets, and is timed by the clock. A wrong guess is a miss unless it's near an earlier one. A hunt runs out of time just at a minute, and out of guesses just at three misses, and its outcome then stays. | That the targets cover the change, and not the lane across the block. |
 | The quicker find wins its pair, a find beats a miss, and anything else is a tie. An average is the mean to a tenth of a second, with a miss as 60 s. | The headlines and sentences that are made from them. |
-| There's a verdict exactly when the sign test gives 1% or less, and it's for the side that won more pairs. It's too early exactly while under eight pairs have a winner, and a lead of under eight never gives one. | The percentage that's shown without a verdict, which is worked out in floats. How luck adds up over the evenings. That the page tallies every saved pair. |
-| No evening is in the notebook twice, and none of its methods drops or alters one. A notebook is started afresh only by forgetting, or to stand in for one that's missing or unreadable. Only noting an evening as seen, finishing a round or forgetting writes to storage, and forgetting needs a yes. | That finishing an evening saves all of the earlier ones with it, which is tried with up to 1,000. That just finished evenings are saved, that one that was seen before isn't, and that tabs share them. That you're told of a notebook that can't be read, and that forgetting leaves nothing stored. A browser has no lock on its storage, so if two tabs finish within a few milliseconds, one of those two evenings may be lost. |
+| There's a verdict exactly when the sign test gives 1% or less, and it's for the side that won more pairs. It's too early exactly while under eight pairs have a winner, and a lead of under eight never gives one. | The percentage that's shown without a verdict, which is worked out in floats. How luck adds up over the evenings. That the page tallies every saved pair, under its own question. |
+| No evening is in the notebook twice, and none of its methods drops or alters one. Adding an evening to one question, or noting it as seen, leaves the other three as they were. A notebook is started afresh only by forgetting, or to stand in for one that's missing or unreadable. Only noting an evening as seen, finishing a round or forgetting writes to storage, and forgetting needs a yes. | That the page files an evening under the question that it asked, and reads older ones as Way home. That finishing an evening saves all of the earlier ones with it, which is tried with up to 1,000. That just finished evenings are saved, that one that was seen before isn't, and that tabs share them. That you're told of a notebook that can't be read, and that forgetting leaves nothing stored. A browser has no lock on its storage, so if two tabs finish within a few milliseconds, one of those two evenings may be lost. |
 
 Two things are checked at run time. A new town's squares have to be on the map and its lanes at least
 a meter long, or else it panics. A saved notebook that has an evening twice, or a time that's out of
@@ -110,17 +119,17 @@ range, is one that can't be read.
 The tests are of three sorts.
 
 - Plain tests compare routes, areas and the sign test with slow models, and try the blinks on
-  generated frames.
+  generated frames. They measure every pair in evenings 0 to 999 of Meaning, Nearness and Size.
 - Page tests play whole evenings. picture.tests reads six of them back from their drawings alone, and
   checks the page's meters, matches and times against that.
-- Two scripts look at the built site in Chromium. test/blinks.mjs reads the screen's pixels as each
+- Three scripts look at the built site in Chromium. test/blinks.mjs reads the screen's pixels as each
   view and blank begins and ends, on a desktop and a phone. test/drawings.mjs compares the day's
   markup with the dusk's in six evenings, and their pixels in two. It leaves the roofs on closed lanes
-  to the pixels.
+  to the pixels. Both play Way home. test/readiness.mjs times eight evenings of each question.
 
 Page tests also check, on nine sizes of screen, that the warning about flashing comes before Begin,
-and that a round's map and its way on are in view. Apart from that, the colors and the layout were only
-checked by eye.
+and that a round's map and its way on are in view. On two phones, the four tallies have to fit. Apart
+from that, the colors and the layout were only checked by eye.
 
 ## The code
 
@@ -128,8 +137,8 @@ It's all in site/src. proofs/found has saved searches that make `stet prove` qui
 
 | Files | What they hold |
 |-|-|
-| grid, geometry, routes, town, change, trial, pair | The rules of the maps |
-| founding, matchmaker, evening, round | Making up towns and pairs, and putting them in order |
+| grid, geometry, routes, town, change, trial, question, pair | The rules of the maps |
+| founding, scout, matchmaker, evening, round | Making up towns and pairs, and putting them in order |
 | walk, blink, hunt, score, luck, notebook | The rules of play, and the scoring |
 | paths, roofs, scenery, picture, marks | The drawing |
 | game | The state |
@@ -137,4 +146,5 @@ It's all in site/src. proofs/found has saved searches that make `stet prove` qui
 
 The page uses Stet's look, icons, dialog, toasts, shortcuts and data_table. It leaves out
 extra/zoomable, since a drag on the map traces a route, and zooming would undo the match of size and
-distance within a pair.
+distance within a pair. It leaves out widgets/tabs too: the questions are a setting like the pace,
+with no panel each, and the four tallies are meant to be seen together.
