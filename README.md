@@ -41,8 +41,8 @@ for the next.
   pass it.
 - **All three Meaning pairs are openings.** The other questions have a pair of each kind.
 - **Each question has its own towns for a number,** and so is a separate evening, both for counting
-  and for having been seen. Choosing a question keeps the number, and leaves the address alone. A
-  missing or unknown `ask` means Way home, as does an evening that was saved before there were others.
+  and for having been seen. Choosing a question keeps a link's number, and leaves the address alone.
+  A missing or unknown `ask` means Way home, as does an evening that was saved before there were others.
 - **Each question has its own tally and verdict,** and a pair counts only toward its own evening's.
   Four tallies give luck four chances: after thirty evenings of each, about 17% of players who have no
   leaning have had a verdict, where one tally gives 4.5%. Forgetting clears all four.
@@ -50,6 +50,22 @@ for the next.
   Meaning's towns are scouted: lanes that match in area and in distance from the center tend to keep
   their houses. In Chromium on a desktop that took 73 ms on average, and at most 0.3 s, over 1,000
   evenings.
+
+## A town's two changes are kept apart
+
+In every evening that the page deals you, a pair's two changes are at least 35 m apart, so that the
+first reveal doesn't ring the spot where you'll find the second. That goes for all four questions.
+
+- **The distance** is the straight line between the changes' middles, with the town facing one way. A
+  shift's middle is halfway between those of its two lanes. Exactly 35 m is enough.
+- **The page deals an evening unless a link gives its number.** So it deals at `/`, at `/?ask=size` and
+  at a link with a bad number, after you go back to the start, and for "Play another evening". If you
+  then choose a question, it deals an evening of that one.
+- **A link keeps the rounds that it has always had,** even where its changes are nearer, as in
+  `/?evening=7&ask=size`. So does a question that you choose at such a link. The page deals by passing
+  over the numbers whose changes are too near, so a dealt evening's link is like any other.
+- **Each pair's card gives the distance,** to the nearest meter, whether the evening was dealt or
+  linked. A reveal never does.
 
 ## Where the brief was silent
 
@@ -99,7 +115,7 @@ that panics or never ends, or of what a view draws.
 | The day's and the dusk's plans differ in exactly one passage. | That the maps are drawn from those plans, and differ in nothing else but their light. |
 | A lane joins two neighboring junctions, and its length is the distance between them on the map, to the nearest meter. Home can be reached by open lanes in both plans, and by no shorter way than the one that's found. All of that holds on the turned map too. | That the junctions, the routes and the meters on the page are those. |
 | A change matters exactly when the day's shortest route isn't a shortest route at dusk. One that doesn't matter never blocks that route, or changes the distance home. | What the page says about it. |
-| A pair's changes differ in what its question asks, and are matched as above. One of them matters in Way home and Meaning, and neither does in Nearness and Size. Outside Way home they share no lane. What's measured is the ground of just the lanes that differ, and its distance from the nearest point of the day's route. | That this ground is what changes on the screen, that the change is plain to see, and that the page shows those measures. Areas are rounded down to a square decimeter before they're matched, and distances to a decimeter, so by a ruler a distance may miss its limit by up to 16 cm. Counted in pixels, 60 pairs differed by up to 3.6%. |
+| A pair's changes differ in what its question asks, and are matched as above. One of them matters in Way home and Meaning, and neither does in Nearness and Size. Outside Way home they share no lane. What's measured is the ground of just the lanes that differ, and its distance from the nearest point of the day's route. | That this ground is what changes on the screen, that the change is plain to see, and that the page shows those measures. Areas are rounded down to a square decimeter before they're matched, and distances to a decimeter, so by a ruler a distance may miss its limit by under 30 cm. Counted in pixels, 60 pairs differed by up to 3.6%. |
 | In an evening, a change that matters moves the distance home by at least 5 m, and in Meaning it shortens it. Only Way home's change that matters may touch a junction of the day's route. By day, and after a change that doesn't matter, any way that leaves out a lane of the route is at least 5 m longer. Neither change is on a lane that ends at the gate or at home. | That the search finds a pair at all, and within a second. These are rounded meters, and that a ruler agrees is only tested. |
 | An evening's three pairs ask its question, in three different towns. They're all openings in Meaning, and otherwise one of each kind. It plays each of their six changes once. A town's two rounds aren't in a row, face different ways, and still match as they're turned. | That either change is played first about as often, and in Meaning and Size is passed first about as often. That a link always gives the same rounds, and each question other towns. |
 | A round's time is filed under the change that the round played, and alters no other time. | That the page hunts for that round's change, hands over that hunt's outcome, and shows each time on the right card. |
