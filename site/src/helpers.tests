@@ -76,6 +76,18 @@ pub fn model_area(corners: [Point]) -> F64 {
   F64(twice) / 2.0
 }
 
+// How far apart two changes are, from the corners of their lanes, with nothing rounded.
+pub fn model_gap(first: [List<Point>], second: [List<Point>]) -> F64 {
+  (a, b) = (model_middle(first), model_middle(second))
+  (a.0 - b.0).hypot(a.1 - b.1)
+}
+
+fn model_middle(lanes: [List<Point>]) -> (F64, F64) {
+  corners = lanes.flat_map(lane => lane)
+  count = F64(corners.size)
+  (F64(corners.sum(it => it.x)) / count, F64(corners.sum(it => it.y)) / count)
+}
+
 // How far a spot is from a way, and how far along the way that nearest point is.
 pub data Approach { from_way: F64, along_way: F64 }
 

@@ -76,3 +76,9 @@ pub fn Pair.of(question: Question, town: Town, featured: Change, foil: Change) -
   if first.matters() != (question is :way_home | :meaning) or second.matters() { return none }
   Pair { question, featured: first, foil: second }
 }
+
+// The straight distance between the middles of the two changes, rounded down.
+pub fn Pair.gap(self) -> Int {
+  town = @featured.town
+  @featured.change.middle(town).distance_to(@foil.change.middle(town))
+}

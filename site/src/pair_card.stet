@@ -1,6 +1,7 @@
 // One pair in the results: where its two changes were, how they were matched, and how each went.
 import ./board { Sheet }
 import ./change { Kind }
+import ./geometry { whole_meters }
 import ./marks { Home, RouteLine, Walker }
 import ./pair { Pair }
 import ./paths
@@ -40,6 +41,7 @@ pub view PairCard(pair: Pair, score: Score, longest: Tenths) {
         longest={longest}
       />
     </div>
+    <p class="hint apart">"The two changes were {whole_meters(pair.gap())} m apart."</p>
   </article>
 }
 

@@ -1,7 +1,7 @@
 import test_tabs { BrowserTab, css, open_tab, wait }
 import ./evening { Evening }
 import ./geometry { Point }
-import ./helpers { model_approach, model_area }
+import ./helpers { model_approach, model_area, model_gap }
 import ./player { best_way, drawn_route, middle_of, play_evening, read_points, reveal_in, start }
 import ./question { Question }
 
@@ -60,12 +60,7 @@ test "each pair's card has its own times, bars and measurements" {
       expect (tab.attribute(css("{card} .{side} .bar"), "style") else "").contains(
         "width: {widths[i]}"
       )
-      patches = List.filled_by(tab.count(css("{card} .{side} .patch")), n => {
-        read_points(
-          tab.attribute(css("{card} .{side} .patch:nth-of-type({n + 1})"), "points") else ""
-        )
-      })
-
+      patches = drawn_patches(tab, "{card} .{side}")
       words = tab.texts(css("{card} .{side} .hint"))[0].words().list()
       area = patches.sum(patch => model_area(patch)) / 100.0
       distance = patches.map(patch => middle_of(patch)).sum(it => F64(it.x).hypot(F64(it.y)))
@@ -180,12 +175,7 @@ test "a new question's cards name each side, and they and the reveals measure wh
     way = read_points(tab.attribute(css("{at} .route-walked .line"), "points") else "")
     expect tab.texts(css("{at} .result span")) == [names[0], names[1]]
     carded = ["featured", "foil"].map(side => {
-      patches = List.filled_by(tab.count(css("{at} .{side} .patch")), n => {
-        read_points(
-          tab.attribute(css("{at} .{side} .patch:nth-of-type({n + 1})"), "points") else ""
-        )
-      })
-
+      patches = drawn_patches(tab, "{at} .{side}")
       read_measures(tab.texts(css("{at} .{side} .hint"))[0], patches, way)
     })
 
@@ -203,4 +193,59 @@ fn read_measures(text: Str, lanes: [List<Point>], way: [Point]) -> (F64, F64) {
   expect area.is_near(lanes.sum(lane => model_area(lane)) / 100.0, 0.06)
   expect distance.is_near(from_way / 10.0, 0.16)
   (area, distance)
+}
+
+// Gives up on every round of a link's evening, and returns all that the six reveals said.
+fn give_up_on(tab: BrowserTab, evening: Evening) -> List<Text> {
+  tab.set_frame_rate(10)
+  tab.click("Begin the evening")
+  List.filled_by(6, index => {
+    reveal_in(tab, evening.round(index), none)
+    said = tab.screen()
+    tab.click(css(".primary"))
+    said
+  })
+}
+
+test "each card says how far apart its changes were, even on a phone, and no reveal does" {
+  set_time_limit(180s)
+  tab = open_tab("/?evening=34&ask=size")
+  tab.resize(360, 700)
+  for said in give_up_on(tab, Evening(34, question: :size)) {
+    expect said.contains("It left your way home alone.")
+    expect ["apart", "167 m", "124 m", "100 m"].all(words => not said.contains(words))
+  }
+
+  expect tab.texts(css(".pair h3, .pair .apart")) == [
+    "Two alleys closed", "The two changes were 167 m apart.",
+    "Two alleys opened", "The two changes were 100 m apart.",
+    "Two alleys shifted", "The two changes were 124 m apart.",
+  ]
+  expect not tab.overflows_horizontally(css("html"))
+  for card in 1..=3 {
+    line = css(".pair:nth-of-type({card}) .apart")
+    box = tab.bounding_box(line)
+    expect 0.0 <= box.x <= 360.0 - box.width and not tab.overflows_horizontally(line)
+  }
+}
+
+test "in every question, a card's distance is that between the changes that it draws" {
+  set_time_limit(180s)
+  question = each(Question.all)
+  tab = open_tab("/?evening=7&ask={question.name}")
+  _ = give_up_on(tab, Evening(7, question: question))
+  for card in 1..=3 {
+    at = ".pair:nth-of-type({card})"
+    drawn = model_gap(drawn_patches(tab, "{at} .featured"), drawn_patches(tab, "{at} .foil"))
+
+    // That's half a meter for the card's rounding, and 30 cm for that of the middles.
+    expect figure_before(tab.texts(css("{at} .apart"))[0], " m apart").is_near(drawn / 10.0, 0.8)
+  }
+}
+
+// The outlines of the lanes that a card marks for one change.
+fn drawn_patches(tab: BrowserTab, side: Str) -> List<List<Point>> {
+  List.filled_by(tab.count(css("{side} .patch")), n => {
+    read_points(tab.attribute(css("{side} .patch:nth-of-type({n + 1})"), "points") else "")
+  })
 }
