@@ -23,6 +23,8 @@ data Visit { pair: Int, is_featured: Bool, turn: Quarters, look: Int }
 pub type Evening {
   pub readonly number: Number,
   pub readonly question: Question,
+  // Whether the page chose the number. Otherwise a link did.
+  pub readonly is_dealt: Bool,
   pub readonly pairs: List<Pair>,
   // There's one for each pair.
   pub readonly scores: List<Score>,
@@ -41,6 +43,8 @@ pub type Evening {
         and (@question == :meaning or @scores[i].kind != @scores[j].kind)
     }
   }
+  // Links were shared before this rule, and they keep their rounds.
+  claim not @is_dealt or every pair in @pairs { pair.is_well_apart() }
   // A change has no time until it has been played.
   claim every visit in @visits[@rounds_played..] {
     if visit.is_featured {
@@ -67,8 +71,35 @@ spec fn is_schedule(visits: [Visit]) -> Bool {
     }
 }
 
+// The evening that a link gives.
 pub fn Evening.new(number: Number, question: Question = :way_home) -> Evening {
   claim result.number == number and result.question == question and result.rounds_played == 0
+  claim not result.is_dealt
+
+  make_up(number, question) else panic("a link's evening is never passed over")
+}
+
+// The first evening from this number on whose pairs are all well apart. Passing over whole numbers,
+// and not single pairs, leaves each number with the rounds that its link has always given.
+pub fn Evening.dealt(first: Number, question: Question) -> Evening {
+  claim result.is_dealt and result.question == question and result.rounds_played == 0
+
+  var number = first
+  loop {
+    if make_up(number, question, is_dealt: true) is some(evening) { return evening }
+    number = (number + 1) % number_limit
+  }
+}
+
+// For a deal, this gives up at the first pair that's too near, which saves searching for the rest.
+fn make_up(number: Number, question: Question, is_dealt: Bool = false) -> Evening? {
+  claim match result {
+    some(evening) => evening.number == number
+      and evening.question == question
+      and evening.is_dealt == is_dealt
+      and evening.rounds_played == 0
+    none => is_dealt
+  }
 
   // No two evenings have one seed, and Way home's is the number itself.
   var rng = random.new(Int(question) * number_limit + number), pairs = List<Pair>()
@@ -76,12 +107,14 @@ pub fn Evening.new(number: Number, question: Question = :way_home) -> Evening {
   rng.shuffle(edit kinds)
   while pairs.size < pair_count {
     pair = matchmaker.find_pair(edit rng, question, kinds[pairs.size])
+    if is_dealt and not pair.is_well_apart() { return none }
     if pairs.all(it => it.featured.town != pair.featured.town) { pairs.push(pair) }
   }
 
   Evening {
     number,
     question,
+    is_dealt,
     pairs,
     scores: kinds.map(kind => Score { kind }),
     visits: plan_visits(edit rng),

@@ -112,3 +112,23 @@ test "the first twenty links of each new question give the rounds that they alwa
 
   expect prints == [296_626_687, 107_647_380, 574_201_553]
 }
+
+test "a deal is the first link from its number on whose pairs are all well apart" {
+  set_time_limit(120s)
+  (first, question) = (each(0, 7, 34, 500, 999_999_999), each(Question.all))
+  var linked = Evening(first, question: question)
+  while linked.pairs.any(pair => pair.gap() < 350) {
+    linked = Evening((linked.number + 1) % 1_000_000_000, question: question)
+  }
+
+  expect Evening.dealt(first, question) == Evening { ..linked, is_dealt: true }
+}
+
+test "Size 7 keeps its two shifts round one block for its link, and is never dealt" {
+  expect Evening(7, question: :size).pairs.map(pair => pair.gap()) == [2, 140, 423]
+  expect Evening.dealt(7, :size).number > 7 and Evening.dealt(34, :size).number == 34
+}
+
+test "a deal goes on from the last number to the first" {
+  expect Evening.dealt(999_999_999, :size) == Evening.dealt(0, :size)
+}

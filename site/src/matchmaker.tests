@@ -1,5 +1,8 @@
 import ./evening { Evening }
-import ./helpers { Approach, model_approach, model_area, model_meters_home, ruler_way_home }
+import ./geometry { Point }
+import ./helpers {
+  Approach, model_approach, model_area, model_gap, model_meters_home, ruler_way_home,
+}
 
 fn pair_from(seed: Int, kind: Kind) -> Pair {
   var rng = random.new(seed)
@@ -89,12 +92,16 @@ fn expect_the_table(question: Question, featured: Modeled, foil: Modeled) {
 
   if question == :nearness {
     expect featured.approach.from_way <= 251.6 and foil.approach.from_way >= 499.99
-  } else {
+  } else if question != :way_home {
     expect featured.approach.from_way.is_near(foil.approach.from_way, 21.6)
   }
 
   expect foil.extra_meters == 0
-  expect if question == :meaning { featured.extra_meters <= -5 } else { featured.extra_meters == 0 }
+  expect match question {
+    :way_home => featured.extra_meters.abs() >= 5
+    :meaning => featured.extra_meters <= -5
+    :nearness | :size => featured.extra_meters == 0
+  }
 }
 
 fn expect_apart_and_off_the_way(pair: Pair, way: [Int]) {
@@ -104,18 +111,20 @@ fn expect_apart_and_off_the_way(pair: Pair, way: [Int]) {
   expect lanes.all(lane => not way.has(grid.ends(lane).0) and not way.has(grid.ends(lane).1))
 }
 
-test "in a thousand evenings of a new question, every pair keeps its rules, and neither side leads" {
-  set_time_limit(600s)
-  question = each(Question.meaning, Question.nearness, Question.size)
+fn differing_outlines(trial: Trial) -> List<List<Point>> {
+  differing_lanes(trial).map(lane => trial.town.footprint(lane).corners())
+}
+
+fn expect_a_thousand_fair_evenings(question: Question, evening_at: fn(Int) -> Evening) {
   var played_first = 0, passed_first = 0, passed_apart = 0, savings = Set<Int>()
-  for number in 0..1000 {
-    evening = Evening(number, question: question)
+  for count in 0..1000 {
+    evening = evening_at(count)
     first_half = List.filled_by(3, index => evening.round(index).trial)
     for pair in evening.pairs {
       way = ruler_way_home(pair.foil.town, pair.foil.town.plan)
       (featured, foil) = (modeled(pair.featured, way), modeled(pair.foil, way))
       expect_the_table(question, featured, foil)
-      expect_apart_and_off_the_way(pair, way)
+      if question != :way_home { expect_apart_and_off_the_way(pair, way) }
       savings.add(-featured.extra_meters)
       if first_half.has(pair.featured) { played_first += 1 }
       lead = foil.approach.along_way - featured.approach.along_way
@@ -125,10 +134,30 @@ test "in a thousand evenings of a new question, every pair keeps its rules, and 
   }
 
   expect 45 * 3000 <= 100 * played_first <= 55 * 3000
-  if question != :nearness {
+  if question is :meaning | :size {
     expect passed_apart > 2000 and 45 * passed_apart <= 100 * passed_first <= 55 * passed_apart
   }
 
   // A shortcut of just 5 m is enough.
   if question == :meaning { expect savings.has(5) }
+}
+
+test "in a thousand evenings of a new question, every pair keeps its rules, and neither side leads" {
+  set_time_limit(600s)
+  question = each(Question.meaning, Question.nearness, Question.size)
+  expect_a_thousand_fair_evenings(question, number => Evening(number, question: question))
+}
+
+test "in a thousand deals of any question, every pair is also 35 m apart, and still neither side leads" {
+  set_time_limit(900s)
+  question = each(Question.all)
+  expect_a_thousand_fair_evenings(question, index => {
+    evening = Evening.dealt(1000 * index, question)
+    for pair in evening.pairs {
+      // The middles are rounded, which may take off under 30 cm.
+      expect model_gap(differing_outlines(pair.featured), differing_outlines(pair.foil)) > 347.0
+    }
+
+    evening
+  })
 }

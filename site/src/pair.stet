@@ -82,3 +82,9 @@ pub fn Pair.gap(self) -> Int {
   town = @featured.town
   @featured.change.middle(town).distance_to(@foil.change.middle(town))
 }
+
+const least_gap = 350
+
+// Whether the page may deal this pair. Were its changes any nearer, the first one's reveal would
+// give away the second.
+pub fn Pair.is_well_apart(self) -> Bool { @gap() >= least_gap }
