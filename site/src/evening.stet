@@ -91,6 +91,15 @@ pub fn Evening.dealt(first: Number, question: Question) -> Evening {
   }
 }
 
+// The evening to play in place of this one, for another question. A number that was dealt for one
+// question may have a pair that's too near in the next, so only a link's is sure to be kept.
+pub fn Evening.asking(self, question: Question) -> Evening {
+  claim result.question == question and result.is_dealt == @is_dealt
+  claim @is_dealt or result.number == @number
+
+  if @is_dealt { Evening.dealt(@number, question) } else { Evening(@number, question: question) }
+}
+
 // For a deal, this gives up at the first pair that's too near, which saves searching for the rest.
 fn make_up(number: Number, question: Question, is_dealt: Bool = false) -> Evening? {
   claim match result {

@@ -22,8 +22,7 @@ pub var pace: Pace = if Window.matches_media("(prefers-reduced-motion: reduce)")
   :brisk
 }
 
-pub var evening =
-  Evening(linked_number() else any_number(), question: linked_question() else :way_home)
+pub var evening = first_evening()
 
 var has_begun = false
 
@@ -72,6 +71,12 @@ pub live scenery = Scenery.of(@town, @current.look)
 // What's counted while no notebook can be read. It mustn't be saved over one that can.
 fn stand_in() -> Notebook { Notebook() }
 
+fn first_evening() -> Evening {
+  question = linked_question() else :way_home
+  number = linked_number() else return Evening.dealt(any_number(), question)
+  Evening(number, question: question)
+}
+
 fn linked_number() -> Number? { Number.of(try router.query("evening")?.to_int()) }
 fn linked_question() -> Question? { Question.from_name(try router.query("ask")) }
 fn any_number() -> Number { Random.below(number_limit) }
@@ -85,9 +90,9 @@ pub live link = if @evening.question == :way_home {
 
 // The question is fixed once an evening begins.
 pub fn set_question(question: Question) {
-  claim if old @has_begun { Evening.new never called }
+  claim if old @has_begun { Evening.new never called and Evening.dealt never called }
 
-  if @phase == :welcome { @evening = Evening(@evening.number, question: question) }
+  if @phase == :welcome { @evening = @evening.asking(question) }
 }
 
 // The pace is fixed for an evening, since both changes of a pair have to be seen alike.
@@ -105,7 +110,7 @@ pub fn begin_evening() {
 
 // Goes back to the first screen. The next evening has new towns, since these have been seen.
 pub fn leave_evening() {
-  @evening = Evening(any_number(), question: @evening.question)
+  @evening = Evening.dealt(any_number(), @evening.question)
   @has_begun = false
   @has_untold_loss = false
   router.replace("/")

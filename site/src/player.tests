@@ -167,3 +167,16 @@ pub fn reveal_in(tab: BrowserTab, round: Round, seconds: Int?) {
 pub fn chosen_questions(tab: BrowserTab) -> List<Text> {
   tab.texts(css(".questions [aria-pressed=true]"))
 }
+
+// Gives up on all six rounds of an evening whose number isn't known. Returns each one's difference.
+pub fn give_up_by_sight(tab: BrowserTab) -> List<List<List<Point>>> {
+  List.filled_by(6, _ => {
+    walk_by_keys(tab, drawn_way_home(tab))
+    tab.click("Wait for dusk")
+    difference = drawn_difference(tab)
+    wait(2s)
+    tab.click("Give up")
+    tab.click(css(".primary"))
+    difference
+  })
+}

@@ -131,14 +131,7 @@ test "a Size evening is summed up by its own sides, and its link and the next ev
 
   tab.set_frame_rate(10)
   tab.click("Play another evening")
-  for _ in 0..6 {
-    player.walk_by_keys(tab, player.drawn_way_home(tab))
-    tab.click("Wait for dusk")
-    wait(2s)
-    tab.click("Give up")
-    tab.click(css(".primary"))
-  }
-
+  _ = player.give_up_by_sight(tab)
   tab.click("Copy a link to these towns")
   link = tab.copied() else panic("nothing was copied")
   expect link.ends_with("&ask=size") and not link.contains("evening=7&")
@@ -248,4 +241,56 @@ fn drawn_patches(tab: BrowserTab, side: Str) -> List<List<Point>> {
   List.filled_by(tab.count(css("{side} .patch")), n => {
     read_points(tab.attribute(css("{side} .patch:nth-of-type({n + 1})"), "points") else "")
   })
+}
+
+fn ring_figure(tab: BrowserTab, side: Str, name: Str) -> F64 {
+  tab.attribute(css("{side} .ring"), name)?.to_float() else panic("there's no ring")
+}
+
+fn finish_and_expect_apart(tab: BrowserTab) {
+  _ = player.give_up_by_sight(tab)
+  for card in 1..=3 {
+    at = ".pair:nth-of-type({card})"
+    expect figure_before(tab.texts(css("{at} .apart"))[0], " m apart") >= 35.0
+    (a, b) = ("{at} .featured", "{at} .foil")
+    east = ring_figure(tab, a, "cx") - ring_figure(tab, b, "cx")
+    south = ring_figure(tab, a, "cy") - ring_figure(tab, b, "cy")
+
+    // A ring's line is 14 units wide.
+    expect east.hypot(south) > ring_figure(tab, a, "r") + ring_figure(tab, b, "r") + 14.0
+  }
+}
+
+test "however an evening is dealt, its cards give 35 m or more, their rings are apart, and it counts" {
+  set_time_limit(300s)
+  tab = open_tab("/")
+  tab.set_frame_rate(10)
+  tab.click("Size")
+  tab.click("Begin the evening")
+  finish_and_expect_apart(tab)
+  tab.click("Play another evening")
+  finish_and_expect_apart(tab)
+  tab.click("Back to the start")
+  tab.click("Meaning")
+  tab.click("Begin the evening")
+  finish_and_expect_apart(tab)
+  expect tab.has_text(css("[data-question=size]"), "That's over 2 evenings.")
+  expect tab.has_text(css("[data-question=meaning]"), "That's over 1 evening.")
+  expect tab.count(css(".standing p", text: "Not asked yet.")) == 2
+}
+
+test "a dealt evening's link gives the same six rounds, which then aren't counted again" {
+  set_time_limit(300s)
+  tab = open_tab("/")
+  tab.set_frame_rate(10)
+  tab.click(each(Question.all).label)
+  tab.click("Begin the evening")
+  dealt = player.give_up_by_sight(tab)
+  tab.click("Copy a link to these towns")
+  link = tab.copied() else panic("nothing was copied")
+  tab.visit("/?{link.cut('?').1 else ""}")
+  tab.set_frame_rate(10)
+  tab.click("Begin the evening")
+  expect player.give_up_by_sight(tab) == dealt
+  expect tab.has_text(css(".summary"), "played these towns before")
 }
