@@ -38,4 +38,15 @@ await withTab(async (tab) => {
       assert(Math.min(...times[label]) < 1000, `${label} ${evening} took ${times[label].join(", ")} ms`);
     }
   }
+
+  // A deal is random, and can't be tried again, so it's the middle one of five that's judged.
+  for (const label of ["Meaning", "Size"]) {
+    const times = [];
+    for (let deal = 0; deal < 5; deal++) {
+      await tab.visit("/?ask=nearness", desktop);
+      await awaitChosen(tab, "Nearness");
+      times.push(await tab.run(choose, label));
+    }
+    assert(times.sort((a, b) => a - b)[2] < 1000, `dealing ${label} took ${times.join(", ")} ms`);
+  }
 });

@@ -4,7 +4,8 @@ import math { pi }
 import random { Rng }
 import ./geometry { Point, Quad }
 import ./grid { Junction, Lane, junction_count, lane_count, side }
-import ./town { Plan, Squares, Town }
+import ./routes { Leg }
+import ./town { Plan, Squares, Town, clear_lead_meters }
 
 // A maze has only one way between two places. These extra alleys give it loops.
 const extra_alleys = 20
@@ -23,7 +24,19 @@ pub fn found_town(edit rng: Rng) -> Town {
 
 pub fn has_one_good_way_home(town: Town) -> Bool {
   best = town.way_home(town.plan) else return false
-  fewest_legs_home <= best.size <= most_legs_home and town.leads_clearly(town.plan, best)
+  fewest_legs_home <= best.size <= most_legs_home and is_well_ahead(town, best)
+}
+
+// Whether every way home by some other lane is clearly longer. Where no lane is under 5 m, that's
+// what `leads_clearly` says, and it takes two searches in place of one for each leg.
+fn is_well_ahead(town: Town, best: [Leg]) -> Bool {
+  open = town.open_legs(town.plan)
+  (to_gate, to_home) = (routes.meters_to(open, town.gate), routes.meters_to(open, town.home))
+  clearly_longer = routes.length(best) + clear_lead_meters
+  open.all(leg => {
+    (some(walked), some(left)) = (to_gate[leg.from], to_home[leg.to]) else return true
+    walked + leg.meters + left >= clearly_longer or best.any(it => it.lane == leg.lane)
+  })
 }
 
 // The gate is in the western wall, and home is over in the east. The map is turned when it's shown.

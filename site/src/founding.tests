@@ -21,6 +21,22 @@ test "a town with two equal ways home isn't good enough" {
   expect not has_one_good_way_home(plain_town(along_the_top + down_the_side + [98, 17], 0, 39))
 }
 
+test "the quick test of a clear lead agrees with the proved one, or links would change" {
+  set_time_limit(120s)
+  var rng = random.new(0), clear = 0
+  for _ in 0..2000 {
+    (gate, home) = choose_gate_and_home(edit rng)
+    squares = lay_out_squares(edit rng)
+    town = Town(squares, dig_alleys(edit rng), gate, home)
+    way = town.way_home(town.plan) else panic("there's no way home")
+    expect town.legs.all(leg => leg.meters >= 5)
+    expect is_well_ahead(town, way) == town.leads_clearly(town.plan, way)
+    if is_well_ahead(town, way) { clear += 1 }
+  }
+
+  expect 200 < clear < 1800
+}
+
 test "the way home is as long as a plain search finds it to be" {
   town = town_from(each(0..20))
   way = town.way_home(town.plan) else panic("there's no way home")

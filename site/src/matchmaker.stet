@@ -97,8 +97,11 @@ fn pair_in(town: Town, question: Question, kind: Kind, order: Order, edit rng: R
   var changes = possible_changes(town, kind).filter(change => is_in_plain_sight(town, change))
   rng.shuffle(edit changes)
 
-  // A change that's off the way home altogether can't be met while walking it.
-  candidates = changes.map(change => Candidate { change, measures: change.measures(town, way) })
+  // A change that's off the way home altogether can't be met while walking it. Only Way home has a
+  // use for the others, and measuring them is slow.
+  candidates = changes
+    .filter(change => question == :way_home or not touches(change, way))
+    .map(change => Candidate { change, measures: change.measures(town, way) })
   aside = candidates.filter(it => not touches(it.change, way))
   prove every it in candidates {
     it.change.kind() == kind and is_clear_of_markers(it.change, town)
@@ -140,7 +143,10 @@ fn possible_changes(town: Town, kind: Kind) -> List<Change> {
     :opened => shut.map(lane => Change.opened(lane))
     :closed => open.map(lane => Change.closed(lane))
     :shifted => open.flat_map(from => {
-      shut.filter(to => grid.are_side_by_side(from, to)).map(to => Change.shifted(from, to))
+      // Lanes that are side by side are less than a row apart in number, which is quick to test.
+      shut
+        .filter(to => (to - from).abs() < grid.side and grid.are_side_by_side(from, to))
+        .map(to => Change.shifted(from, to))
     })
   }
 }
