@@ -1,7 +1,7 @@
 // The frame of the page, and which screen is in it.
 import widgets/dialog
 import widgets/toasts
-import ./evening { round_count }
+import ./evening { Evening, round_count }
 import ./game
 import ./hunting { Hunting }
 import ./notebook { Notebook }
@@ -22,6 +22,9 @@ claim before game.forget_evenings() { dialog.confirm returned true }
 
 // A notebook only grows, so the way to lose evenings is to put a new one in its place.
 claim never uses Notebook.new except [game.forget_evenings, game.stand_in]
+
+// Only a link gets an evening that wasn't dealt, as the page opens or when a question is chosen.
+claim never uses Evening.new except [game.first_evening, Evening.asking]
 
 view Page() {
   <div class="page dark" on.keydown.escape={pause_by_key(event)}>

@@ -76,6 +76,11 @@ pub fn Change.applied_to(self, day: Plan) -> Plan? {
 }
 
 pub fn Change.middle(self, town: Town) -> Point {
+  // It's the average of its lanes' middles, to within half a unit each way.
+  spec count = @lanes().size
+  claim (count * result.x - @lanes().sum(lane => town.footprint(lane).middle().x)).abs() < count
+  claim (count * result.y - @lanes().sum(lane => town.footprint(lane).middle().y)).abs() < count
+
   match self {
     :opened(lane) | :closed(lane) => town.footprint(lane).middle()
     :shifted(from, to) => town.footprint(from).middle().toward(town.footprint(to).middle(), 50)
@@ -153,6 +158,32 @@ pub proof fn turning_keeps_its_measures(
       turning_keeps_a_lane(town, to, way, quarters)
     }
   }
+}
+
+pub proof fn its_middle_turns_with_the_town(change: Change, town: Town, quarters: Quarters) {
+  claim change.middle(town).is_on_map()
+  claim change.middle(town.turned(quarters)) == change.middle(town).turned(quarters)
+
+  match change {
+    :opened(lane) | :closed(lane) => a_lanes_middle_turns(town, lane, quarters)
+    :shifted(from, to) => {
+      a_lanes_middle_turns(town, from, quarters)
+      a_lanes_middle_turns(town, to, quarters)
+      geometry.turning_keeps_halfway(
+        town.footprint(from).middle(),
+        town.footprint(to).middle(),
+        quarters,
+      )
+    }
+  }
+}
+
+proof fn a_lanes_middle_turns(town: Town, lane: Lane, quarters: Quarters) {
+  spec middle = town.footprint(lane).middle()
+  claim middle.is_on_map()
+  claim town.turned(quarters).footprint(lane).middle() == middle.turned(quarters)
+
+  prove town.turned(quarters).footprint(lane) == town.footprint(lane).turned(quarters)
 }
 
 proof fn turning_keeps_a_lane(town: Town, lane: Lane, way: [Leg], quarters: Quarters) {

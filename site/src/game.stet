@@ -72,6 +72,8 @@ pub live scenery = Scenery.of(@town, @current.look)
 fn stand_in() -> Notebook { Notebook() }
 
 fn first_evening() -> Evening {
+  claim result.is_dealt or linked_number returned some(_)
+
   question = linked_question() else :way_home
   number = linked_number() else return Evening.dealt(any_number(), question)
   Evening(number, question: question)

@@ -210,6 +210,21 @@ pub proof fn turning_keeps_gaps(from: Quad, to: Quad, quarters: Quarters) {
     == squared_distance(from.middle(), to.middle())
 }
 
+pub proof fn turning_keeps_halfway(a: Point, b: Point, quarters: Quarters) {
+  require a.is_on_map() and b.is_on_map()
+  claim a.turned(quarters).toward(b.turned(quarters), 50) == a.toward(b, 50).turned(quarters)
+}
+
+// No spot is nearer to both points than the one that's halfway between them.
+pub proof fn no_spot_is_near_both(a: Point, b: Point, spot: Point) {
+  claim 2 * (squared_distance(spot, a) + squared_distance(spot, b)) >= squared_distance(a, b)
+
+  spec x = 2 * spot.x - a.x - b.x
+  spec y = 2 * spot.y - a.y - b.y
+  prove 2 * (squared_distance(spot, a) + squared_distance(spot, b))
+    == squared_distance(a, b) + x * x + y * y
+}
+
 // Whether this is the straight distance between the points, to the nearest meter.
 pub spec fn are_meters_apart(a: Point, b: Point, meters: Int) -> Bool {
   (least, most) = (10 * meters - 5, 10 * meters + 5)

@@ -1,5 +1,6 @@
 // Two changes to one town, which differ in what a question asks and are otherwise alike to the eye.
 import ./change { Change, Measures }
+import ./geometry { Point, Quarters, squared_distance }
 import ./question { Question }
 import ./town { Town }
 import ./trial { Trial }
@@ -77,8 +78,14 @@ pub fn Pair.of(question: Question, town: Town, featured: Change, foil: Change) -
   Pair { question, featured: first, foil: second }
 }
 
+spec fn Pair.squared_gap(self, town: Town) -> Int {
+  squared_distance(@featured.change.middle(town), @foil.change.middle(town))
+}
+
 // The straight distance between the middles of the two changes, rounded down.
 pub fn Pair.gap(self) -> Int {
+  claim result >= 0 and result * result <= @squared_gap(@foil.town) < (result + 1) * (result + 1)
+
   town = @featured.town
   @featured.change.middle(town).distance_to(@foil.change.middle(town))
 }
@@ -87,4 +94,28 @@ const least_gap = 350
 
 // Whether the page may deal this pair. Were its changes any nearer, the first one's reveal would
 // give away the second.
-pub fn Pair.is_well_apart(self) -> Bool { @gap() >= least_gap }
+pub fn Pair.is_well_apart(self) -> Bool {
+  claim result == (@squared_gap(@foil.town) >= 350 * 350)
+
+  @gap() >= least_gap
+}
+
+// It makes no difference which way the town faces as it's measured.
+pub proof fn turning_keeps_the_gap(pair: Pair, quarters: Quarters) {
+  spec town = pair.foil.town
+  claim pair.squared_gap(town.turned(quarters)) == pair.squared_gap(town)
+
+  change.its_middle_turns_with_the_town(pair.featured.change, town, quarters)
+  change.its_middle_turns_with_the_town(pair.foil.change, town, quarters)
+}
+
+// No spot is inside the rings of both changes. The widest that's drawn has a radius of 17.5 m.
+pub proof fn rings_never_overlap(pair: Pair, spot: Point) {
+  require pair.is_well_apart()
+
+  spec a = pair.featured.change.middle(pair.featured.town)
+  spec b = pair.foil.change.middle(pair.foil.town)
+  claim squared_distance(spot, a) >= 175 * 175 or squared_distance(spot, b) >= 175 * 175
+
+  geometry.no_spot_is_near_both(a, b, spot)
+}
