@@ -150,12 +150,14 @@ fn plan_visits(edit rng: Rng) -> List<Visit> {
   rng.shuffle(edit firsts)
   rng.shuffle(edit seconds)
 
-  // Each half still has each town once.
+  // The first half still has each town once.
   prove every visit in firsts { 0 <= visit.pair < pair_count }
 
   prove firsts[0].pair != firsts[1].pair
     and firsts[1].pair != firsts[2].pair
     and firsts[0].pair != firsts[2].pair
+
+  // So does the second half.
   prove seconds[0].pair != seconds[1].pair
     and seconds[1].pair != seconds[2].pair
     and seconds[0].pair != seconds[2].pair
