@@ -48,8 +48,8 @@ for the next.
   leaning have had a verdict, where one tally gives 4.5%. Forgetting clears all four.
 - **An evening is ready within a second.** Only about one ordinary town in 100 has a Meaning pair, so
   Meaning's towns are scouted: lanes that match in area and in distance from the center tend to keep
-  their houses. In Chromium on a desktop that took 73 ms on average, and at most 0.3 s, over 1,000
-  evenings.
+  their houses. Size is the slowest to deal, since only one number in six will do. Over 1,000 deals in
+  Chromium on a desktop, Size took 0.1 s on average and at most 0.7 s, and Meaning 71 ms and 0.3 s.
 
 ## A town's two changes are kept apart
 
@@ -118,11 +118,12 @@ that panics or never ends, or of what a view draws.
 | A pair's changes differ in what its question asks, and are matched as above. One of them matters in Way home and Meaning, and neither does in Nearness and Size. Outside Way home they share no lane. What's measured is the ground of just the lanes that differ, and its distance from the nearest point of the day's route. | That this ground is what changes on the screen, that the change is plain to see, and that the page shows those measures. Areas are rounded down to a square decimeter before they're matched, and distances to a decimeter, so by a ruler a distance may miss its limit by under 30 cm. Counted in pixels, 60 pairs differed by up to 3.6%. |
 | In an evening, a change that matters moves the distance home by at least 5 m, and in Meaning it shortens it. Only Way home's change that matters may touch a junction of the day's route. By day, and after a change that doesn't matter, any way that leaves out a lane of the route is at least 5 m longer. Neither change is on a lane that ends at the gate or at home. | That the search finds a pair at all, and within a second. These are rounded meters, and that a ruler agrees is only tested. |
 | An evening's three pairs ask its question, in three different towns. They're all openings in Meaning, and otherwise one of each kind. It plays each of their six changes once. A town's two rounds aren't in a row, face different ways, and still match as they're turned. | That either change is played first about as often, and in Meaning and Size is passed first about as often. That a link always gives the same rounds, and each question other towns. |
+| In a dealt evening, the middles of each pair's changes are at least 35 m apart, whichever way the town faces, so no spot is under 17.5 m from both. Exactly 35 m counts as apart. The page's first evening is dealt unless a number was read from its address, and every later one is too, but for a question that's chosen in place of a link's. | That a deal ends, takes the first number that will do, and has the same rounds as its link. That the address is read rightly. That a card gives the distance to the nearest meter, that its rings don't overlap, that the line fits a phone, and that no reveal gives it. The middles are rounded to a decimeter, so by a ruler the 35 m may be missed by under 30 cm. |
 | A round's time is filed under the change that the round played, and alters no other time. | That the page hunts for that round's change, hands over that hunt's outcome, and shows each time on the right card. |
 | A traced walk never jumps, and uses only its town's open lanes. | That the pointer and the keys move it, and where they should. |
 | Day and dusk take turns, for equally long. However late a frame is, there's a blank of at least 150 ms between them. | That the hunt is given the frames' real times, and that the screen shows day alone, a flat blank and dusk alone. Pausing, and that a held key can't make the map flash faster. |
 | A hunt begins at the pace that's set, and choosing a pace does nothing once the evening has begun. | That nothing else resets the pace. A test times the views of twelve hunts in a row, at each pace. |
-| Choosing a question makes no new evening once one has begun. | That choosing keeps the number, that the next evening keeps the question, and that links carry it. |
+| Choosing a question makes no new evening once one has begun. | That choosing keeps a link's number, that the next evening keeps the question, and that links carry it. |
 | No answer counts before dusk has come. After that, a guess is a find exactly when it's near one of the hunt's targets, and is timed by the clock. A wrong guess is a miss unless it's near an earlier one. A hunt runs out of time just at a minute, and out of guesses just at three misses, and its outcome then stays. | That the targets cover the change, and not the lane across the block. |
 | The quicker find wins its pair, a find beats a miss, and anything else is a tie. An average is the mean to a tenth of a second, with a miss as 60 s. | The headlines and sentences that are made from them. |
 | There's a verdict exactly when the sign test gives 1% or less, and it's for the side that won more pairs. It's too early exactly while under eight pairs have a winner, and a lead of under eight never gives one. | The percentage that's shown without a verdict, which is worked out in floats. How luck adds up over the evenings. That the page tallies every saved pair, under its own question. |
@@ -135,13 +136,16 @@ range, is one that can't be read.
 The tests are of three sorts.
 
 - Plain tests compare routes, areas and the sign test with slow models, and try the blinks on
-  generated frames. They measure every pair in evenings 0 to 999 of Meaning, Nearness and Size.
+  generated frames. They measure every pair in evenings 0 to 999 of Meaning, Nearness and Size, and
+  in 1,000 deals of each question, and check the balances in both.
 - Page tests play whole evenings. picture.tests reads six of them back from their drawings alone, and
-  checks the page's meters, matches and times against that.
+  checks the page's meters, matches and times against that. game.tests opens `/` a hundred times for
+  each question, and measures the evening that begins.
 - Three scripts look at the built site in Chromium. test/blinks.mjs reads the screen's pixels as each
   view and blank begins and ends, on a desktop and a phone. test/drawings.mjs compares the day's
   markup with the dusk's in six evenings, and their pixels in two. It leaves the roofs on closed lanes
-  to the pixels. Both play Way home. test/readiness.mjs times eight evenings of each question.
+  to the pixels. Both play Way home. test/readiness.mjs times eight links of each question, and five
+  deals each of Meaning and Size.
 
 Page tests also check, on nine sizes of screen, that the warning about flashing comes before Begin,
 and that a round's map and its way on are in view. On two phones, the four tallies have to fit. Apart
