@@ -72,8 +72,8 @@ first reveal doesn't ring the spot where you'll find the second. That goes for a
 - **What is "your way home"?** It's the shortest route, even if you traced a longer one. You're shown
   it before the hunt. So a change that doesn't matter may still lie on a detour that you took.
 - **How exact is "shortest"?** Each lane is rounded to a meter, so the way home has to lead every other
-  by 5 m, both by day and after a change that doesn't matter. In 2 of 40,000 evenings another way was
-  still shorter by the ruler, by under 20 cm.
+  by 5 m, both by day and after a change that doesn't matter. In 3 of about 90,000 evenings another way
+  was still shorter by the ruler, by up to 70 cm.
 - **What is one passage shifting?** It leaves its lane, and runs along the other side of the same
   block. Its area is that of both places, and its distance from the center is their average.
 - **How equal is a pair?** Its changes are of one kind, in one town. Except in Size, their areas are
@@ -105,29 +105,41 @@ first reveal doesn't ring the spot where you'll find the second. That goes for a
 
 ## The rules, and how they're checked
 
-The page plays only an `Evening`'s rounds. An evening holds `Pair`s, a pair holds two `Trial`s and a
-trial holds a `Town`, and each of those types has claims that every value of it keeps. The search
-proposes changes, and drops any that doesn't make a trial or a pair. The proofs say nothing of a call
-that panics or never ends, or of what a view draws.
+The search only proposes changes. Proved code then decides which of them make a pair, and the page
+plays no others. Below, a *lane* is a place where an alley could run, between two neighboring
+*junctions*, and the *notebook* is your saved evenings.
 
-| Proved | Where the proof stops, and what's only tested |
+Three limits hold for the whole table.
+
+- **What's on the screen is only tested.** The proofs are about the towns, times and tallies that the
+  page works out. They don't show that it draws those, words them rightly, or passes on your clicks and
+  keys. Nor do they cover a call that panics or never ends.
+- **Ways are measured in rounded meters,** lane by lane, and that adds up. "Shortest" and "5 m" are
+  proved in those meters, and a ruler may disagree. About 3% of the changes that matter move the drawn
+  way by under 4.7 m, and one moved it by 0.6 m.
+- **Other distances are rounded to a decimeter,** and areas down to a square decimeter. So by a ruler,
+  such a distance may miss its limit by under 30 cm.
+
+| Proved | Only tested |
 |-|-|
-| The day's and the dusk's plans differ in exactly one passage. | That the maps are drawn from those plans, and differ in nothing else but their light. |
-| A lane joins two neighboring junctions, and its length is the distance between them on the map, to the nearest meter. Home can be reached by open lanes in both plans, and by no shorter way than the one that's found. All of that holds on the turned map too. | That the junctions, the routes and the meters on the page are those. |
-| A change matters exactly when the day's shortest route isn't a shortest route at dusk. One that doesn't matter never blocks that route, or changes the distance home. | What the page says about it. |
-| A pair's changes differ in what its question asks, and are matched as above. One of them matters in Way home and Meaning, and neither does in Nearness and Size. Outside Way home they share no lane. What's measured is the ground of just the lanes that differ, and its distance from the nearest point of the day's route. | That this ground is what changes on the screen, that the change is plain to see, and that the page shows those measures. Areas are rounded down to a square decimeter before they're matched, and distances to a decimeter, so by a ruler a distance may miss its limit by under 30 cm. Counted in pixels, 60 pairs differed by up to 3.6%. |
-| In an evening, a change that matters moves the distance home by at least 5 m, and in Meaning it shortens it. Only Way home's change that matters may touch a junction of the day's route. By day, and after a change that doesn't matter, any way that leaves out a lane of the route is at least 5 m longer. Neither change is on a lane that ends at the gate or at home. | That the search finds a pair at all, and within a second. These are rounded meters, and that a ruler agrees is only tested. |
-| An evening's three pairs ask its question, in three different towns. They're all openings in Meaning, and otherwise one of each kind. It plays each of their six changes once. A town's two rounds aren't in a row, face different ways, and still match as they're turned. | That either change is played first about as often, and in Meaning and Size is passed first about as often. That a link always gives the same rounds, and each question other towns. |
-| In a dealt evening, the middles of each pair's changes are at least 35 m apart, whichever way the town faces, so no spot is under 17.5 m from both. Exactly 35 m counts as apart. The page's first evening is dealt unless a number was read from its address, and every later one is too, but for a question that's chosen in place of a link's. | That a deal ends, takes the first number that will do, and has the same rounds as its link. That the address is read rightly. That a card gives the distance to the nearest meter, that its rings don't overlap, that the line fits a phone, and that no reveal gives it. The middles are rounded to a decimeter, so by a ruler the 35 m may be missed by under 30 cm. |
-| A round's time is filed under the change that the round played, and alters no other time. | That the page hunts for that round's change, hands over that hunt's outcome, and shows each time on the right card. |
-| A traced walk never jumps, and uses only its town's open lanes. | That the pointer and the keys move it, and where they should. |
-| Day and dusk take turns, for equally long. However late a frame is, there's a blank of at least 150 ms between them. | That the hunt is given the frames' real times, and that the screen shows day alone, a flat blank and dusk alone. Pausing, and that a held key can't make the map flash faster. |
+| By day and at dusk, a town differs in exactly one passage. | That the two pictures differ in nothing else but their light. |
+| Home can be reached by day and at dusk, and no way is shorter than the one that's found. A lane's length is the distance between its junctions, to the nearest meter. | |
+| A change matters exactly when the day's shortest way isn't a shortest way at dusk. One that doesn't matter never blocks that way, or changes the distance home. | |
+| A change that matters moves the distance home by at least 5 m, and in Meaning shortens it. By day, and after a change that doesn't matter, the way home leads every other by at least 5 m. | |
+| A pair's changes differ in what its question asks, and are matched as above, by the ground of just the lanes that change. One of them matters in Way home and Meaning, and neither does in Nearness and Size. Outside Way home they share no lane. | That a change is plain to see. Counted in pixels, the areas of 60 pairs differed by up to 3.6%. |
+| No change is on a lane that ends at the gate or at home. None touches the day's way, except Way home's change that matters. | That the search finds a pair at all, and within a second. |
+| An evening has three pairs of its question, in three different towns. They're all openings in Meaning, and otherwise one of each kind. Each change is played once. A town's two rounds aren't in a row, and are given different turns. Turning a town alters none of its ways or measures. | That the map is really turned. That either change is played first about as often, and in Meaning and Size is passed first about as often. That a link always gives the same rounds, and each question other towns. |
+| In a dealt evening, the middles of a pair's changes are at least 35 m apart, whichever way the town faces. Exactly 35 m counts as apart. The page's first evening is dealt unless its address gives a number. | That later evenings are dealt too: after going back to the start, for "Play another evening", and when you choose another question. That a deal ends, takes the first number that will do, and has the same rounds as its link. That the address is read rightly. That a card gives the distance to the nearest meter, that its rings don't overlap, that the line fits a phone, and that no reveal gives it. |
+| A round's time is filed under the change that the round played, and alters no other time. | That the hunt is for that round's change, and that its time is the one that's filed. |
+| A traced walk never jumps, and uses only its town's open lanes. | That it goes where you lead it. |
+| Day and dusk take turns, and at ten frames a second or more they last equally long. However late a frame is, there's a blank of at least 150 ms between them. | That the hunt is given the frames' real times. Pausing, and that a held key can't make the map flash faster. |
 | A hunt begins at the pace that's set, and choosing a pace does nothing once the evening has begun. | That nothing else resets the pace. A test times the views of twelve hunts in a row, at each pace. |
 | Choosing a question makes no new evening once one has begun. | That choosing keeps a link's number, that the next evening keeps the question, and that links carry it. |
-| No answer counts before dusk has come. After that, a guess is a find exactly when it's near one of the hunt's targets, and is timed by the clock. A wrong guess is a miss unless it's near an earlier one. A hunt runs out of time just at a minute, and out of guesses just at three misses, and its outcome then stays. | That the targets cover the change, and not the lane across the block. |
-| The quicker find wins its pair, a find beats a miss, and anything else is a tie. An average is the mean to a tenth of a second, with a miss as 60 s. | The headlines and sentences that are made from them. |
-| There's a verdict exactly when the sign test gives 1% or less, and it's for the side that won more pairs. It's too early exactly while under eight pairs have a winner, and a lead of under eight never gives one. | The percentage that's shown without a verdict, which is worked out in floats. How luck adds up over the evenings. That the page tallies every saved pair, under its own question. |
-| No evening is in the notebook twice, and none of its methods drops or alters one. Adding an evening to one question, or noting it as seen, leaves the other three as they were. A notebook is started afresh only by forgetting, or to stand in for one that's missing or unreadable. Only noting an evening as seen, finishing a round or forgetting writes to storage, and forgetting needs a yes. | That the page files an evening under the question that it asked, and reads older ones as Way home. That finishing an evening saves all of the earlier ones with it, which is tried with up to 1,000. That just finished evenings are saved, that one that was seen before isn't, and that tabs share them. That you're told of a notebook that can't be read, and that forgetting leaves nothing stored. A browser has no lock on its storage, so if two tabs finish within a few milliseconds, one of those two evenings may be lost. |
+| No answer counts before dusk has come. After that, a guess is a find exactly when it's within 7.5 m of one of the hunt's target spots, and is timed by the clock. A wrong guess is a miss, unless it's that near an earlier one. Time runs out just at a minute, and guesses just at the third miss. Once a hunt has ended, its outcome stays. | That the target spots cover the change. They lie along the middle of each changed lane, and between a shift's two lanes, so the 7.5 m isn't from a lane's edge. That they don't reach the middle of the lane across the block, though in a very thin block they can. |
+| The quicker find wins its pair, a find beats a miss, and anything else is a tie. An average is the mean to a tenth of a second, with a miss as 60 s. | |
+| There's a verdict exactly when the sign test gives 1% or less, and it's for the side that won more pairs. It's too early exactly while under eight pairs have a winner, and a lead of under eight never gives one. | The percentage that's shown without a verdict. How luck adds up over the evenings. That every saved pair is tallied, under its own question. |
+| No evening is in the notebook twice, and adding one drops or alters no other. Adding an evening to one question, or noting it as seen, leaves the other three as they were. | That finishing an evening saves it with all of the earlier ones, which is tried with up to 1,000, and never saves an empty notebook over one that can be read. That it's filed under the question that it asked, and that older evenings are read as Way home. That an unfinished evening isn't saved, nor one that you'd seen before. |
+| Only noting an evening as seen, finishing a round or forgetting writes to storage, and forgetting needs a yes. | That you're told of a notebook that can't be read, and that forgetting leaves nothing stored. That tabs share their evenings. A browser has no lock on its storage, so if two tabs finish within a few milliseconds, one of those two evenings may be lost. |
 
 Two things are checked at run time. A new town's squares have to be on the map and its lanes at least
 a meter long, or else it panics. A saved notebook that has an evening twice, or a time that's out of
