@@ -57,3 +57,53 @@ rule proved:
 - Going back to the start gives the link's evening again, and doesn't deal one.
 - Finishing an evening first saves an empty notebook over one that can be read.
 - A round's map is never turned.
+
+## 2027-01-09, a second review, at 6fe98b7
+
+**No bug found.** This one looked where the first didn't: at fingers, the keyboard, the browser's own
+buttons and settings, and whether the last ticket disturbed the links or the balances.
+
+### What was tried
+
+- **Input, on the released site in Chromium:** whole evenings by touch on four phone sizes, and one by
+  keyboard alone. Double taps on the buttons that lead on, with the processor slowed six times, skipped
+  no screen. A guess landed under the finger on a zoomed page, and a drag that ended off the map let go.
+- **The real clock:** a hunt that was left to run out took 60.0 s. Its views lasted 647 to 653 ms, and
+  its blanks 247 to 266 ms.
+- **The browser:** Back and Forward during a hunt, a page that's restored after another tab has
+  forgotten everything, a refused clipboard, forced colors, and sixteen sizes of window.
+- **The tallies:** ten splits, with some on each side of a verdict, up to 3,000 pairs, and sorting and
+  scrolling a table of 300. README.md's 4.5%, 7.4% and 17% came out the same when worked out exactly.
+- **Old links:** 500 numbers in each question gave the same changes, turns and tiles as before the
+  ticket, at 59eb272.
+- **The balances, in 4,000 deals of each question:** either change was played first 49.7% to 50.3% of
+  the time. The shortcut was passed first in 51.2% of its pairs, and the bigger change in 49.1%.
+- **Scenery over a change, in those 96,000 rounds:** it hid over 2% of the change in only three. The
+  most was about 6%, under the trees in round 3 of `/?evening=27413700&ask=size`.
+
+### For the owner to decide
+
+Each was seen on the page. The likeliest to matter come first.
+
+1. **On a phone, trying to zoom or scroll spends guesses.** Every finger that lands on the map is a
+   guess. In round 1 of `/?evening=34&ask=size`, one pinch left "1 guess", and a swipe then gave "Out
+   of guesses", which is scored as a miss. Should only a tap count?
+2. **You hear that a try won't count only after all six rounds.** Begin the first hunt of `/?evening=7`,
+   and open that link again. Its first screen gives no warning, and its last says "this try isn't added".
+3. **Back and then Forward doesn't drop the evening,** though README.md says that one that's left is
+   dropped. Come to the page from another, press Back during a hunt, agree to leave, and press Forward.
+   The hunt goes on, flashing and unpaused, and the evening counts. That may be kinder than the rule.
+4. **With forced colors, as in a high-contrast theme, the flashing is harsher.** The blank is then pure
+   black or pure white, where it's otherwise about as bright as the maps. The cards' bars vanish too,
+   and their text loses the colors that say which ring is which.
+5. **A keyboard hunt can lose its aim while the clock runs.** Press Leave, choose Stay and press Escape
+   to resume. The arrows do nothing, since the focus is still on Leave, and Enter asks to leave again.
+   The arrows also do nothing after a click beside the map.
+6. **"At least 1 more pair" can be far too few.** With 4 pairs to 3, the page says "It takes at least 1
+   more pair to tell a leaning from luck". No verdict can come in fewer than 11 more.
+7. **Gentle is forgotten on a reload.** Someone who chose it gets Brisk on their next visit, unless
+   their system asks for less motion. On the first screen, the choice comes after Begin.
+8. **An evening can count although its answers were seen.** Begin the first hunt of `/?evening=7` and
+   pause. Play all of that link in a second tab, which isn't counted, and then finish the first, which is.
+9. **The notice of a link that couldn't be copied stays into the next evening.** At 390 by 664 it covers
+   nearly all of "Wait for dusk" until it's closed.
