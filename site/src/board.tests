@@ -1,0 +1,114 @@
+// What fingers do on the map, in round 1 of a Size evening on a phone.
+import test_tabs { BrowserTab, css, open_blank_tab, role, wait }
+import ./evening { Evening }
+import ./player { drawn_difference, hunt_in, middle_of }
+
+with test_tabs
+
+const board = css(".board")
+
+// A place on the map, in pixels from its top left corner.
+data Spot { x: F64, y: F64 }
+
+fn Spot.moved(self, x: F64, y: F64) -> Spot { Spot { x: @x + x, y: @y + y } }
+
+fn spot_of(tab: BrowserTab, point: Point) -> Spot {
+  scale = tab.bounding_box(board).width / 2000.0
+  Spot { x: (F64(point.x + 1000) * scale).round(), y: (F64(point.y + 1000) * scale).round() }
+}
+
+fn changed_spot(tab: BrowserTab) -> Spot { spot_of(tab, middle_of(drawn_difference(tab)[0])) }
+
+fn land(tab: BrowserTab, at: Spot, finger: Int = 1) {
+  tab.finger_down(board, at.x, at.y, finger: finger)
+}
+
+fn slide(tab: BrowserTab, to: Spot, finger: Int = 1) {
+  tab.finger_move(board, to.x, to.y, finger: finger)
+}
+
+// One finger lands on the first of these spots, slides through the rest, and lifts.
+fn stroke(tab: BrowserTab, spots: [Spot]) {
+  land(tab, spots[0])
+  for spot in spots[1..] { slide(tab, spot) }
+  tab.finger_up()
+}
+
+fn begin_on_a_phone() -> BrowserTab {
+  tab = open_blank_tab()
+  tab.add_touch_screen()
+  tab.resize(390, 664)
+  tab.visit("/?evening=34&ask=size")
+  tab.click("Begin the evening")
+  tab
+}
+
+fn hunt_for(time: Duration) -> BrowserTab {
+  tab = begin_on_a_phone()
+  hunt_in(tab, Evening(34, question: :size).round(0))
+  wait(time)
+  tab
+}
+
+fn has_not_guessed(tab: BrowserTab) -> Bool {
+  tab.is_visible("Which alley changes?")
+    and tab.has_text(role(:status), "You have 3 guesses.")
+    and tab.count(css(".miss")) == 0
+}
+
+test "a pinch, a swipe and a tap with two fingers are no guesses, even on the change" {
+  set_time_limit(120s)
+  tab = hunt_for(2s)
+  (center, change, box) = (spot_of(tab, Point {}), changed_spot(tab), tab.bounding_box(board))
+  land(tab, center.moved(-20.0, 0.0))
+  land(tab, center.moved(20.0, 0.0), finger: 2)
+  slide(tab, center.moved(-80.0, 0.0))
+  slide(tab, center.moved(80.0, 0.0), finger: 2)
+  tab.finger_up()
+  tab.finger_up(finger: 2)
+  expect has_not_guessed(tab) and tab.bounding_box(board) == box
+
+  stroke(tab, [center.moved(0.0, 60.0), center.moved(0.0, -65.0)])
+  expect has_not_guessed(tab)
+
+  land(tab, center)
+  land(tab, change, finger: 2)
+  tab.finger_up()
+  tab.finger_up(finger: 2)
+  expect has_not_guessed(tab)
+
+  stroke(tab, [change, center])
+  stroke(tab, [center, change])
+  expect has_not_guessed(tab)
+}
+
+test "a tap guesses, and may slip a little, but a finger that goes away and comes back doesn't" {
+  set_time_limit(120s)
+  tab = hunt_for(2s)
+  change = changed_spot(tab)
+  stroke(tab, [spot_of(tab, Point {})])
+  expect tab.texts(role(:status)) == ["Not there. You have 2 guesses left."]
+  stroke(tab, [change, change.moved(30.0, 0.0), change])
+  expect tab.texts(role(:status)) == ["Not there. You have 2 guesses left."]
+  stroke(tab, [change, change.moved(6.0, 0.0)])
+  expect tab.has_text(css("h2"), "Spotted in")
+}
+
+test "a tap is timed as the finger lifts, and a click as the button goes down" {
+  set_time_limit(120s)
+  (is_finger, headline) = each((true, "Spotted in 3.4 s"), (false, "Spotted in 3.0 s"))
+  tab = hunt_for(3050ms)
+  change = changed_spot(tab)
+  if is_finger {
+    land(tab, change)
+    wait(400ms)
+    tab.finger_up()
+  } else {
+    tab.point_at(board, change.x, change.y)
+    tab.pointer_down()
+    wait(400ms)
+    tab.pointer_up()
+  }
+
+  expect tab.texts(css("h2")) == [headline]
+}
