@@ -1,7 +1,8 @@
 // What fingers do on the map, in round 1 of a Size evening on a phone.
+import random { Rng }
 import test_tabs { BrowserTab, css, open_blank_tab, role, wait }
 import ./evening { Evening }
-import ./player { drawn_difference, hunt_in, middle_of }
+import ./player { drawn_difference, hunt_in, middle_of, read_points }
 
 with test_tabs
 
@@ -111,4 +112,82 @@ test "a tap is timed as the finger lifts, and a click as the button goes down" {
   }
 
   expect tab.texts(css("h2")) == [headline]
+}
+
+// A finger that's on the map, and all that decides whether it's making a tap.
+data Held { finger: Int, landed: Spot, farthest: F64 = 0.0, had_company: Bool }
+
+// Where a finger may slide, from where it landed. Some of these are just 10 pixels away.
+const slips: List<(F64, F64)> = [
+  (0.0, 0.0), (3.0, -4.0), (-10.0, 0.0), (6.0, 8.0), (0.0, 11.0), (-8.0, -8.0), (30.0, 0.0),
+  (0.0, -125.0),
+]
+
+// Takes one step at random with one of three fingers. If that ends a tap, returns where it landed.
+fn fumble(tab: BrowserTab, edit rng: Rng, edit held: List<Held>, next: Spot) -> Spot? {
+  if held.is_empty() or (held.size < 3 and rng.chance(0.2)) {
+    finger = [1, 2, 3].first_where(it => held.all(other => other.finger != it)) else panic("none")
+    for edit other in held { other.had_company = true }
+    held.push(Held { finger, landed: next, had_company: not held.is_empty() })
+    land(tab, next, finger: finger)
+    return none
+  }
+
+  index = rng.below(held.size)
+  match rng.below(10) {
+    0 => {
+      tab.cancel_touch()
+      held.clear()
+    }
+    1..=5 => {
+      (x, y) = slips[rng.below(slips.size)]
+      held[index].farthest = max(held[index].farthest, x.hypot(y))
+      slide(tab, held[index].landed.moved(x, y), finger: held[index].finger)
+    }
+    else => {
+      lifted = held.remove(index)
+      tab.finger_up(finger: lifted.finger)
+      if lifted.farthest <= 10.0 and not lifted.had_company { return lifted.landed }
+    }
+  }
+
+  none
+}
+
+fn newest_cross(tab: BrowserTab) -> Spot {
+  place = tab.attribute(css(".miss:last-child"), "transform") else panic("there's no cross")
+  spot_of(tab, read_points(place.replace("translate(", "").replace(")", "").replace(" ", ","))[0])
+}
+
+test "whatever fingers do in a hunt, each tap is a guess where it landed, and nothing else is" {
+  set_time_limit(180s)
+  var rng = random.new(each(0..10)), held = List<Held>(), taps = 0
+  tab = hunt_for(2s)
+  change = changed_spot(tab)
+
+  // No two of these are so near that a second miss would be free.
+  var wrong_spots = List
+    .filled_by(100, i => { Spot { x: F64(45 + i % 10 * 30), y: F64(45 + i / 10 * 30) } })
+    .filter(spot => (spot.x - change.x).hypot(spot.y - change.y) > 30.0)
+  rng.shuffle(edit wrong_spots)
+
+  for step in 0..1000 {
+    next = if rng.chance(0.15) { change } else { wrong_spots[step % wrong_spots.size] }
+    if fumble(tab, edit rng, edit held, next) is some(tapped) {
+      taps += 1
+      if tapped == change or taps == 3 {
+        expect tab.has_text(
+          css("h2"),
+          if tapped == change { "Spotted in" } else { "Out of guesses" },
+        )
+        return
+      }
+
+      expect newest_cross(tab) == tapped
+    }
+
+    expect tab.is_visible("Which alley changes?") and tab.count(css(".miss")) == taps
+  }
+
+  panic("too few taps were drawn")
 }
