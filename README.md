@@ -67,6 +67,18 @@ first reveal doesn't ring the spot where you'll find the second. That goes for a
 - **Each pair's card gives the distance,** to the nearest meter, whether the evening was dealt or
   linked. A reveal never does.
 
+## A finger guesses only by a tap
+
+In a hunt, a *tap* is a finger that lifts without ever having been more than 10 pixels from where it
+landed, with no other finger on the map meanwhile. The guess is at the spot where it landed, and is
+made and timed as it lifts. A pinch, a swipe and a touch that the browser cancels do nothing, and the
+map doesn't zoom.
+
+- **A finger is on the map from when it lands there until it lifts.** A thumb that rests beside the map
+  doesn't spoil a tap. A finger that's still down from tracing is never a tap, and spoils those of
+  others once it has moved at all.
+- **A mouse or a pen guesses as it's pressed,** and tracing follows a finger from the moment it lands.
+
 ## Where the brief was silent
 
 - **What is "your way home"?** It's the shortest route, even if you traced a longer one. You're shown
@@ -135,6 +147,7 @@ Three limits hold for the whole table.
 | Day and dusk take turns, and at ten frames a second or more they last equally long. However late a frame is, there's a blank of at least 150 ms between them. | That the hunt is given the frames' real times. Pausing, and that a held key can't make the map flash faster. |
 | A hunt begins at the pace that's set, and choosing a pace does nothing once the evening has begun. | That nothing else resets the pace. A test times the views of twelve hunts in a row, at each pace. |
 | Choosing a question makes no new evening once one has begun. | That choosing keeps a link's number, that the next evening keeps the question, and that links carry it. |
+| Whatever fingers the hunt has heard of, they give a guess exactly when one ends a tap, and it's where that finger landed. Exactly 10 pixels is still a tap. | That the browser's touches are passed on rightly, and that a finger has no other way to guess. That a tap is timed as it lifts, and a click as it's pressed. |
 | No answer counts before dusk has come. After that, a guess is a find exactly when it's within 7.5 m of one of the hunt's target spots, and is timed by the clock. A wrong guess is a miss, unless it's that near an earlier one. Time runs out just at a minute, and guesses just at the third miss. Once a hunt has ended, its outcome stays. | That the target spots cover the change. They lie along the middle of each changed lane, and between a shift's two lanes, so the 7.5 m isn't from a lane's edge. That they don't reach the middle of the lane across the block, though in a very thin block they can. |
 | The quicker find wins its pair, a find beats a miss, and anything else is a tie. An average is the mean to a tenth of a second, with a miss as 60 s. | |
 | There's a verdict exactly when the sign test gives 1% or less, and it's for the side that won more pairs. It's too early exactly while under eight pairs have a winner, and a lead of under eight never gives one. | The percentage that's shown without a verdict. How luck adds up over the evenings. That every saved pair is tallied, under its own question. |
@@ -152,7 +165,8 @@ The tests are of three sorts.
   in 1,000 deals of each question, and check the balances in both.
 - Page tests play whole evenings. picture.tests reads six of them back from their drawings alone, and
   checks the page's meters, matches and times against that. game.tests opens `/` a hundred times for
-  each question, and measures the evening that begins.
+  each question, and measures the evening that begins. board.tests draws gestures of up to three
+  fingers at random, and checks the guesses after each step.
 - Three scripts look at the built site in Chromium. test/blinks.mjs reads the screen's pixels as each
   view and blank begins and ends, on a desktop and a phone. test/drawings.mjs compares the day's
   markup with the dusk's in six evenings, and their pixels in two. It leaves the roofs on closed lanes
@@ -171,7 +185,7 @@ It's all in site/src. proofs/found has saved searches that make `stet prove` qui
 |-|-|
 | grid, geometry, routes, town, change, trial, question, pair | The rules of the maps |
 | founding, scout, matchmaker, evening, round | Making up towns and pairs, and putting them in order |
-| walk, blink, hunt, score, luck, notebook | The rules of play, and the scoring |
+| walk, blink, fingers, hunt, score, luck, notebook | The rules of play, and the scoring |
 | paths, roofs, scenery, picture, marks | The drawing |
 | game | The state |
 | app, board, welcome, tracing, hunting, reveal, results, pair_card, history, wording | The screens |

@@ -1,6 +1,7 @@
 // The map that the player works on. It turns the pointer and the arrow keys into points of the
 // town.
 import widgets/shortcuts
+import ./fingers { Act, Fingers, Touch, units_per_pixel }
 import ./geometry { Point, map_radius }
 
 type Key = up | down | left | right | confirm | undo
@@ -14,17 +15,25 @@ const commands: List<shortcuts.Command<Key>> = [
   shortcuts.Command { id: Key.undo, label: "Step back", keys: "backspace" },
 ]
 
+// A press is heard at once, and may go on to sweep. A pick is for what can't be taken back, so a
+// finger only makes one by a tap.
 pub view Board(
   label: Str,
   children: view(),
   on.press: Point,
   on.sweep: Point,
+  on.pick: Point,
   on.arrow: Point,
   on.confirm,
   on.undo,
 ) {
   var listener = shortcuts.Listener()
   var held_pointer: Int? = none
+  var touching = Fingers()
+
+  fn follow(event: PointerEvent, act: Act) {
+    if event.touch and @touching.follow(touch_of(event, act)) is some(spot) { on.pick(spot) }
+  }
 
   fn run(key: Key, is_held: Bool) {
     match key {
@@ -50,10 +59,22 @@ pub view Board(
       if event.button != 0 { return }
       @held_pointer = event.id
       on.press(on_map(event))
+      if event.touch { follow(event, :landed) } else { on.pick(on_map(event)) }
     }
-    on.pointermove={if @held_pointer == event.id { on.sweep(on_map(event)) }}
-    on.pointerup={@held_pointer = none}
-    on.pointercancel={@held_pointer = none}
+    on.pointermove={
+      if @held_pointer == event.id { on.sweep(on_map(event)) }
+      follow(event, :moved)
+    }
+    on.pointerup={
+      @held_pointer = none
+      follow(event, :lifted)
+    }
+    on.pointercancel={
+      @held_pointer = none
+      follow(event, :canceled)
+    }
+    // A finger that has been down since before this board was drawn may lift beside it, unheard.
+    on.pointerleave={follow(event, :canceled)}
   >
     children()
   </div>
@@ -63,6 +84,13 @@ pub view Board(
 pub view Sheet(children: view(), ...svg) {
   <svg viewBox="-1000 -1000 2000 2000" aria-hidden="true" ...>children()</svg>
 }
+
+fn touch_of(event: PointerEvent, act: Act) -> Touch {
+  on_screen = Point { x: screen_units(event.client_x), y: screen_units(event.client_y) }
+  Touch { finger: event.id, act, on_screen, in_town: on_map(event) }
+}
+
+fn screen_units(pixels: F64) -> Int { (pixels * F64(units_per_pixel)).round().to_int_clamped() }
 
 fn on_map(event: PointerEvent) -> Point {
   Point { x: coordinate(event.x / event.width), y: coordinate(event.y / event.height) }

@@ -3,6 +3,7 @@ import random { Rng }
 import test_tabs { BrowserTab, css, open_blank_tab, role, wait }
 import ./evening { Evening }
 import ./player { drawn_difference, hunt_in, middle_of, read_points }
+import ./round { waypoints }
 
 with test_tabs
 
@@ -120,7 +121,7 @@ data Held { finger: Int, landed: Spot, farthest: F64 = 0.0, had_company: Bool }
 // Where a finger may slide, from where it landed. Some of these are just 10 pixels away.
 const slips: List<(F64, F64)> = [
   (0.0, 0.0), (3.0, -4.0), (-10.0, 0.0), (6.0, 8.0), (0.0, 11.0), (-8.0, -8.0), (30.0, 0.0),
-  (0.0, -125.0),
+  (0.0, 125.0),
 ]
 
 // Takes one step at random with one of three fingers. If that ends a tap, returns where it landed.
@@ -190,4 +191,31 @@ test "whatever fingers do in a hunt, each tap is a guess where it landed, and no
   }
 
   panic("too few taps were drawn")
+}
+
+test "a finger that's still down from tracing is no tap, and stands in the way of one until it goes" {
+  set_time_limit(120s)
+  tab = begin_on_a_phone()
+  round = Evening(34, question: :size).round(0)
+  way = waypoints(round.town(), round.trial.day_route)
+  player.walk_by_keys(tab, way)
+  home = spot_of(tab, way[way.size - 1])
+  land(tab, home, finger: 2)
+  tab.press_in(board, "enter")
+  wait(2s)
+  slide(tab, home.moved(1.0, 0.0), finger: 2)
+  stroke(tab, [changed_spot(tab)])
+  if each(false, true) { slide(tab, Spot { x: 180.0, y: 400.0 }, finger: 2) }
+  tab.finger_up(finger: 2)
+  expect has_not_guessed(tab)
+  stroke(tab, [changed_spot(tab)])
+  expect tab.has_text(css("h2"), "Spotted in")
+}
+
+test "a thumb that rests beside the map doesn't spoil a tap" {
+  set_time_limit(120s)
+  tab = hunt_for(2s)
+  tab.finger_down(css("h2"), 10.0, 10.0, finger: 2)
+  stroke(tab, [changed_spot(tab)])
+  expect tab.has_text(css("h2"), "Spotted in")
 }

@@ -31,7 +31,7 @@ pub view Hunting() {
 
   <Board
     label="The town, blinking between day and dusk. Aim with the arrow keys, and press Enter."
-    on.press={game.guess(value)}
+    on.pick={game.guess(value)}
     on.arrow={move_sight(value)}
     on.confirm={if @sight is some(sight) { game.guess(sight) }}
   >
