@@ -94,13 +94,17 @@ async function tabOf(send, origin) {
     },
 
     async visit(address, { width, height, media = {} }) {
-      const features = Object.entries(media).map(([name, value]) => ({ name, value }));
       await send("Emulation.setDeviceMetricsOverride", { width, height, deviceScaleFactor: 1, mobile: false });
-      await send("Emulation.setEmulatedMedia", { features });
+      await tab.setMedia(media);
       await send("Page.navigate", { url: origin + address });
 
       // A fade then stays at its start, where it can't be missed.
       await send("Animation.setPlaybackRate", { playbackRate: 0 });
+    },
+
+    setMedia(media) {
+      const features = Object.entries(media).map(([name, value]) => ({ name, value }));
+      return send("Emulation.setEmulatedMedia", { features });
     },
 
     // Moves the page's clock on by one frame.
@@ -108,6 +112,12 @@ async function tabOf(send, origin) {
 
     async press(key) {
       for (const type of ["keyDown", "keyUp"]) await send("Input.dispatchKeyEvent", { type, key, code: key });
+    },
+
+    async clickAt({ x, y }) {
+      for (const type of ["mousePressed", "mouseReleased"]) {
+        await send("Input.dispatchMouseEvent", { type, x, y, button: "left", clickCount: 1 });
+      }
     },
 
     async screenshot(clip) {

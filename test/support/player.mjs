@@ -2,8 +2,11 @@
 
 export const desktop = { width: 1280, height: 900 };
 
-export async function begin(tab, evening, device) {
-  await tab.visit(`/?evening=${evening}`, device);
+// The colors of a pair's two changes.
+export const sideColors = { featured: 0x74b6ff, foil: 0xf8c174 };
+
+export async function begin(tab, evening, device, question) {
+  await tab.visit(`/?evening=${evening}${question ? `&ask=${question}` : ""}`, device);
 
   // The first screen comes as HTML, and may not hear a click until its script has started.
   for (let tries = 0; tries < 600; tries++) {
@@ -33,6 +36,33 @@ export async function startHunt(tab) {
   await tab.pass(0);
 }
 
+// Plays a round as far as its reveal. The change is clicked after so many milliseconds, or else given up on.
+export async function playRound(tab, ms) {
+  await startHunt(tab);
+  for (let left = ms ?? 1200; left > 0; left -= 100) await tab.pass(100);
+  if (!ms) return click(tab, "Give up");
+  await tab.clickAt(await tab.run(placeOfChange));
+  await tab.pass(0);
+}
+
+// Plays a round for each of these times, and goes on from each one's reveal.
+export async function playRounds(tab, times) {
+  for (const ms of times) {
+    await playRound(tab, ms);
+    await tab.run(() => document.querySelector("button.primary").click());
+    await tab.pass(0);
+  }
+}
+
+// This runs in the page. It returns where the window shows a house that only one of the maps has.
+function placeOfChange() {
+  const houses = [...document.querySelectorAll(".board .infill")];
+  const outlines = houses.map((house) => house.getAttribute("points"));
+  const changed = houses.find((_, i) => outlines.indexOf(outlines[i]) === outlines.lastIndexOf(outlines[i]));
+  const { x, y, width, height } = changed.getBoundingClientRect();
+  return { x: x + width / 2, y: y + height / 2 };
+}
+
 // This runs in the page. There's a lamp at each junction, and a lane is open if it has no houses.
 function keysHome() {
   const all = (selector) => [...document.querySelectorAll(`.board ${selector}`)];
@@ -54,12 +84,19 @@ function keysHome() {
   return keysTo.get(junctionOf(".home"));
 }
 
-// The map's pixels, less a margin for its rounded corners. `placeOf` says where a pixel is in the town.
-export async function look(tab) {
-  const box = await tab.run(() => {
-    const { x, y, width } = document.querySelector(".board").getBoundingClientRect();
-    return { x: x + scrollX, y: y + scrollY, width };
-  });
+// Where an element is on the page. It's scrolled into view, so that its picture can be taken.
+export function boxOf(tab, selector, index = 0) {
+  return tab.run((selector, index) => {
+    const element = document.querySelectorAll(selector)[index];
+    element.scrollIntoView({ block: "nearest", behavior: "instant" });
+    const { x, y, width, height } = element.getBoundingClientRect();
+    return { x: x + scrollX, y: y + scrollY, width, height };
+  }, selector, index);
+}
+
+// A map's pixels, less a margin for its rounded corners. `placeOf` says where a pixel is in the town.
+export async function look(tab, map = ".board", index = 0) {
+  const box = await boxOf(tab, map, index);
   const [x, y, side] = [Math.round(box.x) + 8, Math.round(box.y) + 8, Math.round(box.width) - 16];
   const { width, colors } = await tab.screenshot({ x, y, width: side, height: side });
   const units = (pixels) => (pixels / box.width) * 2000 - 1000;
@@ -93,14 +130,15 @@ export async function lookAtOnly(tab, map, light = map) {
   return picture;
 }
 
-// The pixels whose colors differ by more than rounding could explain.
+// Whether two colors differ by no more than rounding could explain.
+export function areAlike(a, b) {
+  return a === b || [0, 8, 16].every((bits) => Math.abs(((a >> bits) & 255) - ((b >> bits) & 255)) <= 2);
+}
+
 export function differences(first, second) {
   const pixels = [];
-  first.colors.forEach((a, pixel) => {
-    const b = second.colors[pixel];
-    if (a !== b && [0, 8, 16].some((bits) => Math.abs(((a >> bits) & 255) - ((b >> bits) & 255)) > 2)) {
-      pixels.push(pixel);
-    }
+  first.colors.forEach((color, pixel) => {
+    if (!areAlike(color, second.colors[pixel])) pixels.push(pixel);
   });
   return pixels;
 }
