@@ -11,7 +11,9 @@ two changes that differ in what the evening asks about. The last screen compares
 them to those of your earlier evenings of that question.
 
 The map flashes about once a second, or half as often at the gentle pace. All six hunts blink at the
-pace that you chose.
+pace that you chose. A high-contrast theme leaves the blank and the maps in their own colors, so it makes
+the flashing no harsher. Bars and beads keep theirs too, and a card puts a small ring of each change's
+color beside its name.
 
 It's written in Stet, whose pages are experimental. It has only been tried in Chromium.
 
@@ -167,11 +169,12 @@ The tests are of three sorts.
   checks the page's meters, matches and times against that. game.tests opens `/` a hundred times for
   each question, and measures the evening that begins. board.tests draws gestures of up to three
   fingers at random, and checks the guesses after each step.
-- Three scripts look at the built site in Chromium. test/blinks.mjs reads the screen's pixels as each
+- Four scripts look at the built site in Chromium. test/blinks.mjs reads the screen's pixels as each
   view and blank begins and ends, on a desktop and a phone. test/drawings.mjs compares the day's
   markup with the dusk's in six evenings, and their pixels in two. It leaves the roofs on closed lanes
   to the pixels. Both play Way home. test/readiness.mjs times eight links of each question, and five
-  deals each of Meaning and Size.
+  deals each of Meaning and Size. test/contrast.mjs forces a light theme's colors and a dark one's on
+  every screen, and checks the maps' pixels, the cards' small rings, and that no fill vanishes.
 
 Page tests also check, on nine sizes of screen, that the warning about flashing comes before Begin,
 and that a round's map and its way on are in view. On two phones, the four tallies have to fit. Apart

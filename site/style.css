@@ -67,14 +67,14 @@ button.primary:hover { background-color: #ffd494; }
   box-shadow: 0 1rem 3rem #0007;
   user-select: none;
 }
-.map > * { position: absolute; inset: 0; width: 100%; height: 100%; }
+.map > * { position: absolute; inset: 0; width: 100%; height: 100%; forced-color-adjust: none; }
 .board { cursor: crosshair; touch-action: none; }
 .board:focus-visible { outline: 2px solid var(--soft-ink); outline-offset: 3px; }
 
 /* The marks have a layer of their own, so that moving one doesn't repaint every roof. */
 .marks { will-change: transform; }
 
-/* The blank is about as bright as the maps, which makes the blinking easier on the eyes. */
+/* In any theme the blank is about as bright as the maps, which makes the blinking easier on the eyes. */
 .blank { display: grid; place-items: center; background: #8a7480; font: 2.5rem var(--font-heading); }
 .glimpse { opacity: 0; will-change: opacity; }
 .glimpse[data-showing="true"] { opacity: 1; }
@@ -93,6 +93,12 @@ button.primary:hover { background-color: #ffd494; }
 .featured { color: var(--featured); }
 .foil { color: var(--foil); }
 h2:focus-visible { outline: none; }
+
+/* A high-contrast theme takes away every fill that isn't one of its own colors. */
+@media (forced-colors: active) {
+  .lanterns i.lit { background: CanvasText; }
+  button[aria-pressed="true"] { background-color: Highlight; color: HighlightText; }
+}
 
 /* On a small screen the way on stays in view, and what's only nice to have goes below it. */
 @media (max-width: 46rem), (max-height: 34rem), (orientation: portrait) {

@@ -6,14 +6,20 @@ import { areAlike, begin, boxOf, click, desktop, differences, look, playRounds, 
 
 const papers = { light: 0xffffff, dark: 0x000000 };
 
+async function setMedia(tab, media) {
+  await tab.setMedia(media);
+  await tab.pass(0);
+
+  // A button fades to its new colors, and a script's fades stand still.
+  await tab.run(() => document.getAnimations().forEach((it) => it instanceof CSSTransition && it.finish()));
+}
+
 async function inEachTheme(tab, check) {
   for (const theme in papers) {
-    await tab.setMedia({ "forced-colors": "active", "prefers-color-scheme": theme });
-    await tab.pass(0);
+    await setMedia(tab, { "forced-colors": "active", "prefers-color-scheme": theme });
     await check(theme);
   }
-  await tab.setMedia({});
-  await tab.pass(0);
+  await setMedia(tab, {});
 }
 
 // The colors of an element, with so many pixels more or less all round it.

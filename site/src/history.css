@@ -19,3 +19,7 @@ details h3 { margin-block: 1.25rem 0.5rem; }
 
 details { max-width: 44rem; padding: 0.4rem 1rem; border-radius: 10px; background: var(--night); }
 details > button { margin-block: 1rem 0.6rem; }
+
+@media (forced-colors: active) {
+  .string i { forced-color-adjust: none; outline: 1px solid CanvasText; box-shadow: none; }
+}
