@@ -102,6 +102,23 @@ async function tabOf(send, origin) {
       await send("Animation.setPlaybackRate", { playbackRate: 0 });
     },
 
+    // Presses Back for -1 or Forward for 1, and waits for that page.
+    async go(steps) {
+      const { currentIndex, entries } = await send("Page.getNavigationHistory");
+      const { id, url } = entries[currentIndex + steps];
+      await send("Page.navigateToHistoryEntry", { entryId: id });
+      await tab.until((url) => location.href === url && document.readyState === "complete", url);
+    },
+
+    // Waits for a function to return true in the page, even if the tab is on its way to another.
+    async until(code, ...values) {
+      for (let tries = 0; tries < 600; tries++) {
+        if (await tab.run(code, ...values).catch(() => false)) return;
+        await new Promise((resolve) => setTimeout(resolve, 50));
+      }
+      throw new Error(`this never came true: ${code}`);
+    },
+
     setMedia(media) {
       const features = Object.entries(media).map(([name, value]) => ({ name, value }));
       return send("Emulation.setEmulatedMedia", { features });
