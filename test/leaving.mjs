@@ -2,7 +2,7 @@
 // Chromium keeps a page that's left, and wakes it for Back or Forward. A page test always loads it afresh.
 import assert from "node:assert/strict";
 import { withTab } from "./support/chromium.mjs";
-import { begin, click, desktop, playRounds, startHunt } from "./support/player.mjs";
+import { click, desktop, playRound, playRounds, pressBegin, startHunt } from "./support/player.mjs";
 
 const otherPage = "/icon.svg";
 const sixMisses = Array(6).fill(null);
@@ -16,30 +16,74 @@ async function visitOtherPage(tab) {
   await tab.until((path) => location.pathname === path && document.readyState === "complete", otherPage);
 }
 
+// Begins the evening. Returns what the first screen said, and the round that came of it.
+async function lookAndBegin(tab) {
+  const firstScreen = await words(tab);
+  await pressBegin(tab);
+  await tab.pass(0);
+  const town = await tab.run(() => document.querySelector(".board").outerHTML);
+  return { firstScreen, address: await tab.run(() => location.href), round: await words(tab), town };
+}
+
 // With nothing saved, comes to evening 8 from another page, and begins it.
 async function arrive(tab) {
   await visitOtherPage(tab);
   await tab.run(() => localStorage.clear());
-  await begin(tab, 8, desktop);
+  await tab.visit("/?evening=8", desktop);
+  await tab.until(() => location.search === "?evening=8" && document.readyState === "complete");
+  return lookAndBegin(tab);
 }
 
+const trips = {
+  async "Back and Forward"(tab) {
+    await tab.go(-1);
+    await tab.go(1);
+  },
+  async "another page and Back"(tab) {
+    await visitOtherPage(tab);
+    await tab.go(-1);
+  },
+};
+
 // Returns whether the page had a map to play on as it woke, before it could draw a frame.
-async function backAndForward(tab) {
-  await tab.run(() => addEventListener("pageshow", () => (window.wokeToAMap = document.querySelector(".board") !== null)));
-  await tab.go(-1);
-  await tab.go(1);
+async function leaveAndReturn(tab, trip = "Back and Forward") {
+  await tab.run(() => {
+    delete window.wokeToAMap;
+    addEventListener("pageshow", () => (window.wokeToAMap = document.querySelector(".board") !== null));
+  });
+  await trips[trip](tab);
   await tab.pass(0);
   const wokeToAMap = await tab.run(() => window.wokeToAMap);
   assert.notEqual(wokeToAMap, undefined, "Chromium loaded the page afresh, which shows nothing");
   return wokeToAMap;
 }
 
+// Each of these plays an evening that has just begun as far as one of its screens.
+const stages = {
+  tracing: async () => {},
+  hunting: startHunt,
+  async paused(tab) {
+    await startHunt(tab);
+    await click(tab, "Pause");
+  },
+  async "asked whether to leave"(tab) {
+    await startHunt(tab);
+    await click(tab, "Leave");
+  },
+  "at a reveal": playRound,
+  "tracing round 2": (tab) => playRounds(tab, [null]),
+  async "at the last reveal"(tab) {
+    await playRounds(tab, sixMisses.slice(1));
+    await playRound(tab);
+  },
+};
+
 await withTab(async (tab) => {
   // The next try counts only if the first hunt hadn't begun.
   for (const hasHunted of [true, false]) {
     await arrive(tab);
     if (hasHunted) await startHunt(tab);
-    assert(!(await backAndForward(tab)), "the evening resumed");
+    assert(!(await leaveAndReturn(tab)), "the evening resumed");
     assert.match(await words(tab), /Begin the evening/);
     assert.deepEqual(await savedNumbers(tab), []);
 
@@ -47,5 +91,23 @@ await withTab(async (tab) => {
     await playRounds(tab, sixMisses);
     assert.equal((await words(tab)).includes(replayNotice), hasHunted);
     assert.deepEqual(await savedNumbers(tab), hasHunted ? [] : [8]);
+  }
+
+  // An evening that's finished has been saved, and keeps its last screen.
+  const lastScreen = await words(tab);
+  await leaveAndReturn(tab);
+  assert.equal(await words(tab), lastScreen);
+  assert.deepEqual(await savedNumbers(tab), [8]);
+
+  // Wherever an unfinished evening is left, and however, coming back is like loading the page again.
+  const afresh = await arrive(tab);
+  for (const stage in stages) {
+    for (const trip in trips) {
+      await stages[stage](tab);
+      const stored = await tab.run(() => ({ ...localStorage }));
+      assert(!(await leaveAndReturn(tab, trip)), `${stage}, ${trip}: the evening resumed`);
+      assert.deepEqual(await tab.run(() => ({ ...localStorage })), stored, `${stage}, ${trip}: something was saved`);
+      assert.deepEqual(await lookAndBegin(tab), afresh, `${stage}, ${trip}: it isn't as after a reload`);
+    }
   }
 });

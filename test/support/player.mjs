@@ -7,7 +7,10 @@ export const sideColors = { featured: 0x74b6ff, foil: 0xf8c174 };
 
 export async function begin(tab, evening, device, question) {
   await tab.visit(`/?evening=${evening}${question ? `&ask=${question}` : ""}`, device);
+  await pressBegin(tab);
+}
 
+export async function pressBegin(tab) {
   // The first screen comes as HTML, and may not hear a click until its script has started.
   for (let tries = 0; tries < 600; tries++) {
     const hasBegun = await tab.run(() => {
