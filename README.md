@@ -109,6 +109,9 @@ map doesn't zoom.
 - **What's kept?** Finished evenings are, in this browser. One that's left or reloaded is dropped,
   and you're asked first. A link such as `/?evening=7` always gives the same six rounds. Once you've
   begun its first hunt, no other try at it counts, even if you never finish that one.
+- **What if you come back by Back or Forward?** An unfinished evening is gone, as after a reload: you get
+  the first screen, with the evening that the address gives. Your pace may still be chosen. A finished
+  evening may keep its last screen, and switching to another tab isn't leaving.
 - **What if the saved evenings can't be read?** The first screen says so, and offers to forget them.
   Finishing an evening starts a new notebook, which gets back any evenings that the tab had read before
   the damage. If the damage came after that evening began, its last screen says so.
@@ -153,7 +156,7 @@ Three limits hold for the whole table.
 | No answer counts before dusk has come. After that, a guess is a find exactly when it's within 7.5 m of one of the hunt's target spots, and is timed by the clock. A wrong guess is a miss, unless it's that near an earlier one. Time runs out just at a minute, and guesses just at the third miss. Once a hunt has ended, its outcome stays. | That the target spots cover the change. They lie along the middle of each changed lane, and between a shift's two lanes, so the 7.5 m isn't from a lane's edge. That they don't reach the middle of the lane across the block, though in a very thin block they can. |
 | The quicker find wins its pair, a find beats a miss, and anything else is a tie. An average is the mean to a tenth of a second, with a miss as 60 s. | |
 | There's a verdict exactly when the sign test gives 1% or less, and it's for the side that won more pairs. It's too early exactly while under eight pairs have a winner, and a lead of under eight never gives one. | The percentage that's shown without a verdict. How luck adds up over the evenings. That every saved pair is tallied, under its own question. |
-| No evening is in the notebook twice, and adding one drops or alters no other. Adding an evening to one question, or noting it as seen, leaves the other three as they were. | That finishing an evening saves it with all of the earlier ones, which is tried with up to 1,000, and never saves an empty notebook over one that can be read. That it's filed under the question that it asked, and that older evenings are read as Way home. That an unfinished evening isn't saved, nor one that you'd seen before. |
+| No evening is in the notebook twice, and adding one drops or alters no other. Adding an evening to one question, or noting it as seen, leaves the other three as they were. | That finishing an evening saves it with all of the earlier ones, which is tried with up to 1,000, and never saves an empty notebook over one that can be read. That it's filed under the question that it asked, and that older evenings are read as Way home. That an unfinished evening isn't saved, nor one that you'd seen before. That one that you've left never resumes. |
 | Only noting an evening as seen, finishing a round or forgetting writes to storage, and forgetting needs a yes. | That you're told of a notebook that can't be read, and that forgetting leaves nothing stored. That tabs share their evenings. A browser has no lock on its storage, so if two tabs finish within a few milliseconds, one of those two evenings may be lost. |
 
 Two things are checked at run time. A new town's squares have to be on the map and its lanes at least
@@ -169,12 +172,14 @@ The tests are of three sorts.
   checks the page's meters, matches and times against that. game.tests opens `/` a hundred times for
   each question, and measures the evening that begins. board.tests draws gestures of up to three
   fingers at random, and checks the guesses after each step.
-- Four scripts look at the built site in Chromium. test/blinks.mjs reads the screen's pixels as each
+- Five scripts look at the built site in Chromium. test/blinks.mjs reads the screen's pixels as each
   view and blank begins and ends, on a desktop and a phone. test/drawings.mjs compares the day's
   markup with the dusk's in six evenings, and their pixels in two. It leaves the roofs on closed lanes
   to the pixels. Both play Way home. test/readiness.mjs times eight links of each question, and five
   deals each of Meaning and Size. test/contrast.mjs forces a light theme's colors and a dark one's on
   every screen, and checks the maps' pixels, the cards' small rings, and that no fill vanishes.
+  test/leaving.mjs leaves an evening from each of its screens, and comes back to the page that
+  Chromium kept.
 
 Page tests also check, on nine sizes of screen, that the warning about flashing comes before Begin,
 and that a round's map and its way on are in view. On two phones, the four tallies have to fit. Apart

@@ -1,4 +1,5 @@
 // The frame of the page, and which screen is in it.
+import browser
 import widgets/dialog
 import widgets/toasts
 import ./evening { Evening, round_count }
@@ -79,4 +80,17 @@ action ask_to_leave() {
     decline: "Stay",
   )
   if is_sure { game.leave_evening() }
+}
+
+// A browser may keep a page that's left, and wake it as it was for Back or Forward. Switching tabs
+// sends no such event.
+task drop_what_is_left {
+  run while game.is_under_way
+
+  window.on_pagehide(event => {
+    if event.persisted {
+      ask_to_leave.stop()
+      game.drop_evening()
+    }
+  })
 }

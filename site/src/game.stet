@@ -63,6 +63,8 @@ pub live phase: Phase = match @hunt {
   else => :revealing
 }
 
+pub live is_under_way = @phase is :tracing | :hunting | :revealing
+
 pub live round_index = min(@evening.rounds_played, round_count - 1)
 pub live current = @evening.round(@round_index)
 pub live town = @current.town()
@@ -118,9 +120,16 @@ pub fn leave_evening() {
   router.replace("/")
 }
 
+// Goes back to the first screen as a reload would, with the evening that the address gives.
+pub fn drop_evening() {
+  @evening = first_evening()
+  @has_begun = false
+  @hunt = none
+}
+
 // An evening is only saved at its end.
 task guard_the_evening {
-  run while @phase is :tracing | :hunting | :revealing
+  run while @is_under_way
 
   await router.ask_before_leaving("Leave this evening? Its rounds so far won't be counted.")
 }
