@@ -33,7 +33,7 @@ test "a finished evening is kept, beside one that another tab finished meanwhile
     == ["Quicker when it altered your way: 4", "Quicker when it didn't: 1", "Tied: 1"]
   expect tab.texts(css(".verdict")) == ["It's too early to say."]
   expect tab.is_visible(
-    "That's over 2 evenings. It takes at least 3 more pairs to tell a leaning from luck."
+    "That's over 2 evenings. It takes at least 7 more pairs to tell a leaning from luck."
   )
 }
 
@@ -170,11 +170,14 @@ fn evidence(tab: BrowserTab) -> Text {
   tab.texts(css(".beads + p"))[0].cut_text(". ").1 else panic("there's no second sentence")
 }
 
-test "it's too early until eight pairs have a winner" {
+test "it's too early until eight pairs have a winner, and a verdict may need more than eight" {
   tab = open_tab("/")
   for (featured, foil, ties, needed) in [
-    (6, 0, 0, "2 more pairs"), (7, 0, 2, "1 more pair"), (3, 3, 0, "2 more pairs"),
-    (0, 0, 9, "8 more pairs"),
+    (6, 0, 0, "2 more pairs"), (7, 0, 2, "1 more pair"), (3, 3, 0, "12 more pairs"),
+    (0, 0, 9, "8 more pairs"), (0, 0, 3, "8 more pairs"), (3, 0, 0, "5 more pairs"),
+    (7, 0, 0, "1 more pair"), (1, 1, 0, "10 more pairs"), (2, 1, 0, "9 more pairs"),
+    (6, 1, 0, "5 more pairs"), (4, 3, 0, "11 more pairs"), (3, 4, 0, "11 more pairs"),
+    (4, 3, 2, "11 more pairs"), (3, 4, 5, "11 more pairs"),
   ] {
     save_tally(tab, featured, foil, ties: ties)
     expect tab.texts(css(".verdict")) == ["It's too early to say."]

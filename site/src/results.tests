@@ -123,7 +123,7 @@ test "a Size evening is summed up by its own sides, and its link and the next ev
   expect tab.texts(css("[data-question=size] .beads li"))
     == ["Quicker on the bigger change: 2", "Quicker on the smaller change: 1"]
   expect tab.texts(css("[data-question=size] .beads + p"))
-    == ["That's over 1 evening. It takes at least 5 more pairs to tell a leaning from luck."]
+    == ["That's over 1 evening. It takes at least 9 more pairs to tell a leaning from luck."]
   expect tab.count(css(".standing p", text: "Not asked yet.")) == 3
 
   tab.click("Copy a link to these towns")
