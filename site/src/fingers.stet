@@ -43,7 +43,9 @@ spec fn stays(landing: Touch, later: Touch) -> Bool {
 spec fn stays_alone(touches: [Touch], start: Int) -> Bool {
   landing = touches[start]
   landing.act == :landed
-    and (every other: Int { other == landing.finger or not is_down(touches[..start], other) })
+    and (every other: Int {
+      other == landing.finger or not is_down(touches[..start], other)
+    })
     and every later in start + 1..touches.size {
       touches[later].act == :moved and stays(landing, touches[later])
     }
@@ -56,12 +58,16 @@ pub fn Fingers.follow(edit self, touch: Touch) -> Point? {
   claim every spot: Point {
     (result == spot)
       == (touch.act == :lifted and any start in 0..earlier.size {
-        stays_alone(earlier, start) and stays(earlier[start], touch) and earlier[start].in_town == spot
+        stays_alone(earlier, start)
+          and stays(earlier[start], touch)
+          and earlier[start].in_town == spot
       })
   }
 
   // A pinch never guesses, whichever of its fingers lifts first.
-  claim if result is not none { every finger: Int { not is_down(@heard, finger) } }
+  claim if result is not none {
+    every finger: Int { not is_down(@heard, finger) }
+  }
 
   @heard = proof_only(@heard + [touch])
   _ = @down.swap_remove(touch.finger)
