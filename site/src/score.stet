@@ -88,7 +88,7 @@ pub fn Tally.of(scores: [Score]) -> Tally {
 pub fn Tally.chance_of_luck(self) -> F64 { luck.chance(@featured, @foil) }
 
 // With fewer pairs than this, even a clean sweep happens by luck more than one time in a hundred.
-pub const fewest_to_tell = 8
+const fewest_to_tell = 8
 
 // The last two say how the featured change is found, compared with its foil.
 pub type Verdict = too_early | unclear | sooner | later
@@ -109,4 +109,20 @@ pub fn Tally.verdict(self) -> Verdict {
   if @featured + @foil < fewest_to_tell { return :too_early }
   if not luck.is_beyond_luck(@featured, @foil) { return :unclear }
   if @featured > @foil { :sooner } else { :later }
+}
+
+// The fewest further pairs that could bring a verdict.
+pub fn Tally.pairs_needed(self) -> Size {
+  require @verdict() == :too_early
+
+  // They bring one if the side that leads wins them all.
+  claim if @featured >= @foil { is_rare(@featured + result, @foil) }
+  claim if @foil >= @featured { is_rare(@featured, @foil + result) }
+
+  // Fewer never do, whoever wins them.
+  claim every won in 0..result {
+    every lost in 0..result - won { not is_rare(@featured + won, @foil + lost) }
+  }
+
+  fewest_to_tell - @featured - @foil
 }

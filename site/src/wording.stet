@@ -4,7 +4,7 @@ import ./hunt { Outcome }
 import ./question { Question }
 import ./round { Round }
 import ./routes
-import ./score { Score, Tally, Tenths, Verdict, average, fewest_to_tell }
+import ./score { Score, Tally, Tenths, Verdict, average }
 import ./trial { Trial }
 
 const alley_names: List<Text> = [
@@ -137,8 +137,8 @@ pub table conclusion(question: Question, verdict: Verdict) -> Str {
 pub fn evidence(tally: Tally, verdict: Verdict) -> Text {
   match verdict {
     :too_early => {
-      needed = fewest_to_tell - tally.featured - tally.foil
-      "It takes at least {needed.with_noun("more pair", "more pairs")} to tell a leaning from luck."
+      needed = tally.pairs_needed().with_noun("more pair", "more pairs")
+      "It takes at least {needed} to tell a leaning from luck."
     }
     :unclear => {
       percent = (100.0 * tally.chance_of_luck()).round().to_int_clamped()
