@@ -103,6 +103,8 @@ map doesn't zoom.
   It's so strict because it's worked out again after every evening: with no ties, 4.5% of players who
   have no leaning get a verdict by their thirtieth. Luck goes on adding up after thirty evenings, to
   7.4% by the hundredth.
+- **How many more pairs does it take?** While it's too early, the page gives the fewest that could bring
+  a verdict, which they do if the leading side wins them all. At 4 pairs to 3, that's 11.
 - **What does a verdict say?** Which sort of change you find sooner, and not what you notice. In Way
   home, a change that matters usually lies on your way, so those rounds can't tell noticing it from
   searching there first. A verdict for those changes says so, and points to Meaning and Nearness.
@@ -156,6 +158,7 @@ Three limits hold for the whole table.
 | No answer counts before dusk has come. After that, a guess is a find exactly when it's within 7.5 m of one of the hunt's target spots, and is timed by the clock. A wrong guess is a miss, unless it's that near an earlier one. Time runs out just at a minute, and guesses just at the third miss. Once a hunt has ended, its outcome stays. | That the target spots cover the change. They lie along the middle of each changed lane, and between a shift's two lanes, so the 7.5 m isn't from a lane's edge. That they don't reach the middle of the lane across the block, though in a very thin block they can. |
 | The quicker find wins its pair, a find beats a miss, and anything else is a tie. An average is the mean to a tenth of a second, with a miss as 60 s. | |
 | There's a verdict exactly when the sign test gives 1% or less, and it's for the side that won more pairs. It's too early exactly while under eight pairs have a winner, and a lead of under eight never gives one. | The percentage that's shown without a verdict. How luck adds up over the evenings. That every saved pair is tallied, under its own question. |
+| While it's too early, the pairs that are needed bring a verdict if the leading side wins them all, and fewer never do, whoever wins them. | That counting them ends, which is tried at every such tally. |
 | No evening is in the notebook twice, and adding one drops or alters no other. Adding an evening to one question, or noting it as seen, leaves the other three as they were. | That finishing an evening saves it with all of the earlier ones, which is tried with up to 1,000, and never saves an empty notebook over one that can be read. That it's filed under the question that it asked, and that older evenings are read as Way home. That an unfinished evening isn't saved, nor one that you'd seen before. That one that you've left never resumes. |
 | Only noting an evening as seen, finishing a round or forgetting writes to storage, and forgetting needs a yes. | That you're told of a notebook that can't be read, and that forgetting leaves nothing stored. That tabs share their evenings. A browser has no lock on its storage, so if two tabs finish within a few milliseconds, one of those two evenings may be lost. |
 

@@ -70,3 +70,14 @@ test "with no leaning and no ties, 4.5% of players get a verdict in thirty eveni
 
   expect ever_told[29].is_near(0.045, 0.0005) and ever_told[99].is_near(0.074, 0.0005)
 }
+
+test "whenever it's too early, the pairs that are needed are counted, and just reach a verdict" {
+  for ahead in 0..8 {
+    for behind in 0..=min(ahead, 7 - ahead) {
+      needed = split(ahead, behind).pairs_needed()
+      expect split(behind, ahead).pairs_needed() == needed
+      expect split(ahead + needed, behind).verdict() == :sooner
+      expect split(ahead + needed - 1, behind).verdict() is :too_early | :unclear
+    }
+  }
+}
