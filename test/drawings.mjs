@@ -2,7 +2,7 @@
 // The day's drawing and the dusk's differ in their light and in one passage, and in nothing else.
 import assert from "node:assert/strict";
 import { withTab } from "./support/chromium.mjs";
-import { begin, click, desktop, differences, lookAtOnly, startHunt } from "./support/player.mjs";
+import { begin, click, depthIn, desktop, differences, lookAtOnly, readOutline, startHunt } from "./support/player.mjs";
 
 // How far past a lane its outline and its blurred edge may reach, in decimeters.
 const edge = 5;
@@ -14,14 +14,6 @@ function readMap(light) {
   for (const part of sheet.querySelectorAll(".infill, .infill-roofs")) part.remove();
   sheet.removeAttribute("data-showing");
   return { houses, rest: sheet.outerHTML.replace(`by-${light}`, "").replaceAll(/<!--.*?-->/g, "") };
-}
-
-// How far a point is inside a clockwise outline. Outside it, that's negative.
-function depthIn(outline, { x, y }) {
-  return Math.min(...outline.map(([ax, ay], i) => {
-    const [bx, by] = outline[(i + 1) % outline.length];
-    return ((bx - ax) * (y - ay) - (by - ay) * (x - ax)) / Math.hypot(bx - ax, by - ay);
-  }));
 }
 
 const brightness = (color) => 0.3 * (color >> 16) + 0.59 * ((color >> 8) & 255) + 0.11 * (color & 255);
@@ -54,7 +46,7 @@ await withTab(async (tab) => {
 
       // Pictures are slow, so only two evenings have theirs taken, each in one light.
       const light = { 7: "day", 0: "dusk" }[evening];
-      const lanes = [...opened, ...closed].map((house) => house.split(" ").map((corner) => corner.split(",").map(Number)));
+      const lanes = [...opened, ...closed].map(readOutline);
       if (light) await comparePixels(tab, lanes, light, where);
 
       for (let frame = 0; frame < 12; frame++) await tab.pass(100);

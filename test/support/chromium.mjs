@@ -94,7 +94,7 @@ async function tabOf(send, origin) {
     },
 
     async visit(address, { width, height, media = {} }) {
-      await send("Emulation.setDeviceMetricsOverride", { width, height, deviceScaleFactor: 1, mobile: false });
+      await tab.resize({ width, height });
       await tab.setMedia(media);
       await send("Page.navigate", { url: origin + address });
 
@@ -118,6 +118,9 @@ async function tabOf(send, origin) {
       }
       throw new Error(`this never came true: ${code}`);
     },
+
+    resize: ({ width, height }) =>
+      send("Emulation.setDeviceMetricsOverride", { width, height, deviceScaleFactor: 1, mobile: false }),
 
     setMedia(media) {
       const features = Object.entries(media).map(([name, value]) => ({ name, value }));

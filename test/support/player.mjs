@@ -133,9 +133,19 @@ export async function lookAtOnly(tab, map, light = map) {
   return picture;
 }
 
-// Whether two colors differ by no more than rounding could explain.
-export function areAlike(a, b) {
-  return a === b || [0, 8, 16].every((bits) => Math.abs(((a >> bits) & 255) - ((b >> bits) & 255)) <= 2);
+export const readOutline = (points) => points.split(" ").map((corner) => corner.split(",").map(Number));
+
+// How far a point is inside a clockwise outline. Outside it, that's negative.
+export function depthIn(outline, { x, y }) {
+  return Math.min(...outline.map(([ax, ay], i) => {
+    const [bx, by] = outline[(i + 1) % outline.length];
+    return ((bx - ax) * (y - ay) - (by - ay) * (x - ax)) / Math.hypot(bx - ax, by - ay);
+  }));
+}
+
+// Whether two colors differ by no more than rounding could explain, or by so many levels.
+export function areAlike(a, b, levels = 2) {
+  return a === b || [0, 8, 16].every((bits) => Math.abs(((a >> bits) & 255) - ((b >> bits) & 255)) <= levels);
 }
 
 export function differences(first, second) {
