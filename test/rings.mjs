@@ -28,6 +28,12 @@ async function checkCard(tab, card, where) {
   const { colors, placeOf } = await look(tab, ".pair .map", card);
   const pixels = [...colors].map((color, pixel) => ({ color, ...placeOf(pixel) }));
   const changes = { featured: await tab.run(readChange, card, "featured"), foil: await tab.run(readChange, card, "foil") };
+  const { featured, foil } = changes;
+  const usualRadius = featured.lanes.length === 2 ? 160 : 120;
+  if (Math.hypot(featured.x - foil.x, featured.y - foil.y) > 2 * usualRadius + ringWidth) {
+    assert.deepEqual([featured.radius, foil.radius], [usualRadius, usualRadius], `${where}: rings that don't meet differ`);
+  }
+
   for (const [side, other] of [["featured", "foil"], ["foil", "featured"]]) {
     // The other change may cross a ring, but no more.
     const arcs = arcsShown(pixels, changes[side], sideColors[side]);
@@ -43,9 +49,16 @@ async function checkCard(tab, card, where) {
   }
 }
 
+// Between them, these have each way in which rings meet in the first thousand links of any question.
 const evenings = [
   [7, "size"], // Its shifts are round one block, and its openings' rings cross.
   [14, "way_home"], // Its shifts share a lane.
+  [738, "way_home"], // So do these, as far apart as any that do.
+  [133, "size"], // Its openings are the nearest, at 9 m.
+  [855, "size"], // Its closings are the nearest.
+  [809, "size"], // Its shifts are round one block, by the edge of the map.
+  [200, "size"], // Its shifts' rings cross with no lane shared, and its openings' just miss.
+  [948, "meaning"], // Its openings' rings cross, or all but touch.
 ];
 
 await withTab(async (tab) => {
