@@ -68,6 +68,9 @@ first reveal doesn't ring the spot where you'll find the second. That goes for a
   over the numbers whose changes are too near, so a dealt evening's link is like any other.
 - **Each pair's card gives the distance,** to the nearest meter, whether the evening was dealt or
   linked. A reveal never does.
+- **A card shows both changes, however near they are.** Neither dims the other's ring or lanes, and a
+  lane that they share is half in each color. Where their middles are under 6 m apart, as for two shifts
+  round one block, the blue ring is widened to go round the other.
 
 ## A finger guesses only by a tap
 
@@ -141,14 +144,14 @@ Three limits hold for the whole table.
 
 | Proved | Only tested |
 |-|-|
-| By day and at dusk, a town differs in exactly one passage. | That the two pictures differ in nothing else but their light. |
+| By day and at dusk, a town differs in exactly one passage. | That the two pictures differ in nothing else but their light, and that a high-contrast theme alters neither them nor the blank. |
 | Home can be reached by day and at dusk, and no way is shorter than the one that's found. A lane's length is the distance between its junctions, to the nearest meter. | |
 | A change matters exactly when the day's shortest way isn't a shortest way at dusk. One that doesn't matter never blocks that way, or changes the distance home. | |
 | A change that matters moves the distance home by at least 5 m, and in Meaning shortens it. By day, and after a change that doesn't matter, the way home leads every other by at least 5 m. | |
 | A pair's changes differ in what its question asks, and are matched as above, by the ground of just the lanes that change. One of them matters in Way home and Meaning, and neither does in Nearness and Size. Outside Way home they share no lane. | That a change is plain to see. Counted in pixels, the areas of 60 pairs differed by up to 3.6%. |
 | No change is on a lane that ends at the gate or at home. None touches the day's way, except Way home's change that matters. | That the search finds a pair at all, and within a second. |
 | An evening has three pairs of its question, in three different towns. They're all openings in Meaning, and otherwise one of each kind. Each change is played once. A town's two rounds aren't in a row, and are given different turns. Turning a town alters none of its ways or measures. | That the map is really turned. That either change is played first about as often, and in Meaning and Size is passed first about as often. That a link always gives the same rounds, and each question other towns. |
-| In a dealt evening, the middles of a pair's changes are at least 35 m apart, whichever way the town faces. Exactly 35 m counts as apart. The page's first evening is dealt unless its address gives a number. | That later evenings are dealt too: after going back to the start, for "Play another evening", and when you choose another question. That a deal ends, takes the first number that will do, and has the same rounds as its link. That the address is read rightly. That a card gives the distance to the nearest meter, that its rings don't overlap, that the line fits a phone, and that no reveal gives it. |
+| In a dealt evening, the middles of a pair's changes are at least 35 m apart, whichever way the town faces. Exactly 35 m counts as apart. The page's first evening is dealt unless its address gives a number. | That later evenings are dealt too: after going back to the start, for "Play another evening", and when you choose another question. That a deal ends, takes the first number that will do, and has the same rounds as its link. That the address is read rightly. That a card gives the distance to the nearest meter, that its rings don't overlap, that the line fits a phone, and that no reveal gives it. That a link's nearer changes both show on their card. |
 | A round's time is filed under the change that the round played, and alters no other time. | That the hunt is for that round's change, and that its time is the one that's filed. |
 | A traced walk never jumps, and uses only its town's open lanes. | That it goes where you lead it. |
 | Day and dusk take turns, and at ten frames a second or more they last equally long. However late a frame is, there's a blank of at least 150 ms between them. | That the hunt is given the frames' real times. Pausing, and that a held key can't make the map flash faster. |
@@ -175,18 +178,19 @@ The tests are of three sorts.
   checks the page's meters, matches and times against that. game.tests opens `/` a hundred times for
   each question, and measures the evening that begins. board.tests draws gestures of up to three
   fingers at random, and checks the guesses after each step.
-- Five scripts look at the built site in Chromium. test/blinks.mjs reads the screen's pixels as each
+- Six scripts look at the built site in Chromium. test/blinks.mjs reads the screen's pixels as each
   view and blank begins and ends, on a desktop and a phone. test/drawings.mjs compares the day's
   markup with the dusk's in six evenings, and their pixels in two. It leaves the roofs on closed lanes
   to the pixels. Both play Way home. test/readiness.mjs times eight links of each question, and five
   deals each of Meaning and Size. test/contrast.mjs forces a light theme's colors and a dark one's on
   every screen, and checks the maps' pixels, the cards' small rings, and that no fill vanishes.
   test/leaving.mjs leaves an evening from each of its screens, and comes back to the page that
-  Chromium kept.
+  Chromium kept. test/rings.mjs reads the cards' pixels in eight evenings whose rings meet, on a desktop
+  and a phone.
 
 Page tests also check, on nine sizes of screen, that the warning about flashing comes before Begin,
 and that a round's map and its way on are in view. On two phones, the four tallies have to fit. Apart
-from that, the colors and the layout were only checked by eye.
+from all that, the colors and the layout were only checked by eye.
 
 ## The code
 

@@ -6,7 +6,7 @@ import { areAlike, begin, depthIn, desktop, look, playRounds, readOutline, sideC
 
 const phone = { width: 390, height: 664 };
 
-// How far inside a lane's outline its blurred edge may reach, in decimeters. A pixel is seven.
+// How far inside a lane's outline its blurred edge may reach, in decimeters. That is under two pixels.
 const edge = 9;
 const ringWidth = 14;
 

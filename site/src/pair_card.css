@@ -2,11 +2,11 @@
 h3 { margin: 0.2rem 0 0; font-size: 1.35rem; }
 p { margin: 0; }
 
-.veil { fill: #17142b99; }
+.veil, .shade { fill: #17142b99; }
 .orbit, .crosshair { fill: none; stroke: white; stroke-width: 6; stroke-opacity: 0.75; }
 .orbit { stroke-dasharray: 22 22; }
-.ring { fill: #17142b99; stroke: currentColor; stroke-width: 14; }
-.patch { fill: currentColor; }
+.ring { fill: none; stroke: currentColor; stroke-width: 14; }
+.patch, .half { fill: currentColor; }
 
 .result { display: flex; justify-content: space-between; gap: 1rem; }
 .bar { min-width: 3px; height: 0.5rem; margin-block: 0.25rem; border-radius: 3px; background: currentColor; }

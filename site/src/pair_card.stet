@@ -12,6 +12,12 @@ import ./score { Score, Tenths, limit_tenths }
 import ./trial { Trial }
 import ./wording
 
+// Rings of one size cross cleanly if their middles are this far apart.
+const least_crossing_gap = 60
+
+// This is twice the width of a ring's line.
+const ring_spacing = 28
+
 table title(kind: Kind) -> Str {
   :opened  => "Two alleys opened"
   :closed  => "Two alleys closed"
@@ -61,21 +67,44 @@ view PairMap(pair: Pair) {
       <RouteLine town={@town} route={pair.featured.day_route} style={:walked}/>
       <Home at={@town.position(@town.home)}/>
       <Walker at={@town.position(@town.gate)}/>
-      <g class="featured"><Patch trial={pair.featured}/></g>
-      <g class="foil"><Patch trial={pair.foil}/></g>
+      <Changes pair={pair}/>
     </Sheet>
   </div>
 }
 
-view Patch(trial: Trial) {
+// Both changes are drawn a layer at a time, so that neither's shade or ring lies over the other's
+// lanes.
+view Changes(pair: Pair) {
+  live radii = ring_radii(pair)
+  live shared = pair.featured.change.lanes().filter(lane => pair.foil.change.lanes().has(lane))
+
+  <Circle class="shade" trial={pair.featured} r={@radii.0}/>
+  <Circle class="shade" trial={pair.foil} r={@radii.1}/>
+  <g class="featured"><Circle class="ring" trial={pair.featured} r={@radii.0}/></g>
+  <g class="foil"><Circle class="ring" trial={pair.foil} r={@radii.1}/></g>
+  <g class="featured"><Patches trial={pair.featured}/></g>
+  <g class="foil"><Patches trial={pair.foil}/></g>
+  for lane in @shared {
+    half = pair.featured.town.footprint(lane).part(0, 0, 50, 100)
+    <polygon class="featured half" points={paths.points(half.corners())}/>
+  }
+}
+
+// The featured change's, and the foil's. Where the two rings would run along each other, as for two
+// shifts round one block, the first goes round the outside of the second.
+fn ring_radii(pair: Pair) -> (Int, Int) {
+  radius = if pair.featured.change is :shifted(_, _) { 160 } else { 120 }
+  widening = if pair.gap() < least_crossing_gap { pair.gap() + ring_spacing } else { 0 }
+  (radius + widening, radius)
+}
+
+view Circle(trial: Trial, ...circle) {
   live middle = trial.change.middle(trial.town)
 
-  <circle
-    class="ring"
-    cx={@middle.x}
-    cy={@middle.y}
-    r={if trial.change is :shifted(_, _) { 160 } else { 120 }}
-  />
+  <circle cx={@middle.x} cy={@middle.y} .../>
+}
+
+view Patches(trial: Trial) {
   for lane in trial.change.lanes() {
     <polygon class="patch" points={paths.points(trial.town.footprint(lane).corners())}/>
   }
