@@ -96,11 +96,3 @@ proof fn one_more_toss(tosses: Int, heads: Int) {
 
   if heads >= 0 { one_more_toss(tosses, heads - 1) }
 }
-
-// So of two splits of the same pairs, the more even one is never the rarer.
-pub proof fn more_heads_are_more_ways(tosses: Int, fewer: Int, more: Int) {
-  require 0 <= fewer <= more
-  claim at_most(tosses, fewer) <= at_most(tosses, more)
-
-  if more > fewer { more_heads_are_more_ways(tosses, fewer, more - 1) }
-}

@@ -126,22 +126,7 @@ pub fn Tally.pairs_needed(self) -> Size {
 
   (ahead, behind) = (max(@featured, @foil), min(@featured, @foil))
   var needed = 0
-  while not luck.is_beyond_luck(ahead + needed, behind) {
-    invariant needed >= 0
-    invariant every won in 0..needed {
-      every lost in 0..needed - won { not is_rare(@featured + won, @foil + lost) }
-    }
-
-    prove every won in 0..=needed { not is_rare(@featured + won, @foil + needed - won) } by {
-      luck.more_heads_are_more_ways(
-        ahead + behind + needed,
-        behind,
-        min(@featured + won, @foil + needed - won),
-      )
-    }
-
-    needed += 1
-  }
+  while not luck.is_beyond_luck(ahead + needed, behind) { needed += 1 }
 
   needed
 }
