@@ -157,7 +157,7 @@ Three limits hold for the whole table.
 | Day and dusk take turns, and at ten frames a second or more they last equally long. However late a frame is, there's a blank of at least 150 ms between them. | That the hunt is given the frames' real times. Pausing, and that a held key can't make the map flash faster. |
 | A hunt begins at the pace that's set, and choosing a pace does nothing once the evening has begun. | That nothing else resets the pace. A test times the views of twelve hunts in a row, at each pace. |
 | Choosing a question makes no new evening once one has begun. | That choosing keeps a link's number, that the next evening keeps the question, and that links carry it. |
-| Whatever fingers the hunt has heard of, they give a guess exactly when one ends a tap, and it's where that finger landed. Exactly 10 pixels is still a tap. | That the browser's touches are passed on rightly, and that a finger has no other way to guess. That a tap is timed as it lifts, and a click as it's pressed. |
+| Of all the touches that the map hears, just those that make a tap as above are taken for one, and it's placed where its finger landed. Exactly 10 pixels, to a hundredth of one, is still a tap. | That the browser's touches are passed on rightly, that a tap becomes a guess, and that a finger has no other way to guess. That a tap is timed as it lifts, and a click as it's pressed. |
 | No answer counts before dusk has come. After that, a guess is a find exactly when it's within 7.5 m of one of the hunt's target spots, and is timed by the clock. A wrong guess is a miss, unless it's that near an earlier one. Time runs out just at a minute, and guesses just at the third miss. Once a hunt has ended, its outcome stays. | That the target spots cover the change. They lie along the middle of each changed lane, and between a shift's two lanes, so the 7.5 m isn't from a lane's edge. That they don't reach the middle of the lane across the block, though in a very thin block they can. |
 | The quicker find wins its pair, a find beats a miss, and anything else is a tie. An average is the mean to a tenth of a second, with a miss as 60 s. | |
 | There's a verdict exactly when the sign test gives 1% or less, and it's for the side that won more pairs. It's too early exactly while under eight pairs have a winner, and a lead of under eight never gives one. | The percentage that's shown without a verdict. How luck adds up over the evenings. That every saved pair is tallied, under its own question. |
