@@ -1,10 +1,10 @@
 import test_tabs { BrowserTab, css, open_blank_tab, open_tab, role, wait }
-import ./evening { Evening }
+import ./drawing { drawn_difference, drawn_route, middle_of }
 import ./helpers { model_area }
 import ./player {
-  best_way, drawn_difference, drawn_route, play_round, start, start_hunting, walk_home,
+  best_way, end_hunt, five_misses, go_on, play_rounds, play_to_hunt, start, start_hunting,
+  walk_by_keys, walk_home,
 }
-import ./round { waypoints }
 
 with test_tabs
 
@@ -14,15 +14,14 @@ test "in every round, the drawn maps differ in one passage, as large and as cent
   var areas = List<F64>(), distances = List<F64>(), counts = List<Int>()
   for index in 0..6 {
     expect tab.is_visible("Round {index + 1} of 6") and drawn_route(tab, "walked").size == 1
-    walk_home(tab, index)
+    play_to_hunt(tab)
     houses = drawn_difference(tab)
-    middles = houses.map(house => player.middle_of(house))
+    middles = houses.map(house => middle_of(house))
     counts.push(houses.size)
     areas.push(houses.sum(house => model_area(house)))
     distances.push(middles.sum(it => F64(it.x).hypot(F64(it.y))) / F64(houses.size))
-    wait(2s)
-    tab.click("Give up")
-    tab.click(css(".primary"))
+    end_hunt(tab, none)
+    go_on(tab)
   }
 
   // A shift takes the houses from one lane, and puts some on the next.
@@ -35,6 +34,7 @@ test "in every round, the drawn maps differ in one passage, as large and as cent
 
 test "leaving asks first, and pauses the hunt meanwhile" {
   tab = start_hunting()
+  way = best_way(tab)
   wait(2500ms)
   tab.click("Leave")
   wait(2m)
@@ -46,7 +46,7 @@ test "leaving asks first, and pauses the hunt meanwhile" {
   tab.click("Leave the evening")
   tab.click("Begin the evening")
   expect tab.is_visible("Round 1 of 6") and tab.is_visible("Find your way home")
-  expect tab.address() == "/" and drawn_route(tab, "walked") != best_way()[..1]
+  expect tab.address() == "/" and drawn_route(tab, "walked") != way[..1]
 }
 
 test "staying after all doesn't leave the next hunt paused" {
@@ -54,7 +54,7 @@ test "staying after all doesn't leave the next hunt paused" {
   tab.click("Leave")
   tab.click("Stay")
   tab.focus(css(".board"))
-  play_round(tab, 0, 3)
+  play_rounds(tab, [3])
   expect tab.is_visible("Round 2 of 6")
 }
 
@@ -63,10 +63,8 @@ type Stage = nearly_home | home | aiming | paused | revealed
 // Plays the first round as far as `stage`, and then tabs to one of that screen's controls.
 fn focused_at(stage: Stage, tabs: Int) -> BrowserTab {
   tab = start()
-  player.walk_by_keys(
-    tab,
-    best_way()[..best_way().size - if stage == :nearly_home { 1 } else { 0 }],
-  )
+  way = best_way(tab)
+  walk_by_keys(tab, way[..way.size - if stage == :nearly_home { 1 } else { 0 }])
   if stage is :aiming | :paused | :revealed {
     tab.click("Wait for dusk")
     wait(1300ms)
@@ -116,7 +114,7 @@ test "the blinks are gentle for someone who asks for less motion, unless they ch
   is_brisk = each(false, true)
   if is_brisk { tab.click("Brisk") }
   tab.click("Begin the evening")
-  walk_home(tab, 0)
+  play_to_hunt(tab)
   wait(1500ms)
   expect tab.count(css("[data-showing=true] .by-{if is_brisk { "dusk" } else { "day" }}")) == 1
 }
@@ -133,7 +131,7 @@ test "every screen fits a phone, with its way on in view" {
   tab.resize(360, 700)
   expect fits_a_phone(tab, "Begin the evening")
   tab.click("Begin the evening")
-  player.walk_by_keys(tab, best_way())
+  walk_home(tab)
   expect fits_a_phone(tab, "Wait for dusk")
   tab.click("Wait for dusk")
   wait(2s)
@@ -141,7 +139,7 @@ test "every screen fits a phone, with its way on in view" {
   tab.click("Give up")
   expect fits_a_phone(tab, "Next town")
   tab.click("Next town")
-  for index in 1..6 { play_round(tab, index, none) }
+  play_rounds(tab, five_misses)
   expect fits_a_phone(tab, "Play another evening")
   tab.click("Every pair that you've played")
   expect not tab.overflows_horizontally(css("html"))
@@ -160,7 +158,7 @@ fn is_in_view(tab: BrowserTab, target: Str, height: Int) -> Bool {
 test "a phone on its side shows the clock and Pause while the map flashes" {
   tab = start()
   tab.resize(667, 375)
-  walk_home(tab, 0)
+  play_to_hunt(tab)
   expect is_in_view(tab, role(:timer), 375) and is_in_view(tab, "Pause", 375)
 }
 
@@ -183,7 +181,7 @@ test "whichever way a device is held, a round shows all of its map and its way o
   tab = start()
   tab.resize(width, height)
   expect shows_map_and(tab, "Leave", height)
-  player.walk_by_keys(tab, best_way())
+  walk_home(tab)
   expect shows_map_and(tab, "Wait for dusk", height)
   tab.press("enter")
   wait(2s)
@@ -208,9 +206,8 @@ test "a new question's longer reveal still shows all of its map and its way on" 
 
   // One of these is a shortcut, whose reveal is the longest.
   expect evening.round(0).trial.matters() or evening.round(1).trial.matters()
-  for index in 0..2 {
-    round = evening.round(index)
-    player.walk_by_keys(tab, waypoints(round.town(), round.trial.day_route))
+  for _ in 0..2 {
+    walk_home(tab)
     tab.press("enter")
     wait(2s)
     tab.press_in("Give up", "enter")

@@ -1,23 +1,12 @@
 // What fingers do on the map, in round 1 of a Size evening on a phone.
 import random { Rng }
 import test_tabs { BrowserTab, css, open_blank_tab, role, wait }
-import ./evening { Evening }
-import ./player { drawn_difference, hunt_in, middle_of, read_points }
-import ./round { waypoints }
+import ./drawing { drawn_difference, middle_of, read_points }
+import ./player { Spot, best_way, board, play_to_hunt, spot_of, walk_by_keys }
 
 with test_tabs
 
-const board = css(".board")
-
-// A place on the map, in pixels from its top left corner.
-data Spot { x: F64, y: F64 }
-
 fn Spot.moved(self, x: F64, y: F64) -> Spot { Spot { x: @x + x, y: @y + y } }
-
-fn spot_of(tab: BrowserTab, point: Point) -> Spot {
-  scale = tab.bounding_box(board).width / 2000.0
-  Spot { x: (F64(point.x + 1000) * scale).round(), y: (F64(point.y + 1000) * scale).round() }
-}
 
 fn changed_spot(tab: BrowserTab) -> Spot { spot_of(tab, middle_of(drawn_difference(tab)[0])) }
 
@@ -47,7 +36,7 @@ fn begin_on_a_phone() -> BrowserTab {
 
 fn hunt_for(time: Duration) -> BrowserTab {
   tab = begin_on_a_phone()
-  hunt_in(tab, Evening(34, question: :size).round(0))
+  play_to_hunt(tab)
   wait(time)
   tab
 }
@@ -196,9 +185,8 @@ test "whatever fingers do in a hunt, each tap is a guess where it landed, and no
 test "a finger that's still down from tracing is no tap, and stands in the way of one until it goes" {
   set_time_limit(120s)
   tab = begin_on_a_phone()
-  round = Evening(34, question: :size).round(0)
-  way = waypoints(round.town(), round.trial.day_route)
-  player.walk_by_keys(tab, way)
+  way = best_way(tab)
+  walk_by_keys(tab, way)
   home = spot_of(tab, way[way.size - 1])
   land(tab, home, finger: 2)
   tab.press_in(board, "enter")

@@ -1,7 +1,8 @@
 import json
 import test_tabs { BrowserTab, open_blank_tab, open_tab }
+import ./drawing { drawn_way_home }
 import ./pair { measure_up }
-import ./player { drawn_way_home, walk_by_keys }
+import ./player { walk_by_keys }
 
 with test_tabs
 

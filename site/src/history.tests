@@ -1,9 +1,11 @@
 import json
-import test_tabs { BrowserTab, css, open_tab, wait }
+import test_tabs { BrowserTab, css, open_tab }
 import ./change { Kind }
-import ./evening { Evening }
 import ./notebook { Entry, Notebook }
-import ./player { play_evening, start }
+import ./player {
+  begin_at, five_misses, play_rounds, play_to_hunt, play_to_reveal, six_misses, start,
+  start_hunting,
+}
 
 with test_tabs
 
@@ -26,7 +28,7 @@ test "a finished evening is kept, beside one that another tab finished meanwhile
   set_time_limit(120s)
   tab = start()
   save_evenings(tab, [[(10, 20), (10, none), (30, 30)]])
-  play_evening(tab, [9, 2, 8, none, 4, 3])
+  play_rounds(tab, [9, 2, 8, none, 4, 3])
   tab.reload()
   expect beads(tab) == [4, 1, 1]
   expect tab.texts(css(".beads li"))
@@ -57,7 +59,7 @@ fn finish_evening_after(count: Size, is_heard: Bool) {
   (tab, earlier) = (start(), earlier_evenings(count))
   tab.set_frame_rate(10)
   tab.store(:local, "notebook", `{"entries":` + json.encode(earlier) + "}", is_heard: is_heard)
-  play_evening(tab, [5, 3, 8, none, 4, 12])
+  play_rounds(tab, [5, 3, 8, none, 4, 12])
   tab.reload()
   expect tab.has_text(
     css(".history"),
@@ -83,7 +85,7 @@ test "evenings that one tab has forgotten aren't saved again by another" {
   save_evenings(playing, [[(10, 20)]])
   playing.store(:local, "notebook", cut_short)
   forget(forgetting)
-  play_evening(playing, [none, none, none, none, none, none])
+  play_rounds(playing, six_misses)
   expect saved_entries(playing).map(entry => entry.number) == [7]
   expect playing.count(css(".unread")) == 0
 }
@@ -91,9 +93,9 @@ test "evenings that one tab has forgotten aren't saved again by another" {
 test "of two tabs that play the same evening, only the first to hunt counts" {
   set_time_limit(120s)
   (first, second) = (start(), start())
-  play_evening(first, [none, 2, none, none, none, none])
+  play_rounds(first, [none, 2, none, none, none, none])
   expect not first.has_text(css(".summary"), "played these towns before")
-  play_evening(second, [2, none, none, none, none, none])
+  play_rounds(second, [2, none, none, none, none, none])
   expect second.has_text(css(".summary"), "played these towns before")
   expect beads(first) == [1, 0, 2] and beads(second) == [1, 0, 2]
 }
@@ -101,10 +103,10 @@ test "of two tabs that play the same evening, only the first to hunt counts" {
 test "an evening whose answers were seen before a reload isn't counted" {
   set_time_limit(120s)
   tab = start()
-  play_evening(tab, [none, none, none, none, none])
+  play_rounds(tab, five_misses)
   tab.reload()
   tab.click("Begin the evening")
-  play_evening(tab, [2, 2, 2, 2, 2, none])
+  play_rounds(tab, [2, 2, 2, 2, 2, none])
   expect beads(tab) == [0, 0, 0] and tab.has_text(css(".summary"), "played these towns before")
 }
 
@@ -112,8 +114,8 @@ test "however a link is opened again, it counts only if none of its hunts had be
   set_time_limit(120s)
   first = start()
   got_to = each("tracing", "hunting", "second round")
-  if got_to == "hunting" { player.walk_home(first, 0) }
-  if got_to == "second round" { play_evening(first, [2]) }
+  if got_to == "hunting" { play_to_hunt(first) }
+  if got_to == "second round" { play_rounds(first, [2]) }
 
   way_back = each("reload", "leave", "another tab")
   if way_back == "reload" { first.reload() }
@@ -125,7 +127,7 @@ test "however a link is opened again, it counts only if none of its hunts had be
 
   again = if way_back == "another tab" { open_tab("/?evening=7") } else { first }
   again.click("Begin the evening")
-  play_evening(again, [none, none, none, none, none, none])
+  play_rounds(again, six_misses)
   expect beads(again) == if got_to == "tracing" { [0, 0, 3] } else { [0, 0, 0] }
   expect again.has_text(css(".summary"), "played these towns before") == (got_to != "tracing")
 }
@@ -134,20 +136,20 @@ test "an evening that was finished before the page noted what's seen isn't count
   set_time_limit(120s)
   tab = start()
   tab.store(:local, "notebook", `{"entries":[{"number":7,"scores":[{"kind":"closed","idle":40}]}]}`)
-  play_evening(tab, [none, none, none, none, none, none])
+  play_rounds(tab, six_misses)
   expect beads(tab) == [0, 1, 0] and tab.has_text(css(".summary"), "played these towns before")
 }
 
 test "forgetting also forgets which evenings have been seen" {
   set_time_limit(120s)
-  tab = player.start_hunting()
+  tab = start_hunting()
   save_evenings(tab, [[(10, 20)]])
   tab.reload()
   tab.click("Every pair that you've played")
   tab.click("Forget my evenings")
   tab.click("Forget them")
   tab.click("Begin the evening")
-  play_evening(tab, [none, none, none, none, none, none])
+  play_rounds(tab, six_misses)
   expect beads(tab) == [0, 0, 3]
 }
 
@@ -336,11 +338,11 @@ test "whenever the notebook is damaged, the player is told once, before the even
   expect tab.count(css(".history")) == if had_read_one and moment != "first screen" { 1 } else { 0 }
   tab.click("Begin the evening")
   if moment == "first round" { tab.store(:local, "notebook", cut_short) }
-  play_evening(tab, [none, none, none, none, none])
+  play_rounds(tab, five_misses)
 
   // The evening ends before the page has heard of this.
   if moment == "last round" { tab.store(:local, "notebook", cut_short, is_heard: false) }
-  player.play_round(tab, 5, none)
+  play_rounds(tab, [none])
   expect tab.is_visible("Your saved evenings couldn't be read, so some may no longer be counted.")
     == (moment != "first screen")
   expect beads(tab) == [if had_read_one { 1 } else { 0 }, 0, 3]
@@ -352,7 +354,7 @@ test "Play another evening skips the first screen, so the last one tells of dama
   set_time_limit(120s)
   tab = start()
   tab.set_frame_rate(10)
-  play_evening(tab, [none, none, none, none, none, none])
+  play_rounds(tab, six_misses)
   tab.store(:local, "notebook", cut_short)
   expect tab.is_visible(unread_notice)
   forget(tab)
@@ -365,7 +367,7 @@ test "an evening after an unreadable notebook starts a new one, and forgetting l
   tab.store(:local, "notebook", cut_short)
   tab.reload()
   tab.click("Begin the evening")
-  play_evening(tab, [none, none, none, none, none, none])
+  play_rounds(tab, six_misses)
   expect saved_entries(tab).map(entry => entry.number) == [7]
   tab.click("Every pair that you've played")
   forget(tab)
@@ -384,7 +386,7 @@ test "whatever was saved, and even if the storage is full, forgetting leaves no 
   tab.store(:local, "notebooks", "another page's")
   tab.set_storage_full(each(false, true))
   tab.click("Begin the evening")
-  play_evening(tab, [none, none, none, none, none, none])
+  play_rounds(tab, six_misses)
   if not tab.is_visible(unread_notice) { tab.click("Every pair that you've played") }
   forget(tab)
   expect tab.count(css(".history, .unread")) == 0
@@ -403,7 +405,7 @@ test "a notebook that can't be read is treated as empty" {
 test "an evening that's left or reloaded before its end isn't kept" {
   set_time_limit(120s)
   tab = start()
-  play_evening(tab, [2, 2, 2, 2, 2])
+  play_rounds(tab, [2, 2, 2, 2, 2])
   if each(false, true) {
     tab.reload()
   } else {
@@ -417,7 +419,7 @@ test "an evening that's left or reloaded before its end isn't kept" {
 test "a reload in the last round asks before it drops the evening" {
   set_time_limit(120s)
   tab = start()
-  play_evening(tab, [2, 2, 2, 2, 2])
+  play_rounds(tab, [2, 2, 2, 2, 2])
   tab.reload()
   expect tab.browser_messages() == ["Leave site?"]
 }
@@ -428,12 +430,10 @@ test "the browser asks before leaving on every screen of a round, and on no othe
   screen = each("welcome", "tracing", "hunting", "last answer", "results", "left")
   if screen != "welcome" { tab.click("Begin the evening") }
   match screen {
-    "hunting" => player.walk_home(tab, 0)
+    "hunting" => play_to_hunt(tab)
     "last answer" | "results" => {
-      play_evening(tab, [none, none, none, none, none])
-      player.walk_home(tab, 5)
-      wait(2s)
-      tab.click("Give up")
+      play_rounds(tab, five_misses)
+      play_to_reveal(tab, none)
       if screen == "results" { tab.click("See what caught your eye") }
     }
     "left" => {
@@ -591,18 +591,6 @@ test "on a phone, the four questions come one below another, each as wide as the
   expect not tab.overflows_horizontally(css("html"))
 }
 
-// Begins evening 7 of a question, and gives up on so many of its rounds.
-fn give_up_on(tab: BrowserTab, question: Question, rounds: Int = 6) {
-  tab.visit("/?evening=7&ask={question.name}")
-  tab.set_frame_rate(10)
-  tab.click("Begin the evening")
-  evening = Evening(7, question: question)
-  for index in 0..rounds {
-    player.reveal_in(tab, evening.round(index), none)
-    tab.click(css(".primary"))
-  }
-}
-
 fn ties(tab: BrowserTab) -> List<Int> {
   Question.all.map(question => tab.count(css("[data-question={question.name}] .tied i")))
 }
@@ -610,19 +598,24 @@ fn ties(tab: BrowserTab) -> List<Int> {
 test "one number is a separate evening for each question, and forgetting clears them all" {
   set_time_limit(300s)
   tab = open_tab("/")
-  give_up_on(tab, :way_home)
-  give_up_on(tab, :size)
+  begin_at(tab, "/?evening=7&ask=way_home")
+  play_rounds(tab, six_misses)
+  begin_at(tab, "/?evening=7&ask=size")
+  play_rounds(tab, six_misses)
   expect ties(tab) == [3, 0, 0, 3] and not tab.has_text(css(".summary"), "played these towns")
-  give_up_on(tab, :size)
+  begin_at(tab, "/?evening=7&ask=size")
+  play_rounds(tab, six_misses)
   expect ties(tab) == [3, 0, 0, 3] and tab.has_text(css(".summary"), "played these towns")
 
-  give_up_on(tab, :meaning, rounds: 0)
-  player.hunt_in(tab, Evening(7, question: :meaning).round(0))
+  begin_at(tab, "/?evening=7&ask=meaning")
+  play_to_hunt(tab)
   tab.click("Leave")
   tab.click("Leave the evening")
-  give_up_on(tab, :meaning)
+  begin_at(tab, "/?evening=7&ask=meaning")
+  play_rounds(tab, six_misses)
   expect ties(tab) == [3, 0, 0, 3] and tab.has_text(css(".summary"), "played these towns")
-  give_up_on(tab, :nearness)
+  begin_at(tab, "/?evening=7&ask=nearness")
+  play_rounds(tab, six_misses)
   expect ties(tab) == [3, 0, 3, 3] and not tab.has_text(css(".summary"), "played these towns")
 
   tab.click("Every pair that you've played")
@@ -635,10 +628,11 @@ test "tabs that ask different questions at once each add to their own, and lose 
   (first, second) = (open_tab("/"), open_tab("/"))
   save_tallies(first, four_tallies)
   earlier = json.decode<Notebook>(first.stored(:local, "notebook") else "")
-  give_up_on(first, :size, rounds: 5)
-  give_up_on(second, :nearness)
-  player.reveal_in(first, Evening(7, question: :size).round(5), none)
-  first.click(css(".primary"))
+  begin_at(first, "/?evening=7&ask=size")
+  play_rounds(first, five_misses)
+  begin_at(second, "/?evening=7&ask=nearness")
+  play_rounds(second, six_misses)
+  play_rounds(first, [none])
   expect ties(first) == [0, 0, 3, 3] and ties(second) == [0, 0, 3, 3]
 
   later = json.decode<Notebook>(first.stored(:local, "notebook") else "")

@@ -1,6 +1,9 @@
 import test_tabs { BrowserTab, css, open_tab, role, wait }
+import ./drawing { drawn_difference, middle_of, read_points }
 import ./helpers { model_area }
-import ./player { read_points, click_at, drawn_difference, guess_by_keys, middle_of, start_hunting }
+import ./player {
+  best_way, click_at, go_on, guess_by_keys, play_to_hunt, start, start_hunting, walk_home,
+}
 
 with test_tabs
 
@@ -52,8 +55,7 @@ test "all six hunts blink at the chosen pace, whatever happens in them, and so d
   tab.click("Begin the evening")
   for played in 0..12 {
     if played == 6 { tab.click("Play another evening") }
-    player.walk_by_keys(tab, player.drawn_way_home(tab))
-    tab.click("Wait for dusk")
+    play_to_hunt(tab)
     expect time_views(tab, 2) == [view_ms, view_ms]
 
     if played % 3 == 0 {
@@ -76,7 +78,7 @@ test "all six hunts blink at the chosen pace, whatever happens in them, and so d
       else => while tab.is_visible("Pause") { wait(1s) }
     }
 
-    tab.click(css(".primary"))
+    go_on(tab)
   }
 }
 
@@ -168,11 +170,11 @@ test "giving up has to wait until dusk has been seen" {
 }
 
 test "a double click on a button doesn't press whatever takes its place" {
-  tab = player.start()
+  tab = start()
 
   // At this size, each of these buttons is drawn where the one before it was.
   tab.resize(390, 540)
-  player.walk_by_keys(tab, player.best_way())
+  walk_home(tab)
   tab.double_click("Wait for dusk")
   wait(2500ms)
   expect tab.texts(role(:timer)) == ["58 s left"]
@@ -181,7 +183,8 @@ test "a double click on a button doesn't press whatever takes its place" {
 }
 
 test "both maps mark the gate and home" {
-  (tab, way) = (start_hunting(), player.best_way())
+  tab = start_hunting()
+  way = best_way(tab)
   (gate, home) = (way[0], way[way.size - 1])
   expect tab.count(css(".glimpse .walker[transform='translate({gate.x} {gate.y})']")) == 2
   expect tab.count(css(".glimpse .home[transform='translate({home.x} {home.y})']")) == 2

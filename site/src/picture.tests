@@ -1,12 +1,9 @@
 // These read a town back from its drawing, and judge what the page says by that alone.
-import test_tabs { BrowserTab, css, open_tab, wait }
-import ./evening { Evening }
+import test_tabs { BrowserTab, css, wait }
+import ./drawing { drawn_difference, drawn_junctions, drawn_plan, middle_of }
 import ./geometry { Quad }
 import ./helpers { model_area, model_meters_home }
-import ./player {
-  drawn_difference, drawn_junctions, drawn_plan, guess_by_keys, middle_of, walk_by_keys,
-}
-import ./round { waypoints }
+import ./player { go_on, guess_by_keys, start, walk_home }
 
 with test_tabs
 
@@ -47,12 +44,10 @@ fn Seen.matters(self) -> Bool { @day_meters != @dusk_meters }
 test "an evening's meters, matches and times are those of the maps that it drew" {
   set_time_limit(180s)
   number = each(0, 1, 2, 3, 123_456_789, 999_999_999)
-  (tab, evening) = (open_tab("/?evening={number}"), Evening(number))
-  tab.click("Begin the evening")
+  tab = start(address: "/?evening={number}")
   var rounds = List<Seen>()
   for index in 0..6 {
-    round = evening.round(index)
-    walk_by_keys(tab, waypoints(round.town(), round.trial.day_route))
+    walk_home(tab)
     arrival = tab.texts(css("h2"))
     tab.click("Wait for dusk")
 
@@ -71,7 +66,7 @@ test "an evening's meters, matches and times are those of the maps that it drew"
       },
     )
     rounds.push(seen)
-    tab.click(css(".primary"))
+    go_on(tab)
   }
 
   for kind in ["opened", "closed", "shifted"] {

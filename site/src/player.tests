@@ -1,46 +1,87 @@
-// A player for page tests.
+// The player for page tests. It plays any evening, from whichever round the tab has reached.
 import test_tabs { BrowserTab, css, open_tab, wait }
-import ./evening { Evening }
-import ./geometry { Point, Quad }
-import ./helpers { ruler_way_home }
-import ./round { Round, waypoints }
-import ./town { Plan, Town }
+import ./drawing { drawn_difference, drawn_way_home, middle_of }
+import ./evening { Evening, Number }
+import ./geometry { Point }
+import ./question { Question }
+import ./round { waypoints }
 
-// Evening 7 has an idle opening, a shift and a closing that matter, and then the other three.
-pub fn round_at(index: Int) -> Round { Evening(7).round(index) }
+pub const five_misses: List<Int?> = List.filled(5, none)
+pub const six_misses: List<Int?> = List.filled(6, none)
 
-pub fn best_way(index: Int = 0) -> List<Point> {
-  round = round_at(index)
-  waypoints(round.town(), round.trial.day_route)
-}
-
-pub fn start() -> BrowserTab {
-  tab = open_tab("/?evening=7")
+// Evening 7 has an opening that doesn't matter, a shift and a closing that do, then their twins.
+pub fn start(address: Str = "/?evening=7") -> BrowserTab {
+  tab = open_tab(address)
   tab.click("Begin the evening")
   tab
 }
 
-pub fn read_points(text: Str) -> List<Point> {
-  text.split(' ').list().map(pair => {
-    (x, y) = pair.cut(',')
-    Point { x: x.to_int() else panic("no x"), y: y?.to_int() else panic("no y") }
-  })
+// The same in a tab that's open already. It has few frames, which makes a long test quicker.
+pub fn begin_at(tab: BrowserTab, address: Str) {
+  tab.visit(address)
+  tab.set_frame_rate(10)
+  tab.click("Begin the evening")
 }
 
-pub fn drawn_route(tab: BrowserTab, style: Str) -> List<Point> {
-  read_points(tab.attribute(css(".route-{style} .line"), "points") else panic("there's no route"))
+pub fn start_hunting() -> BrowserTab {
+  tab = start()
+  play_to_hunt(tab)
+  tab
 }
 
-pub fn point_at(tab: BrowserTab, point: Point) {
-  size = tab.bounding_box(css(".board")).width
-  (x, y) = (F64(point.x + 1000) / 2000.0, F64(point.y + 1000) / 2000.0)
-  tab.point_at(css(".board"), x * size, y * size)
+fn round_index(tab: BrowserTab) -> Int {
+  number = tab.texts(css(".lanterns span"))[0].words().list()[1].to_int()
+  (number else panic("the round has no number")) - 1
 }
 
-pub fn click_at(tab: BrowserTab, point: Point) {
-  point_at(tab, point)
-  tab.pointer_down()
-  tab.pointer_up()
+// The evening that the tab's address gives, if it gives a number.
+fn linked_evening(tab: BrowserTab) -> Evening? {
+  address = tab.address()
+  (number, ask) = (try address.strip_prefix("/?evening=")).cut_text("&ask=")
+  question = Question.from_name(ask else "") else :way_home
+  Evening(try Number.of(try number.to_int()), question: question)
+}
+
+// At a link, it's the way that this round should have. A dealt evening's is read from the drawing.
+pub fn best_way(tab: BrowserTab) -> List<Point> {
+  evening = linked_evening(tab) else return drawn_way_home(tab)
+  round = evening.round(round_index(tab))
+  waypoints(round.town(), round.trial.day_route)
+}
+
+// This and the next three start where a round does, and each plays further than the one before.
+pub fn walk_home(tab: BrowserTab) { walk_by_keys(tab, best_way(tab)) }
+
+pub fn play_to_hunt(tab: BrowserTab) {
+  walk_home(tab)
+  tab.click("Wait for dusk")
+}
+
+pub fn play_to_reveal(tab: BrowserTab, seconds: Int?) {
+  play_to_hunt(tab)
+  end_hunt(tab, seconds)
+}
+
+pub fn play_rounds(tab: BrowserTab, times: List<Int?>) {
+  for seconds in times {
+    play_to_reveal(tab, seconds)
+    go_on(tab)
+  }
+}
+
+// Finds the change after so many seconds. With no time, it's given up on.
+pub fn end_hunt(tab: BrowserTab, seconds: Int?) {
+  wait(1s * (seconds else 2) + 60ms)
+  if seconds is none {
+    tab.click("Give up")
+  } else {
+    guess_by_keys(tab, middle_of(drawn_difference(tab)[0]))
+  }
+}
+
+// Leaves a reveal.
+pub fn go_on(tab: BrowserTab) {
+  tab.click(if round_index(tab) < 5 { "Next town" } else { "See what caught your eye" })
 }
 
 // Presses the arrow keys that lead along these points.
@@ -51,86 +92,6 @@ pub fn walk_by_keys(tab: BrowserTab, points: [Point]) {
     along = if gap.y > 0 { "down" } else { "up" }
     tab.press(if gap.x.abs() > gap.y.abs() { across } else { along })
   }
-}
-
-pub fn meters_along(points: [Point]) -> Int {
-  var meters = 0.0
-  for i in 1..points.size {
-    gap = points[i].minus(points[i - 1])
-    meters += (F64(gap.x).hypot(F64(gap.y)) / 10.0).round()
-  }
-
-  meters.to_int_clamped()
-}
-
-pub fn start_hunting() -> BrowserTab {
-  tab = start()
-  walk_home(tab, 0)
-  tab
-}
-
-pub fn walk_home(tab: BrowserTab, index: Int) { hunt_in(tab, round_at(index)) }
-
-// Plays a round, in which the change is found after so many seconds, or else given up on.
-pub fn play_round(tab: BrowserTab, index: Int, seconds: Int?) {
-  reveal_in(tab, round_at(index), seconds)
-  tab.click(if index < 5 { "Next town" } else { "See what caught your eye" })
-}
-
-pub fn play_evening(tab: BrowserTab, times: List<Int?>) {
-  for index, seconds in times { play_round(tab, index, seconds) }
-}
-
-// The outlines of the houses that only one of the two maps has.
-pub fn drawn_difference(tab: BrowserTab) -> List<List<Point>> {
-  (day, dusk) = (drawn_infill(tab, "day"), drawn_infill(tab, "dusk"))
-  changed = day.filter(house => not dusk.has(house)) + dusk.filter(house => not day.has(house))
-  changed.map(house => read_points(house))
-}
-
-pub fn drawn_infill(tab: BrowserTab, light: Str) -> List<Text> {
-  houses = ".board .by-{light} .infill"
-  List.filled_by(tab.count(css(houses)), i => {
-    tab.attribute(css("{houses}:nth-of-type({i + 1})"), "points")
-      else panic("a house has no outline")
-  })
-}
-
-// There's a lamp at each junction, in order.
-pub fn drawn_junctions(tab: BrowserTab) -> List<Point> {
-  List.filled_by(100, junction => {
-    lamp = css(".board .by-day .lamps circle:nth-of-type({junction + 1})")
-    (x, y) = (tab.attribute(lamp, "cx")?.to_int(), tab.attribute(lamp, "cy")?.to_int())
-    Point { x: x else panic("no x"), y: y else panic("no y") }
-  })
-}
-
-// A lane is closed if there are houses halfway along it.
-pub fn drawn_plan(tab: BrowserTab, light: Str, junctions: [Point]) -> Plan {
-  houses = drawn_infill(tab, light).map(house => middle_of(read_points(house)))
-  plan = List.filled_by(180, lane => {
-    (from, step) = if lane < 90 { (lane + lane / 9, 1) } else { (lane - 90, 10) }
-    halfway = middle_of([junctions[from], junctions[from + step]])
-    not houses.any(house => F64(house.x - halfway.x).hypot(F64(house.y - halfway.y)) < 15.0)
-  })
-
-  expect plan.count(is_open => not is_open) == houses.size
-  plan
-}
-
-// The way home as the tracing screen draws the town, for an evening whose number isn't known.
-pub fn drawn_way_home(tab: BrowserTab) -> List<Point> {
-  junctions = drawn_junctions(tab)
-  house = tab.attribute(css(".board .home"), "transform")
-  home = junctions.find_where(it => house == "translate({it.x} {it.y})") else panic("no home")
-  gate = junctions.find(drawn_route(tab, "walked")[0]) else panic("no gate")
-  plan = drawn_plan(tab, "day", junctions)
-  town = Town(junctions.map(it => Quad { a: it, b: it, c: it, d: it }), plan, gate, home)
-  ruler_way_home(town, plan).map(junction => junctions[junction])
-}
-
-pub fn middle_of(corners: [Point]) -> Point {
-  Point { x: corners.sum(it => it.x) / corners.size, y: corners.sum(it => it.y) / corners.size }
 }
 
 // Moves the sight, which has to be at the center, and presses Enter.
@@ -146,37 +107,23 @@ pub fn guess_by_keys(tab: BrowserTab, point: Point) {
   tab.press("enter")
 }
 
-// Walks home in a round of any evening, and waits for dusk.
-pub fn hunt_in(tab: BrowserTab, round: Round) {
-  walk_by_keys(tab, waypoints(round.town(), round.trial.day_route))
-  tab.click("Wait for dusk")
+pub const board = css(".board")
+
+// A place on the map, in pixels from its top left corner.
+pub data Spot { x: F64, y: F64 }
+
+pub fn spot_of(tab: BrowserTab, point: Point) -> Spot {
+  scale = tab.bounding_box(board).width / 2000.0
+  Spot { x: (F64(point.x + 1000) * scale).round(), y: (F64(point.y + 1000) * scale).round() }
 }
 
-// Plays a round of any evening as far as its reveal. With no time, the change is given up on.
-pub fn reveal_in(tab: BrowserTab, round: Round, seconds: Int?) {
-  hunt_in(tab, round)
-  wait(1s * (seconds else 2) + 60ms)
-  if seconds is none {
-    tab.click("Give up")
-  } else {
-    guess_by_keys(tab, middle_of(drawn_difference(tab)[0]))
-  }
+pub fn point_at(tab: BrowserTab, point: Point) {
+  spot = spot_of(tab, point)
+  tab.point_at(board, spot.x, spot.y)
 }
 
-// The first screen's questions that are shown as chosen.
-pub fn chosen_questions(tab: BrowserTab) -> List<Text> {
-  tab.texts(css(".questions [aria-pressed=true]"))
-}
-
-// Gives up on all six rounds of an evening whose number isn't known. Returns each one's difference.
-pub fn give_up_by_sight(tab: BrowserTab) -> List<List<List<Point>>> {
-  List.filled_by(6, _ => {
-    walk_by_keys(tab, drawn_way_home(tab))
-    tab.click("Wait for dusk")
-    difference = drawn_difference(tab)
-    wait(2s)
-    tab.click("Give up")
-    tab.click(css(".primary"))
-    difference
-  })
+pub fn click_at(tab: BrowserTab, point: Point) {
+  point_at(tab, point)
+  tab.pointer_down()
+  tab.pointer_up()
 }

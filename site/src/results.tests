@@ -1,8 +1,11 @@
-import test_tabs { BrowserTab, css, open_tab, wait }
+import test_tabs { BrowserTab, css, open_tab }
+import ./drawing { drawn_difference, drawn_route, middle_of, read_points }
 import ./evening { Evening }
 import ./geometry { Point }
 import ./helpers { model_approach, model_area, model_gap }
-import ./player { best_way, drawn_route, middle_of, play_evening, read_points, reveal_in, start }
+import ./player {
+  begin_at, best_way, end_hunt, go_on, play_rounds, play_to_hunt, play_to_reveal, six_misses, start,
+}
 import ./question { Question }
 
 with test_tabs
@@ -12,7 +15,7 @@ test "the summary compares the changes that mattered with those that didn't" {
   tab = start()
 
   // The second, third and fifth rounds matter. Their twins are the fourth, sixth and first.
-  play_evening(tab, [9, 2, 8, none, 4, 3])
+  play_rounds(tab, [9, 2, 8, none, 4, 3])
   expect tab.texts(css(".summary h2")) == ["Tonight, you were quicker when it altered your way."]
   expect tab.texts(css(".summary .story")) == [
     "You were quicker on the change that altered your way in 2 of 3 pairs, and on the other change in 1.",
@@ -28,14 +31,14 @@ test "the summary compares the changes that mattered with those that didn't" {
 test "an evening in which one side won every pair is headed by that side" {
   set_time_limit(120s)
   tab = start()
-  play_evening(tab, [5, 3, 8, none, 4, 12])
+  play_rounds(tab, [5, 3, 8, none, 4, 12])
   expect tab.texts(css(".summary h2")) == ["Tonight, you were quicker when it altered your way."]
 }
 
 test "an evening in which nothing was found says so, and is saved as three ties" {
   set_time_limit(120s)
   tab = start()
-  play_evening(tab, [none, none, none, none, none, none])
+  play_rounds(tab, six_misses)
   expect tab.texts(css(".summary h2")) == ["Tonight, every change slipped past you."]
   expect tab.has_text(css(".summary .story"), "That leaves 3 tied.")
   tab.reload()
@@ -46,7 +49,7 @@ test "an evening in which nothing was found says so, and is saved as three ties"
 test "each pair's card has its own times, bars and measurements" {
   set_time_limit(120s)
   tab = start()
-  play_evening(tab, [9, 2, 8, none, 4, 3])
+  play_rounds(tab, [9, 2, 8, none, 4, 3])
   for (title, times, widths) in [
     ("opened", ["4.0 s", "9.0 s"], ["6%", "15%"]),
     ("shifted", ["2.0 s", "Missed"], ["3%", "100%"]),
@@ -79,14 +82,15 @@ test "each pair's card has its own times, bars and measurements" {
 test "the copied link is a whole address, and gives a friend the same towns" {
   set_time_limit(120s)
   tab = start()
-  play_evening(tab, [none, none, none, none, none, none])
+  way = best_way(tab)
+  play_rounds(tab, six_misses)
   tab.click("Copy a link to these towns")
   link = tab.copied() else panic("nothing was copied")
   expect link.starts_with("http") and link.ends_with("/?evening=7")
 
   friend = open_tab("/?{link.cut('?').1 else ""}", browser: "friend")
   friend.click("Begin the evening")
-  expect drawn_route(friend, "walked") == best_way()[..1]
+  expect drawn_route(friend, "walked") == way[..1]
 }
 
 // Plays evening 7, with the times of each pair's featured change and foil. Returns the six effects.
@@ -96,13 +100,10 @@ fn play_pairs(tab: BrowserTab, question: Question, times: List<(Int?, Int?)>) ->
   List.filled_by(6, index => {
     round = evening.round(index)
     at = evening.pairs.find_where(it => it.foil.town == round.trial.town) else panic("no pair")
-    reveal_in(
-      tab,
-      round,
-      if round.trial == evening.pairs[at].foil { times[at].1 } else { times[at].0 },
-    )
+    seconds = if round.trial == evening.pairs[at].foil { times[at].1 } else { times[at].0 }
+    play_to_reveal(tab, seconds)
     effect = tab.texts(css(".effect"))[0]
-    tab.click(css(".primary"))
+    go_on(tab)
     effect
   })
 }
@@ -131,7 +132,7 @@ test "a Size evening is summed up by its own sides, and its link and the next ev
 
   tab.set_frame_rate(10)
   tab.click("Play another evening")
-  _ = player.give_up_by_sight(tab)
+  play_rounds(tab, six_misses)
   tab.click("Copy a link to these towns")
   link = tab.copied() else panic("nothing was copied")
   expect link.ends_with("&ask=size") and not link.contains("evening=7&")
@@ -149,18 +150,16 @@ test "a new question's cards name each side, and they and the reveals measure wh
     (Question.nearness, ["The nearer change", "The farther change"]),
     (Question.size, ["The bigger change", "The smaller change"]),
   )
-  (tab, evening) = (open_tab("/?evening=7&ask={question.name}"), Evening(7, question: question))
+  tab = start(address: "/?evening=7&ask={question.name}")
   tab.set_frame_rate(10)
-  tab.click("Begin the evening")
   var revealed = List<(F64, F64)>()
-  for index in 0..6 {
-    player.hunt_in(tab, evening.round(index))
-    houses = player.drawn_difference(tab)
-    wait(2s)
-    tab.click("Give up")
+  for _ in 0..6 {
+    play_to_hunt(tab)
+    houses = drawn_difference(tab)
+    end_hunt(tab, none)
     way = drawn_route(tab, if tab.count(css(".route-former")) == 1 { "former" } else { "shortest" })
     revealed.push(read_measures(tab.texts(css(".measures"))[0], houses, way))
-    tab.click(css(".primary"))
+    go_on(tab)
   }
 
   for card in 1..=3 {
@@ -188,25 +187,17 @@ fn read_measures(text: Str, lanes: [List<Point>], way: [Point]) -> (F64, F64) {
   (area, distance)
 }
 
-// Gives up on every round of a link's evening, and returns all that the six reveals said.
-fn give_up_on(tab: BrowserTab, evening: Evening) -> List<Text> {
-  tab.set_frame_rate(10)
-  tab.click("Begin the evening")
-  List.filled_by(6, index => {
-    reveal_in(tab, evening.round(index), none)
-    said = tab.screen()
-    tab.click(css(".primary"))
-    said
-  })
-}
-
 test "each card says how far apart its changes were, even on a phone, and no reveal does" {
   set_time_limit(180s)
-  tab = open_tab("/?evening=34&ask=size")
+  tab = start(address: "/?evening=34&ask=size")
   tab.resize(360, 700)
-  for said in give_up_on(tab, Evening(34, question: :size)) {
+  tab.set_frame_rate(10)
+  for _ in 0..6 {
+    play_to_reveal(tab, none)
+    said = tab.screen()
     expect said.contains("It left your way home alone.")
     expect ["apart", "167 m", "124 m", "100 m"].all(words => not said.contains(words))
+    go_on(tab)
   }
 
   expect tab.texts(css(".pair h3, .pair .apart")) == [
@@ -225,8 +216,9 @@ test "each card says how far apart its changes were, even on a phone, and no rev
 test "in every question, a card's distance is that between the changes that it draws" {
   set_time_limit(180s)
   question = each(Question.all)
-  tab = open_tab("/?evening=7&ask={question.name}")
-  _ = give_up_on(tab, Evening(7, question: question))
+  tab = start(address: "/?evening=7&ask={question.name}")
+  tab.set_frame_rate(10)
+  play_rounds(tab, six_misses)
   for card in 1..=3 {
     at = ".pair:nth-of-type({card})"
     drawn = model_gap(drawn_patches(tab, "{at} .featured"), drawn_patches(tab, "{at} .foil"))
@@ -248,7 +240,7 @@ fn ring_figure(tab: BrowserTab, side: Str, name: Str) -> F64 {
 }
 
 fn finish_and_expect_apart(tab: BrowserTab) {
-  _ = player.give_up_by_sight(tab)
+  play_rounds(tab, six_misses)
   for card in 1..=3 {
     at = ".pair:nth-of-type({card})"
     expect figure_before(tab.texts(css("{at} .apart"))[0], " m apart") >= 35.0
@@ -279,18 +271,27 @@ test "however an evening is dealt, its cards give 35 m or more, their rings are 
   expect tab.count(css(".standing p", text: "Not asked yet.")) == 2
 }
 
+// Plays a whole evening, and returns what each round's two maps differed in.
+fn changes_of_six_rounds(tab: BrowserTab) -> List<List<List<Point>>> {
+  List.filled_by(6, _ => {
+    play_to_hunt(tab)
+    difference = drawn_difference(tab)
+    end_hunt(tab, none)
+    go_on(tab)
+    difference
+  })
+}
+
 test "a dealt evening's link gives the same six rounds, which then aren't counted again" {
   set_time_limit(300s)
   tab = open_tab("/")
   tab.set_frame_rate(10)
   tab.click(each(Question.all).label)
   tab.click("Begin the evening")
-  dealt = player.give_up_by_sight(tab)
+  dealt = changes_of_six_rounds(tab)
   tab.click("Copy a link to these towns")
   link = tab.copied() else panic("nothing was copied")
-  tab.visit("/?{link.cut('?').1 else ""}")
-  tab.set_frame_rate(10)
-  tab.click("Begin the evening")
-  expect player.give_up_by_sight(tab) == dealt
+  begin_at(tab, "/?{link.cut('?').1 else ""}")
+  expect changes_of_six_rounds(tab) == dealt
   expect tab.has_text(css(".summary"), "played these towns before")
 }

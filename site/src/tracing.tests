@@ -1,16 +1,16 @@
 import test_tabs { css, open_blank_tab, role }
+import ./drawing { drawn_route, meters_along }
+import ./evening { Evening }
 import ./geometry { Point }
-import ./player {
-  best_way, round_at, start, click_at, drawn_route, meters_along, point_at, walk_by_keys,
-}
+import ./player { best_way, board, click_at, point_at, spot_of, start, walk_by_keys }
 import ./round { waypoints }
 
 with test_tabs
 
 // The shortest way that avoids one of the best way's lanes.
 fn longer_way() -> List<Point> {
-  town = round_at(0).town()
-  detours = round_at(0).trial.day_route.filter_map(leg => {
+  town = Evening(7).round(0).town()
+  detours = Evening(7).round(0).trial.day_route.filter_map(leg => {
     var plan = town.plan
     plan[leg.lane] = false
     town.way_home(plan)
@@ -20,7 +20,8 @@ fn longer_way() -> List<Point> {
 }
 
 test "the arrow keys walk home, and the meters are those of the line that's drawn" {
-  (tab, way) = (start(), best_way())
+  tab = start()
+  way = best_way(tab)
   expect tab.texts(css(".figure")) == ["0 m walked"] and tab.is_disabled("Step back")
   walk_by_keys(tab, way[..4])
   expect drawn_route(tab, "walked") == way[..4]
@@ -34,13 +35,15 @@ test "the arrow keys walk home, and the meters are those of the line that's draw
 test "someone who goes a longer way is shown the shortest" {
   tab = start()
   walk_by_keys(tab, longer_way())
-  expect drawn_route(tab, "former") == longer_way() and drawn_route(tab, "shortest") == best_way()
-  saved = meters_along(longer_way()) - meters_along(best_way())
+  expect drawn_route(tab, "former") == longer_way()
+    and drawn_route(tab, "shortest") == best_way(tab)
+  saved = meters_along(longer_way()) - meters_along(best_way(tab))
   expect tab.has_text(role(:status), "The blue way is {saved} m shorter than yours.")
 }
 
 test "steps can be taken back, one at a time or all at once" {
-  (tab, way) = (start(), best_way())
+  tab = start()
+  way = best_way(tab)
   walk_by_keys(tab, way[..5])
   tab.press("backspace")
   tab.click("Step back")
@@ -54,7 +57,8 @@ test "steps can be taken back, one at a time or all at once" {
 }
 
 test "a drag traces the way, and the pointer does nothing once it's let go" {
-  (tab, way) = (start(), best_way())
+  tab = start()
+  way = best_way(tab)
   point_at(tab, way[0])
   tab.pointer_down()
   for point in way[..6] { point_at(tab, point) }
@@ -65,7 +69,8 @@ test "a drag traces the way, and the pointer does nothing once it's let go" {
 }
 
 test "a tap walks a few corners on, or back, but won't find the whole way for you" {
-  (tab, way) = (start(), best_way())
+  tab = start()
+  way = best_way(tab)
   click_at(tab, way[way.size - 1])
   expect drawn_route(tab, "walked") == way[..1]
     and tab.has_text(role(:status), "You can't get there")
@@ -78,10 +83,11 @@ test "a tap walks a few corners on, or back, but won't find the whole way for yo
 }
 
 test "Enter asks for dusk only once the walker is home" {
-  (tab, way) = (start(), best_way())
+  tab = start()
+  way = best_way(tab)
   tab.press("enter")
   walk_by_keys(tab, way)
-  tab.press_in(css(".board"), "enter")
+  tab.press_in(board, "enter")
   expect tab.is_visible("Which alley changes?")
 }
 
@@ -90,15 +96,14 @@ test "a finger traces the way, and a touch that's canceled leaves the walk where
   tab.add_touch_screen()
   tab.visit("/?evening=7")
   tab.click("Begin the evening")
-  scale = tab.bounding_box(css(".board")).width / 2000.0
-  spots = best_way().map(point => (F64(point.x + 1000) * scale, F64(point.y + 1000) * scale))
-  tab.finger_down(css(".board"), spots[0].0, spots[0].1)
-  for (x, y) in spots[1..5] { tab.finger_move(css(".board"), x, y) }
+  spots = best_way(tab).map(point => spot_of(tab, point))
+  tab.finger_down(board, spots[0].x, spots[0].y)
+  for spot in spots[1..5] { tab.finger_move(board, spot.x, spot.y) }
   tab.cancel_touch()
-  expect drawn_route(tab, "walked") == best_way()[..5]
+  expect drawn_route(tab, "walked") == best_way(tab)[..5]
 
-  tab.finger_down(css(".board"), spots[4].0, spots[4].1)
-  for (x, y) in spots[5..] { tab.finger_move(css(".board"), x, y) }
+  tab.finger_down(board, spots[4].x, spots[4].y)
+  for spot in spots[5..] { tab.finger_move(board, spot.x, spot.y) }
   tab.finger_up()
   expect tab.is_visible("Wait for dusk")
 }

@@ -1,9 +1,15 @@
 import test_tabs { BrowserTab, css, open_tab, wait }
+import ./drawing { drawn_difference, drawn_junctions, drawn_way_home }
 import ./evening { Evening }
-import ./player { chosen_questions, drawn_difference, drawn_junctions, hunt_in, reveal_in }
+import ./player { go_on, play_to_hunt, play_to_reveal, walk_by_keys }
 import ./round { Round }
 
 with test_tabs
+
+// The first screen's questions that are shown as chosen.
+fn chosen_questions(tab: BrowserTab) -> List<Text> {
+  tab.texts(css(".questions [aria-pressed=true]"))
+}
 
 fn shows_town_of(tab: BrowserTab, round: Round) -> Bool {
   drawn_junctions(tab) == round.town().squares.map(square => square.middle())
@@ -15,16 +21,15 @@ test "a link with no question, or an unknown one, opens Way home and plays the r
   tab.set_frame_rate(10)
   expect chosen_questions(tab) == ["Way home"]
   tab.click("Begin the evening")
-  evening = Evening(7)
   for index in 0..6 {
-    expect shows_town_of(tab, evening.round(index))
-    reveal_in(tab, evening.round(index), none)
+    expect shows_town_of(tab, Evening(7).round(index))
+    play_to_reveal(tab, none)
     if index == 0 {
       expect tab.texts(css(".story")) == ["Vinegar Walk opened where two houses had stood."]
       expect tab.has_text(css(".effect"), "The shortest way is still 248 m.")
     }
 
-    tab.click(css(".primary"))
+    go_on(tab)
   }
 }
 
@@ -78,20 +83,21 @@ test "choosing Meaning and Gentle at a Size link plays that number's six opening
   tab.click("Begin the evening")
   linked.click("Begin the evening")
 
-  evening = Evening(7, question: :meaning)
   var effects = List<Text>()
-  for index in 0..6 {
-    hunt_in(tab, evening.round(index))
+  for _ in 0..6 {
+    // The player would go by the address, which still asks Size.
+    walk_by_keys(tab, drawn_way_home(tab))
+    tab.click("Wait for dusk")
     expect time_the_day(tab) == 1500
-    hunt_in(linked, evening.round(index))
+    play_to_hunt(linked)
     expect drawn_difference(tab) == drawn_difference(linked)
     wait(2s)
     tab.click("Give up")
     linked.click("Give up")
     expect tab.has_text(css(".story"), "opened where two houses had stood.")
     effects.push(tab.texts(css(".effect"))[0])
-    tab.click(css(".primary"))
-    linked.click(css(".primary"))
+    go_on(tab)
+    go_on(linked)
   }
 
   expect effects.count(effect => effect.contains("m shorter")) == 3
