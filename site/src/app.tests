@@ -125,34 +125,34 @@ test "a link with a bad number starts an ordinary evening" {
   expect tab.is_visible("Find your way home")
 }
 
+fn is_in_view(tab: BrowserTab, target: Str, height: Int) -> Bool {
+  box = tab.bounding_box(target)
+  0.0 <= box.y <= F64(height) - box.height
+}
+
+// Whether all of these are in view in a window of this height, and nothing spills over its side.
+fn fits(tab: BrowserTab, targets: List<Text>, height: Int) -> Bool {
+  targets.all(it => is_in_view(tab, it, height)) and not tab.overflows_horizontally(css("html"))
+}
+
 test "every screen fits a phone, with its way on in view" {
   set_time_limit(180s)
   tab = open_tab("/?evening=7")
   tab.resize(360, 700)
-  expect fits_a_phone(tab, "Begin the evening")
+  expect fits(tab, ["Begin the evening"], 700)
   tab.click("Begin the evening")
   walk_home(tab)
-  expect fits_a_phone(tab, "Wait for dusk")
+  expect fits(tab, ["Wait for dusk"], 700)
   tab.click("Wait for dusk")
   wait(2s)
-  expect fits_a_phone(tab, "Give up")
+  expect fits(tab, ["Give up"], 700)
   tab.click("Give up")
-  expect fits_a_phone(tab, "Next town")
+  expect fits(tab, ["Next town"], 700)
   tab.click("Next town")
   play_rounds(tab, five_misses)
-  expect fits_a_phone(tab, "Play another evening")
+  expect fits(tab, ["Play another evening"], 700)
   tab.click("Every pair that you've played")
   expect not tab.overflows_horizontally(css("html"))
-}
-
-fn fits_a_phone(tab: BrowserTab, button: Str) -> Bool {
-  box = tab.bounding_box(button)
-  0.0 <= box.y <= 700.0 - box.height and not tab.overflows_horizontally(css("html"))
-}
-
-fn is_in_view(tab: BrowserTab, target: Str, height: Int) -> Bool {
-  box = tab.bounding_box(target)
-  0.0 <= box.y <= F64(height) - box.height
 }
 
 test "a phone on its side shows the clock and Pause while the map flashes" {
@@ -180,20 +180,14 @@ test "whichever way a device is held, a round shows all of its map and its way o
   (width, height) = each(screens)
   tab = start()
   tab.resize(width, height)
-  expect shows_map_and(tab, "Leave", height)
+  expect fits(tab, [css(".map"), "Leave"], height)
   walk_home(tab)
-  expect shows_map_and(tab, "Wait for dusk", height)
+  expect fits(tab, [css(".map"), "Wait for dusk"], height)
   tab.press("enter")
   wait(2s)
-  expect shows_map_and(tab, "Pause", height) and is_in_view(tab, role(:timer), height)
+  expect fits(tab, [css(".map"), "Pause", role(:timer)], height)
   tab.press_in("Give up", "enter")
-  expect shows_map_and(tab, "Next town", height)
-}
-
-fn shows_map_and(tab: BrowserTab, button: Str, height: Int) -> Bool {
-  is_in_view(tab, css(".map"), height)
-    and is_in_view(tab, button, height)
-    and not tab.overflows_horizontally(css("html"))
+  expect fits(tab, [css(".map"), "Next town"], height)
 }
 
 test "a new question's longer reveal still shows all of its map and its way on" {
@@ -211,7 +205,7 @@ test "a new question's longer reveal still shows all of its map and its way on" 
     tab.press("enter")
     wait(2s)
     tab.press_in("Give up", "enter")
-    expect shows_map_and(tab, "Next town", height)
+    expect fits(tab, [css(".map"), "Next town"], height)
     tab.click("Next town")
   }
 }

@@ -1,5 +1,5 @@
 // Reads a town back from what the page draws, for page tests.
-import test_tabs { BrowserTab, css }
+import test_tabs { BrowserTab, css, wait }
 import ./geometry { Point, Quad }
 import ./helpers { ruler_way_home }
 import ./town { Plan, Town }
@@ -75,4 +75,31 @@ pub fn drawn_way_home(tab: BrowserTab) -> List<Point> {
   plan = drawn_plan(tab, "day", junctions)
   town = Town(junctions.map(it => Quad { a: it, b: it, c: it, d: it }), plan, gate, home)
   ruler_way_home(town, plan).map(junction => junctions[junction])
+}
+
+// What a hunt's map shows at this moment.
+pub fn showing(tab: BrowserTab) -> Text {
+  is_day = tab.count(css("[data-showing=true] .by-day")) == 1
+  is_dusk = tab.count(css("[data-showing=true] .by-dusk")) == 1
+  if is_day and is_dusk {
+    "both"
+  } else if is_day {
+    "day"
+  } else if is_dusk {
+    "dusk"
+  } else {
+    "blank"
+  }
+}
+
+// How long each of the next few views of the day or the dusk lasts, at twenty frames a second.
+pub fn time_views(tab: BrowserTab, count: Int) -> List<Int> {
+  while showing(tab) != "blank" { wait(50ms) }
+  var lengths = List<Int>(), ms = 0
+  while lengths.size < count {
+    wait(50ms)
+    if showing(tab) != "blank" { ms += 50 } else if ms > 0 { lengths.push(replace(edit ms, 0)) }
+  }
+
+  lengths
 }

@@ -1,24 +1,14 @@
 import json
 import test_tabs { BrowserTab, css, open_tab }
 import ./change { Kind }
-import ./notebook { Entry, Notebook }
+import ./notebook { Entry }
 import ./player {
   begin_at, five_misses, play_rounds, play_to_hunt, play_to_reveal, six_misses, start,
   start_hunting,
 }
+import ./stored { save_a_tally_for_each_question, save_pairs, saved_entries, tally }
 
 with test_tabs
-
-// Saves an evening for each list of pairs of times, as another tab would.
-fn save_evenings(tab: BrowserTab, evenings: List<List<(Int?, Int?)>>) {
-  var notebook = Notebook()
-  for i, times in evenings {
-    played = times.map(((featured, foil)) => Score { kind: :closed, featured, foil })
-    expect notebook.add(:way_home, Entry { number: 100 + i, scores: played })
-  }
-
-  tab.store(:local, "notebook", json.encode(notebook))
-}
 
 fn beads(tab: BrowserTab) -> List<Int> {
   ["featured", "foil", "tied"].map(side => tab.count(css(".beads .{side} i")))
@@ -27,7 +17,7 @@ fn beads(tab: BrowserTab) -> List<Int> {
 test "a finished evening is kept, beside one that another tab finished meanwhile" {
   set_time_limit(120s)
   tab = start()
-  save_evenings(tab, [[(10, 20), (10, none), (30, 30)]])
+  save_pairs(tab, tally(2, 0, ties: 1))
   play_rounds(tab, [9, 2, 8, none, 4, 3])
   tab.reload()
   expect beads(tab) == [4, 1, 1]
@@ -82,7 +72,7 @@ test "finishing an evening loses no earlier one, at each size where a notebook m
 test "evenings that one tab has forgotten aren't saved again by another" {
   set_time_limit(120s)
   (playing, forgetting) = (start(), open_tab("/"))
-  save_evenings(playing, [[(10, 20)]])
+  save_pairs(playing, tally(1, 0))
   playing.store(:local, "notebook", cut_short)
   forget(forgetting)
   play_rounds(playing, six_misses)
@@ -143,7 +133,7 @@ test "an evening that was finished before the page noted what's seen isn't count
 test "forgetting also forgets which evenings have been seen" {
   set_time_limit(120s)
   tab = start_hunting()
-  save_evenings(tab, [[(10, 20)]])
+  save_pairs(tab, tally(1, 0))
   tab.reload()
   tab.click("Every pair that you've played")
   tab.click("Forget my evenings")
@@ -151,21 +141,6 @@ test "forgetting also forgets which evenings have been seen" {
   tab.click("Begin the evening")
   play_rounds(tab, six_misses)
   expect beads(tab) == [0, 0, 3]
-}
-
-// Saves pairs that add up to this tally, three to an evening. Some are won against a miss.
-fn save_tally(tab: BrowserTab, featured: Size, foil: Size, ties: Size = 0) {
-  var pairs = List<(Int?, Int?)>()
-  for i in 0..featured {
-    pairs.push((10, if i == 2 { none } else { 20 }))
-  }
-
-  for i in 0..foil {
-    pairs.push((if i == 2 { none } else { 20 }, 10))
-  }
-
-  for _ in 0..ties { pairs.push((30, 30)) }
-  save_evenings(tab, pairs.chunks(3).map(three => three.map(pair => pair)))
 }
 
 fn evidence(tab: BrowserTab) -> Text {
@@ -181,7 +156,7 @@ test "it's too early until eight pairs have a winner, and a verdict may need mor
     (6, 1, 0, "5 more pairs"), (4, 3, 0, "11 more pairs"), (3, 4, 0, "11 more pairs"),
     (4, 3, 2, "11 more pairs"), (3, 4, 5, "11 more pairs"),
   ] {
-    save_tally(tab, featured, foil, ties: ties)
+    save_pairs(tab, tally(featured, foil, ties: ties))
     expect tab.texts(css(".verdict")) == ["It's too early to say."]
     expect evidence(tab) == "It takes at least {needed} to tell a leaning from luck."
   }
@@ -190,10 +165,10 @@ test "it's too early until eight pairs have a winner, and a verdict may need mor
 test "a verdict is for the side that won more pairs, and its chance is under 1%" {
   tab = open_tab("/")
   for (more, fewer) in [(8, 0), (9, 0), (11, 1), (13, 2)] {
-    save_tally(tab, more, fewer)
+    save_pairs(tab, tally(more, fewer))
     expect tab.texts(css(".verdict")) == ["You find a change sooner when it alters your way home."]
     expect evidence(tab) == "Luck alone gives a split at least this uneven under 1% of the time."
-    save_tally(tab, fewer, more)
+    save_pairs(tab, tally(fewer, more))
     expect tab.texts(css(".verdict"))
       == ["You find a change sooner when it leaves your way home alone."]
     expect evidence(tab) == "Luck alone gives a split at least this uneven under 1% of the time."
@@ -204,12 +179,12 @@ test "only a verdict for the changes that alter the way is followed by what else
   tab = open_tab("/")
   caveat = "That may be because it matters, or because you search along your way first. These rounds can't tell which. Ask Meaning and Nearness to find out."
   for (featured, foil) in [(8, 0), (11, 1), (13, 2)] {
-    save_tally(tab, featured, foil)
+    save_pairs(tab, tally(featured, foil))
     expect tab.texts(css(".verdict + p")) == [caveat]
   }
 
   for (featured, foil) in [(0, 8), (7, 0), (10, 1)] {
-    save_tally(tab, featured, foil)
+    save_pairs(tab, tally(featured, foil))
     expect not tab.is_visible(caveat)
   }
 }
@@ -220,20 +195,24 @@ test "a difference that could be luck says how likely that is, and what it takes
   for (featured, foil, percent) in [
     (8, 1, 4), (10, 1, 1), (12, 2, 1), (1, 10, 1), (6, 3, 51), (5, 4, 100),
   ] {
-    save_tally(tab, featured, foil)
+    save_pairs(tab, tally(featured, foil))
     expect tab.texts(css(".verdict")) == ["So far, any difference could be luck."]
     expect evidence(tab)
       == "Luck alone gives a split at least this uneven {percent}% of the time. {the_bar}"
   }
 
-  save_tally(tab, 4, 4)
+  save_pairs(tab, tally(4, 4))
   expect tab.texts(css(".verdict")) == ["So far, any difference could be luck."]
   expect evidence(tab) == "The split is dead even. {the_bar}"
 }
 
 test "the table lists every pair, and sorts a miss last" {
   tab = open_tab("/")
-  save_evenings(tab, [[(none, 20), (105, 600), (95, none)]])
+  save_pairs(tab, [
+    Score { kind: :closed, foil: 20 },
+    Score { kind: :closed, featured: 105, foil: 600 },
+    Score { kind: :closed, featured: 95 },
+  ])
   tab.click("Every pair that you've played")
   tab.click("Altered your way")
   expect tab.texts(css("tbody td")).filter(cell => not cell.is_empty()) == [
@@ -244,7 +223,7 @@ test "the table lists every pair, and sorts a miss last" {
 
 test "forgetting asks first, and lasts" {
   tab = open_tab("/")
-  save_evenings(tab, [[(10, 20)]])
+  save_pairs(tab, tally(1, 0))
   tab.click("Every pair that you've played")
   tab.click("Forget my evenings")
   tab.press("escape")
@@ -278,11 +257,6 @@ fn left_in_storage(tab: BrowserTab) -> List<Text> {
       }
     })
   })
-}
-
-fn saved_entries(tab: BrowserTab) -> List<Entry> {
-  text = tab.stored(:local, "notebook") else panic("there's no notebook")
-  json.decode<Notebook>(text).entries(:way_home)
 }
 
 test "the first screen says that a notebook couldn't be read, and offers to forget it" {
@@ -331,7 +305,7 @@ test "whenever the notebook is damaged, the player is told once, before the even
   tab = open_tab("/?evening=7")
   tab.set_frame_rate(10)
   had_read_one = each(false, true)
-  if had_read_one { save_evenings(tab, [[(10, 20)]]) }
+  if had_read_one { save_pairs(tab, tally(1, 0)) }
   moment = each("first screen", "first round", "last round")
   if moment == "first screen" { tab.store(:local, "notebook", cut_short) }
   expect tab.is_visible(unread_notice) == (moment == "first screen")
@@ -460,21 +434,6 @@ test "a saved notebook that has an evening twice isn't counted" {
   expect beads(tab) == if second == 1 { [0, 0, 0] } else { [0, 2, 0] }
 }
 
-// Saves each question's wins for the featured change and for the foil, three pairs to an evening.
-fn save_tallies(tab: BrowserTab, tallies: List<(Question, Size, Size)>) {
-  var notebook = Notebook()
-  for (question, featured, foil) in tallies {
-    time = 10 + Int(question)
-    pairs = List.filled(featured, Score { kind: :opened, featured: time, foil: 20 })
-      + List.filled(foil, Score { kind: :opened, featured: 30, foil: time })
-    for number, three in pairs.chunks(3) {
-      expect notebook.add(question, Entry { number, scores: three })
-    }
-  }
-
-  tab.store(:local, "notebook", json.encode(notebook))
-}
-
 // All that's said about one question, in order.
 fn standing(tab: BrowserTab, question: Question) -> List<Text> {
   at = "[data-question={question.name}]"
@@ -504,13 +463,9 @@ test "a notebook from before there were questions is Way home's, and the others 
   expect standing(tab, :size) == ["Size", "Not asked yet."]
 }
 
-const four_tallies: List<(Question, Size, Size)> = [
-  (:way_home, 11, 1), (:meaning, 6, 3), (:nearness, 9, 0), (:size, 0, 8),
-]
-
 test "each question has its own tally and verdict, and only Way home's has the warnings" {
   tab = open_tab("/")
-  save_tallies(tab, four_tallies)
+  save_a_tally_for_each_question(tab)
   expect standing(tab, :way_home)[1] == "You find a change sooner when it alters your way home."
   expect standing(tab, :way_home)[2].ends_with("Ask Meaning and Nearness to find out.")
   expect standing(tab, :meaning) == [
@@ -540,23 +495,25 @@ test "each question has its own tally and verdict, and only Way home's has the w
 
 test "when the other side wins a new question, sooner becomes later" {
   tab = open_tab("/")
-  for (question, verdict) in [
+  (question, verdict) = each(
     (Question.meaning, "You find a shortcut sooner than another opening that's as near your way."),
     (Question.nearness, "You find a change sooner when it's near your way."),
     (Question.size, "You find a bigger change sooner."),
-  ] {
-    save_tallies(tab, [(question, 8, 0)])
-    expect tab.texts(css(".verdict")) == [verdict]
-    expect standing(tab, :way_home) == ["Way home", "Not asked yet."]
-    expect not tab.has_text(css(".history"), "along your way")
-    save_tallies(tab, [(question, 0, 8)])
-    expect tab.texts(css(".verdict")) == [verdict.replace("sooner", "later")]
-  }
+  )
+  save_pairs(tab, tally(8, 0), question: question)
+  expect tab.texts(css(".verdict")) == [verdict]
+  expect standing(tab, :way_home) == ["Way home", "Not asked yet."]
+  expect not tab.has_text(css(".history"), "along your way")
+  save_pairs(tab, tally(0, 8), question: question)
+  expect tab.texts(css(".verdict")) == [verdict.replace("sooner", "later")]
 }
 
 test "twelve wins that are spread over three questions give none of them a verdict" {
   tab = open_tab("/")
-  save_tallies(tab, [(:way_home, 4, 0), (:meaning, 4, 0), (:size, 4, 0)])
+  for question in [Question.way_home, :meaning, :size] {
+    save_pairs(tab, tally(4, 0), question: question)
+  }
+
   expect tab.texts(css(".verdict")) == List.filled(3, "It's too early to say.")
   expect tab.texts(css(".beads + p")) == List.filled(
     3,
@@ -567,7 +524,8 @@ test "twelve wins that are spread over three questions give none of them a verdi
 
 test "each question that has been asked has a table of its own pairs, headed by its own sides" {
   tab = open_tab("/")
-  save_tallies(tab, [(:meaning, 1, 0), (:size, 0, 1)])
+  save_pairs(tab, [Score { kind: :opened, featured: 11, foil: 20 }], question: :meaning)
+  save_pairs(tab, [Score { kind: :opened, featured: 30, foil: 13 }], question: :size)
   tab.click("Every pair that you've played")
   expect tab.texts(css("details h3")) == ["Meaning", "Size"]
   expect tab.texts(css("thead th")).filter(cell => not cell.is_empty()) == [
@@ -581,7 +539,7 @@ test "each question that has been asked has a table of its own pairs, headed by 
 test "on a phone, the four questions come one below another, each as wide as the page" {
   tab = open_tab("/")
   tab.resize(each(320, 390), 700)
-  save_tallies(tab, four_tallies)
+  save_a_tally_for_each_question(tab)
   tab.click("Every pair that you've played")
   boxes = Question.all.map(question => tab.bounding_box(css("[data-question={question.name}]")))
   for i in 1..4 {
@@ -626,8 +584,8 @@ test "one number is a separate evening for each question, and forgetting clears 
 test "tabs that ask different questions at once each add to their own, and lose nothing of the rest" {
   set_time_limit(180s)
   (first, second) = (open_tab("/"), open_tab("/"))
-  save_tallies(first, four_tallies)
-  earlier = json.decode<Notebook>(first.stored(:local, "notebook") else "")
+  save_a_tally_for_each_question(first)
+  earlier = Question.all.map(question => saved_entries(first, question: question))
   begin_at(first, "/?evening=7&ask=size")
   play_rounds(first, five_misses)
   begin_at(second, "/?evening=7&ask=nearness")
@@ -635,8 +593,6 @@ test "tabs that ask different questions at once each add to their own, and lose 
   play_rounds(first, [none])
   expect ties(first) == [0, 0, 3, 3] and ties(second) == [0, 0, 3, 3]
 
-  later = json.decode<Notebook>(first.stored(:local, "notebook") else "")
-  for question in Question.all {
-    expect later.entries(question).filter(entry => entry.number != 7) == earlier.entries(question)
-  }
+  later = Question.all.map(question => saved_entries(first, question: question))
+  expect later.map(entries => entries.filter(entry => entry.number != 7)) == earlier
 }

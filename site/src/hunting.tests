@@ -1,25 +1,11 @@
 import test_tabs { BrowserTab, css, open_tab, role, wait }
-import ./drawing { drawn_difference, middle_of, read_points }
+import ./drawing { drawn_difference, middle_of, read_points, showing, time_views }
 import ./helpers { model_area }
 import ./player {
   best_way, click_at, go_on, guess_by_keys, play_to_hunt, start, start_hunting, walk_home,
 }
 
 with test_tabs
-
-fn showing(tab: BrowserTab) -> Text {
-  is_day = tab.count(css("[data-showing=true] .by-day")) == 1
-  is_dusk = tab.count(css("[data-showing=true] .by-dusk")) == 1
-  if is_day and is_dusk {
-    "both"
-  } else if is_day {
-    "day"
-  } else if is_dusk {
-    "dusk"
-  } else {
-    "blank"
-  }
-}
 
 test "day and dusk take turns, with a blank between them, and no route to give a hint" {
   tab = start_hunting()
@@ -31,18 +17,6 @@ test "day and dusk take turns, with a blank between them, and no route to give a
 
   expect seen == ["blank", "day", "blank", "dusk", "blank", "day", "blank", "dusk", "blank", "day"]
   expect tab.count(css(".route")) == 0
-}
-
-// How long each of the next few views of the day or the dusk lasts, at twenty frames a second.
-fn time_views(tab: BrowserTab, count: Int) -> List<Int> {
-  while showing(tab) != "blank" { wait(50ms) }
-  var lengths = List<Int>(), ms = 0
-  while lengths.size < count {
-    wait(50ms)
-    if showing(tab) != "blank" { ms += 50 } else if ms > 0 { lengths.push(replace(edit ms, 0)) }
-  }
-
-  lengths
 }
 
 test "all six hunts blink at the chosen pace, whatever happens in them, and so do the next six" {

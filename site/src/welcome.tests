@@ -1,5 +1,5 @@
 import test_tabs { BrowserTab, css, open_tab, wait }
-import ./drawing { drawn_difference, drawn_junctions, drawn_way_home }
+import ./drawing { drawn_difference, drawn_junctions, drawn_way_home, time_views }
 import ./evening { Evening }
 import ./player { go_on, play_to_hunt, play_to_reveal, walk_by_keys }
 import ./round { Round }
@@ -59,19 +59,6 @@ test "a link may name a question without a number" {
   expect chosen_questions(open_tab("/?ask=nearness")) == ["Nearness"]
 }
 
-// How long the day's map stays, once it has come.
-fn time_the_day(tab: BrowserTab) -> Int {
-  day = css("[data-showing=true] .by-day")
-  while tab.count(day) == 0 { wait(50ms) }
-  var ms = 0
-  while tab.count(day) == 1 {
-    wait(50ms)
-    ms += 50
-  }
-
-  ms
-}
-
 test "choosing Meaning and Gentle at a Size link plays that number's six openings, gently" {
   set_time_limit(180s)
   (tab, linked) =
@@ -88,7 +75,7 @@ test "choosing Meaning and Gentle at a Size link plays that number's six opening
     // The player would go by the address, which still asks Size.
     walk_by_keys(tab, drawn_way_home(tab))
     tab.click("Wait for dusk")
-    expect time_the_day(tab) == 1500
+    expect time_views(tab, 1) == [1500]
     play_to_hunt(linked)
     expect drawn_difference(tab) == drawn_difference(linked)
     wait(2s)
