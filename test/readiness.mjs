@@ -13,21 +13,14 @@ async function choose(label) {
   return performance.now() - start;
 }
 
-// The first screen comes as HTML, with Way home chosen until the page's script has started.
-async function awaitChosen(tab, label) {
-  for (let tries = 0; tries < 600; tries++) {
-    const chosen = await tab.run(() => document.querySelector(".questions [aria-pressed=true]")?.textContent.trim());
-    if (chosen === label) return;
-    await new Promise((resolve) => setTimeout(resolve, 50));
-  }
-  throw new Error(`the link didn't choose ${label}`);
-}
+// This runs in the page. The first screen comes as HTML, with Way home chosen until its script has started.
+const isChosen = (label) => document.querySelector(".questions [aria-pressed=true]")?.textContent.trim() === label;
 
 await withTab(async (tab) => {
   // Of Meaning's first thousand evenings, 569 takes the longest search.
   for (const evening of [7, 569, 999999999, 0, 1, 2, 3, 4]) {
     await tab.visit(`/?evening=${evening}&ask=size`, desktop);
-    await awaitChosen(tab, "Size");
+    await tab.until(isChosen, "Size");
 
     // Other tests run beside this one, so each question gets the best of three tries.
     const times = { Meaning: [], Nearness: [], "Way home": [], Size: [] };
@@ -44,7 +37,7 @@ await withTab(async (tab) => {
     const times = [];
     for (let deal = 0; deal < 5; deal++) {
       await tab.visit("/?ask=nearness", desktop);
-      await awaitChosen(tab, "Nearness");
+      await tab.until(isChosen, "Nearness");
       times.push(await tab.run(choose, label));
     }
     assert(times.sort((a, b) => a - b)[2] < 1000, `dealing ${label} took ${times.join(", ")} ms`);

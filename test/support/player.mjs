@@ -10,18 +10,13 @@ export async function begin(tab, evening, device, question) {
   await pressBegin(tab);
 }
 
-export async function pressBegin(tab) {
-  // The first screen comes as HTML, and may not hear a click until its script has started.
-  for (let tries = 0; tries < 600; tries++) {
-    const hasBegun = await tab.run(() => {
-      if (document.readyState !== "complete") return false;
-      if (!document.querySelector(".board")) document.querySelector("button.primary")?.click();
-      return document.querySelector(".board") !== null;
-    });
-    if (hasBegun) return;
-    await new Promise((resolve) => setTimeout(resolve, 50));
-  }
-  throw new Error("the evening didn't begin");
+// The first screen comes as HTML, and may not hear a click until its script has started.
+export function pressBegin(tab) {
+  return tab.until(() => {
+    if (document.readyState !== "complete") return false;
+    if (!document.querySelector(".board")) document.querySelector("button.primary")?.click();
+    return document.querySelector(".board") !== null;
+  });
 }
 
 export async function click(tab, label) {
