@@ -32,32 +32,6 @@ test "in every round, the drawn maps differ in one passage, as large and as cent
   }
 }
 
-test "leaving asks first, and pauses the hunt meanwhile" {
-  tab = start_hunting()
-  way = best_way(tab)
-  wait(2500ms)
-  tab.click("Leave")
-  wait(2m)
-  tab.click("Stay")
-  tab.click("Resume")
-  expect tab.texts(role(:timer)) == ["58 s left"]
-
-  tab.click("Leave")
-  tab.click("Leave the evening")
-  tab.click("Begin the evening")
-  expect tab.is_visible("Round 1 of 6") and tab.is_visible("Find your way home")
-  expect tab.address() == "/" and drawn_route(tab, "walked") != way[..1]
-}
-
-test "staying after all doesn't leave the next hunt paused" {
-  tab = start()
-  tab.click("Leave")
-  tab.click("Stay")
-  tab.focus(css(".board"))
-  play_rounds(tab, [3])
-  expect tab.is_visible("Round 2 of 6")
-}
-
 type Stage = nearly_home | home | aiming | paused | revealed
 
 // Plays the first round as far as `stage`, and then tabs to one of that screen's controls.

@@ -1,7 +1,8 @@
-// Reads a town back from what the page draws, for page tests.
+// Reads back what the page draws, for page tests.
 import test_tabs { BrowserTab, css, wait }
 import ./geometry { Point, Quad }
 import ./helpers { ruler_way_home }
+import ./question { Question }
 import ./town { Plan, Town }
 
 pub fn read_points(text: Str) -> List<Point> {
@@ -102,4 +103,14 @@ pub fn time_views(tab: BrowserTab, count: Int) -> List<Int> {
   }
 
   lengths
+}
+
+// The beads for the featured change, for the foil and for ties.
+pub fn beads(tab: BrowserTab) -> List<Int> {
+  ["featured", "foil", "tied"].map(side => tab.count(css(".beads .{side} i")))
+}
+
+// The beads for ties, in each question.
+pub fn ties(tab: BrowserTab) -> List<Int> {
+  Question.all.map(question => tab.count(css("[data-question={question.name}] .tied i")))
 }

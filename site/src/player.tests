@@ -127,3 +127,8 @@ pub fn click_at(tab: BrowserTab, point: Point) {
   tab.pointer_down()
   tab.pointer_up()
 }
+
+pub fn forget(tab: BrowserTab) {
+  tab.click("Forget my evenings")
+  tab.click("Forget them")
+}

@@ -38,3 +38,23 @@ pub fn saved_entries(tab: BrowserTab, question: Question = :way_home) -> List<En
   text = tab.stored(:local, "notebook") else return []
   json.decode<Notebook>(text).entries(question)
 }
+
+pub const cut_short = `{"entries":[{"number":1,`
+pub const unread_notice = "Your saved evenings couldn't be read, so they aren't counted."
+
+const empty_notebook = `{"entries":[],"meaning":[],"nearness":[],"size":[]}`
+const nothing_seen = `{"numbers":[],"meaning":[],"nearness":[],"size":[]}`
+
+// Each key that holds anything but empty lists of evenings, with its text.
+pub fn left_in_storage(tab: BrowserTab) -> List<Text> {
+  test_tabs.TabStorageArea.all.flat_map(area => {
+    tab.stored_keys(area).filter_map(key => {
+      text = try tab.stored(area, key)
+      if text == empty_notebook or text == nothing_seen {
+        none
+      } else {
+        "{area.name} {key}: {text}"
+      }
+    })
+  })
+}
