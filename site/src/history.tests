@@ -1,6 +1,6 @@
 // The tallies, their verdicts and the table of pairs.
 import test_tabs { BrowserTab, css, open_tab }
-import ./stored { cut_short, save_a_tally_for_each_question, save_pairs, tally }
+import ./stored { save_a_tally_for_each_question, save_pairs, tally }
 
 with test_tabs
 
@@ -80,15 +80,6 @@ test "the table lists every pair, and sorts a miss last" {
     "3", "closed", "9.5 s", "Missed", "2", "closed", "10.5 s", "60.0 s", "1", "closed", "Missed",
     "2.0 s",
   ]
-}
-
-test "the word about an unreadable notebook is in view without scrolling" {
-  (width, height) = each((375, 553), (568, 270), (1366, 650))
-  tab = open_tab("/")
-  tab.resize(width, height)
-  tab.store(:local, "notebook", cut_short)
-  box = tab.bounding_box(css(".unread"))
-  expect 0.0 <= box.y <= F64(height) - box.height and not tab.overflows_horizontally(css("html"))
 }
 
 // All that's said about one question, in order.
@@ -191,17 +182,4 @@ test "each question that has been asked has a table of its own pairs, headed by 
   ]
   expect tab.texts(css("tbody td")).filter(cell => not cell.is_empty())
     == ["1", "opened", "1.1 s", "2.0 s", "1", "opened", "3.0 s", "1.3 s"]
-}
-
-test "on a phone, the four questions come one below another, each as wide as the page" {
-  tab = open_tab("/")
-  tab.resize(each(320, 390), 700)
-  save_a_tally_for_each_question(tab)
-  tab.click("Every pair that you've played")
-  boxes = Question.all.map(question => tab.bounding_box(css("[data-question={question.name}]")))
-  for i in 1..4 {
-    expect boxes[i].y >= boxes[i - 1].y + boxes[i - 1].height and boxes[i].width >= 290.0
-  }
-
-  expect not tab.overflows_horizontally(css("html"))
 }

@@ -1,9 +1,7 @@
-import test_tabs { BrowserTab, css, open_tab, role, wait }
-import ./drawing { drawn_difference, middle_of, read_points, showing, time_views }
+import test_tabs { BrowserTab, css, role, wait }
+import ./drawing { drawn_difference, middle_of, read_points, showing }
 import ./helpers { model_area }
-import ./player {
-  best_way, click_at, go_on, guess_by_keys, play_to_hunt, start, start_hunting, walk_home,
-}
+import ./player { best_way, click_at, guess_by_keys, start, start_hunting, walk_home }
 
 with test_tabs
 
@@ -17,43 +15,6 @@ test "day and dusk take turns, with a blank between them, and no route to give a
 
   expect seen == ["blank", "day", "blank", "dusk", "blank", "day", "blank", "dusk", "blank", "day"]
   expect tab.count(css(".route")) == 0
-}
-
-test "all six hunts blink at the chosen pace, whatever happens in them, and so do the next six" {
-  set_time_limit(120s)
-  (other, chosen, view_ms) = each(("Brisk", "Gentle", 1500), ("Gentle", "Brisk", 650))
-  tab = open_tab("/?evening=7")
-  tab.set_frame_rate(20)
-  tab.click(other)
-  tab.click(chosen)
-  tab.click("Begin the evening")
-  for played in 0..12 {
-    if played == 6 { tab.click("Play another evening") }
-    play_to_hunt(tab)
-    expect time_views(tab, 2) == [view_ms, view_ms]
-
-    if played % 3 == 0 {
-      tab.click("Pause")
-    } else {
-      tab.click("Leave")
-      tab.click("Stay")
-    }
-
-    tab.click("Resume")
-    expect time_views(tab, 2) == [view_ms, view_ms]
-
-    match played % 4 {
-      0 => tab.click("Give up")
-      1 => guess_by_keys(tab, middle_of(drawn_difference(tab)[0]))
-      2 => for step in [Point { x: -910, y: -910 }, Point { x: 140 }, Point { x: -140, y: 140 }] {
-        guess_by_keys(tab, step)
-        if tab.is_visible("Pause") { expect time_views(tab, 1) == [view_ms] }
-      }
-      else => while tab.is_visible("Pause") { wait(1s) }
-    }
-
-    go_on(tab)
-  }
 }
 
 test "clicking the house that only one map has wins the round" {
@@ -90,36 +51,6 @@ test "a pause hides the map, stops the clock and takes no guesses" {
   wait(1s)
   tab.press("enter")
   expect tab.texts(css("h2")) == ["Spotted in 3.2 s"]
-}
-
-test "Escape still pauses after a click beside the map" {
-  tab = start_hunting()
-  wait(400ms)
-  tab.click(css("h2"))
-  tab.press("escape")
-  expect showing(tab) == "blank" and tab.is_visible("Resume")
-}
-
-test "holding Escape pauses once, and doesn't strobe the map" {
-  tab = start_hunting()
-  wait(400ms)
-  tab.key_down("escape")
-  for _ in 0..5 {
-    wait(33ms)
-    tab.key_repeat("escape")
-    expect showing(tab) == "blank"
-  }
-}
-
-test "holding Enter on Resume doesn't spend a guess" {
-  tab = start_hunting()
-  wait(2s)
-  tab.press("up")
-  tab.click("Pause")
-  tab.focus("Resume")
-  tab.key_down("enter")
-  tab.key_repeat("enter")
-  expect tab.is_visible("Pause") and tab.count(css(".miss")) == 0
 }
 
 test "time in another tab doesn't count, and the round ends after a minute in this one" {

@@ -1,9 +1,9 @@
 // These read a town back from its drawing, and judge what the page says by that alone.
 import test_tabs { BrowserTab, css, wait }
-import ./drawing { drawn_difference, drawn_junctions, drawn_plan, middle_of }
+import ./drawing { drawn_difference, drawn_junctions, drawn_plan, drawn_route, middle_of }
 import ./geometry { Quad }
 import ./helpers { model_area, model_meters_home }
-import ./player { go_on, guess_by_keys, start, walk_home }
+import ./player { end_hunt, go_on, guess_by_keys, play_to_hunt, start, walk_home }
 
 with test_tabs
 
@@ -83,5 +83,29 @@ test "an evening's meters, matches and times are those of the maps that it drew"
     card = tab.texts(css(".pair h3")).find("Two alleys {kind}") else panic("there's no card")
     expect tab.texts(css(".pair:nth-of-type({card + 1}) .result strong"))
       == ["1.{2 + first} s", "1.{2 + second} s"]
+  }
+}
+
+test "in every round, the drawn maps differ in one passage, as large and as central as its twin" {
+  set_time_limit(120s)
+  tab = start()
+  var areas = List<F64>(), distances = List<F64>(), counts = List<Int>()
+  for index in 0..6 {
+    expect tab.is_visible("Round {index + 1} of 6") and drawn_route(tab, "walked").size == 1
+    play_to_hunt(tab)
+    houses = drawn_difference(tab)
+    middles = houses.map(house => middle_of(house))
+    counts.push(houses.size)
+    areas.push(houses.sum(house => model_area(house)))
+    distances.push(middles.sum(it => F64(it.x).hypot(F64(it.y))) / F64(houses.size))
+    end_hunt(tab, none)
+    go_on(tab)
+  }
+
+  // A shift takes the houses from one lane, and puts some on the next.
+  expect counts == [1, 2, 1, 2, 1, 1]
+  for (first, second) in [(0, 4), (1, 3), (2, 5)] {
+    expect (areas[first] / areas[second]).is_near(1.0, 0.02)
+    expect distances[first].is_near(distances[second], 10.0)
   }
 }

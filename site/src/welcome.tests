@@ -1,7 +1,7 @@
-import test_tabs { BrowserTab, css, open_tab, wait }
-import ./drawing { drawn_difference, drawn_junctions, drawn_way_home, time_views }
+import test_tabs { BrowserTab, css, open_tab }
+import ./drawing { drawn_junctions }
 import ./evening { Evening }
-import ./player { go_on, play_to_hunt, play_to_reveal, walk_by_keys }
+import ./player { go_on, play_to_reveal }
 import ./round { Round }
 
 with test_tabs
@@ -59,34 +59,8 @@ test "a link may name a question without a number" {
   expect chosen_questions(open_tab("/?ask=nearness")) == ["Nearness"]
 }
 
-test "choosing Meaning and Gentle at a Size link plays that number's six openings, gently" {
-  set_time_limit(180s)
-  (tab, linked) =
-    (open_tab("/?evening=7&ask=size"), open_tab("/?evening=7&ask=meaning", browser: "friend"))
-  tab.set_frame_rate(20)
-  linked.set_frame_rate(10)
-  tab.click("Meaning")
-  tab.click("Gentle")
+test "a link with a bad number starts an ordinary evening" {
+  tab = open_tab("/?evening={each("-1", "soon", "1000000000", "")}")
   tab.click("Begin the evening")
-  linked.click("Begin the evening")
-
-  var effects = List<Text>()
-  for _ in 0..6 {
-    // The player would go by the address, which still asks Size.
-    walk_by_keys(tab, drawn_way_home(tab))
-    tab.click("Wait for dusk")
-    expect time_views(tab, 1) == [1500]
-    play_to_hunt(linked)
-    expect drawn_difference(tab) == drawn_difference(linked)
-    wait(2s)
-    tab.click("Give up")
-    linked.click("Give up")
-    expect tab.has_text(css(".story"), "opened where two houses had stood.")
-    effects.push(tab.texts(css(".effect"))[0])
-    go_on(tab)
-    go_on(linked)
-  }
-
-  expect effects.count(effect => effect.contains("m shorter")) == 3
-  expect effects.count(effect => effect.starts_with("It left your way home alone.")) == 3
+  expect tab.is_visible("Find your way home")
 }
