@@ -1,8 +1,13 @@
+// The page deals an evening unless a link gives its number.
 import json
-import test_tabs { BrowserTab, open_blank_tab, open_tab }
-import ./drawing { drawn_way_home }
+import test_tabs { BrowserTab, css, open_blank_tab, open_tab }
+import ./drawing { drawn_difference, drawn_way_home }
+import ./evening { Evening }
+import ./geometry { Point }
+import ./notebook { Seen }
 import ./pair { measure_up }
-import ./player { walk_by_keys }
+import ./player { begin_at, end_hunt, go_on, play_to_hunt, walk_by_keys }
+import ./question { Question }
 
 with test_tabs
 
@@ -66,4 +71,29 @@ test "a question that's chosen at a link keeps its number, and the evenings afte
 
     expect_a_fair_deal(begin_and_identify(tab, :size))
   }
+}
+
+// Plays a whole evening, and returns what each round's two maps differed in.
+fn changes_of_six_rounds(tab: BrowserTab) -> List<List<List<Point>>> {
+  List.filled_by(6, _ => {
+    play_to_hunt(tab)
+    difference = drawn_difference(tab)
+    end_hunt(tab, none)
+    go_on(tab)
+    difference
+  })
+}
+
+test "a dealt evening's link gives the same six rounds, which then aren't counted again" {
+  set_time_limit(300s)
+  tab = open_tab("/")
+  tab.set_frame_rate(10)
+  tab.click(each(Question.all).label)
+  tab.click("Begin the evening")
+  dealt = changes_of_six_rounds(tab)
+  tab.click("Copy a link to these towns")
+  link = tab.copied() else panic("nothing was copied")
+  begin_at(tab, "/?{link.cut('?').1 else ""}")
+  expect changes_of_six_rounds(tab) == dealt
+  expect tab.has_text(css(".summary"), "played these towns before")
 }
