@@ -28,12 +28,14 @@ fn expect_a_fair_deal(begun: Evening) {
   }
 }
 
+// Loading the page is slow, so the questions take turns. A slip that's too rare for these loads is
+// left to `Evening.asking`, which claims for every number that a dealt evening stays dealt.
 test "a hundred times over, a question that's chosen at / is dealt with its changes 35 m apart" {
-  set_time_limit(900s)
-  question = each(Question.all)
+  set_time_limit(600s)
   var numbers = Set<Int>()
   tab = open_blank_tab()
-  for _ in 0..100 {
+  for load in 0..100 {
+    question = Question.all[load % 4]
     tab.visit("/")
     tab.click(question.label)
     begun = begin_and_identify(tab, question)
