@@ -207,3 +207,22 @@ test "a thumb that rests beside the map doesn't spoil a tap" {
   stroke(tab, [changed_spot(tab)])
   expect tab.has_text(css("h2"), "Spotted in")
 }
+
+test "a finger that lands before dusk guesses as it lifts, and a tap does nothing during a pause" {
+  set_time_limit(120s)
+  tab = hunt_for(400ms)
+  land(tab, spot_of(tab, Point {}))
+  expect tab.is_disabled("Give up")
+  wait(1600ms)
+  expect has_not_guessed(tab)
+  tab.finger_up()
+  expect tab.texts(role(:status)) == ["Not there. You have 2 guesses left."]
+
+  tab.click("Pause")
+  stroke(tab, [changed_spot(tab)])
+  expect tab.is_visible("Paused")
+  tab.click("Resume")
+  expect tab.texts(role(:status)) == ["Not there. You have 2 guesses left."]
+  stroke(tab, [changed_spot(tab)])
+  expect tab.has_text(css("h2"), "Spotted in")
+}

@@ -114,3 +114,9 @@ pub fn beads(tab: BrowserTab) -> List<Int> {
 pub fn ties(tab: BrowserTab) -> List<Int> {
   Question.all.map(question => tab.count(css("[data-question={question.name}] .tied i")))
 }
+
+// All that's said about one question, in order.
+pub fn standing(tab: BrowserTab, question: Question) -> List<Text> {
+  at = "[data-question={question.name}]"
+  tab.texts(css("{at} h3, {at} p, {at} li"))
+}

@@ -1,5 +1,6 @@
 // The tallies, their verdicts and the table of pairs.
 import test_tabs { BrowserTab, css, open_tab }
+import ./drawing { standing }
 import ./stored { save_a_tally_for_each_question, save_pairs, tally }
 
 with test_tabs
@@ -80,12 +81,6 @@ test "the table lists every pair, and sorts a miss last" {
     "3", "closed", "9.5 s", "Missed", "2", "closed", "10.5 s", "60.0 s", "1", "closed", "Missed",
     "2.0 s",
   ]
-}
-
-// All that's said about one question, in order.
-fn standing(tab: BrowserTab, question: Question) -> List<Text> {
-  at = "[data-question={question.name}]"
-  tab.texts(css("{at} h3, {at} p, {at} li"))
 }
 
 test "a notebook from before there were questions is Way home's, and the others aren't asked yet" {

@@ -1,9 +1,12 @@
 // These read a town back from its drawing, and judge what the page says by that alone.
 import test_tabs { BrowserTab, css, wait }
-import ./drawing { drawn_difference, drawn_junctions, drawn_plan, drawn_route, middle_of }
+import ./drawing {
+  drawn_difference, drawn_junctions, drawn_plan, drawn_route, drawn_way_home, meters_along,
+  middle_of,
+}
 import ./geometry { Quad }
 import ./helpers { model_area, model_meters_home }
-import ./player { end_hunt, go_on, guess_by_keys, play_to_hunt, start, walk_home }
+import ./player { end_hunt, go_on, guess_by_keys, play_to_hunt, start, walk_by_keys, walk_home }
 
 with test_tabs
 
@@ -108,4 +111,41 @@ test "in every round, the drawn maps differ in one passage, as large and as cent
     expect (areas[first] / areas[second]).is_near(1.0, 0.02)
     expect distances[first].is_near(distances[second], 10.0)
   }
+}
+
+fn edge_of(point: Point) -> Str {
+  if point.x.abs() > point.y.abs() {
+    if point.x > 0 { "right" } else { "left" }
+  } else {
+    if point.y > 0 { "bottom" } else { "top" }
+  }
+}
+
+fn corner_of(point: Point) -> Text {
+  "{if point.y > 0 { "bottom" } else { "top" }} {if point.x > 0 { "right" } else { "left" }}"
+}
+
+test "each town of evening 7 is drawn turned on its second visit, with as long a way home" {
+  set_time_limit(120s)
+  tab = start()
+  tab.set_frame_rate(10)
+  var ways = List<List<Point>>()
+  for _ in 0..6 {
+    way = drawn_way_home(tab)
+    walk_by_keys(tab, way)
+    ways.push(way)
+    tab.click("Wait for dusk")
+    end_hunt(tab, none)
+    go_on(tab)
+  }
+
+  expect ways.map(way => edge_of(way[0])).join(" ") == "bottom bottom right top left top"
+  expect [ways[0], ways[4]].map(way => corner_of(way[way.size - 1])).join(", ")
+    == "top right, bottom right"
+  expect ways.map(way => meters_along(way)) == [248, 197, 209, 197, 248, 209]
+
+  // The whole way is turned, by one, two and three quarters clockwise.
+  expect ways[4] == ways[0].map(it => Point { x: -it.y, y: it.x })
+  expect ways[3] == ways[1].map(it => Point { x: -it.x, y: -it.y })
+  expect ways[5] == ways[2].map(it => Point { x: it.y, y: -it.x })
 }

@@ -1,6 +1,6 @@
 // An evening isn't counted if its answers may have been seen.
-import test_tabs { css, open_tab }
-import ./drawing { beads, ties }
+import test_tabs { css, open_blank_tab, open_tab }
+import ./drawing { beads, standing, ties }
 import ./player { begin_at, five_misses, forget, play_rounds, play_to_hunt, six_misses, start }
 import ./stored { left_in_storage }
 
@@ -82,4 +82,33 @@ test "one number is a separate evening for each question, and forgetting clears 
   tab.click("Every pair that you've played")
   forget(tab)
   expect left_in_storage(tab) == [] and tab.count(css(".history")) == 0
+}
+
+test "stored text gives Size its tally, and keeps a Nearness evening that was seen from counting" {
+  set_time_limit(120s)
+  notebook = `{"entries":[],"meaning":[],"nearness":[],"size":[{"number":9,"scores":[`
+    + `{"kind":"opened","meaningful":21,"idle":48},{"kind":"closed","idle":40},{"kind":"shifted"}]}]}`
+  seen = `{"numbers":[],"meaning":[],"nearness":[9],"size":[9]}`
+  tab = open_blank_tab()
+  tab.store(:local, "notebook", notebook)
+  tab.store(:local, "seen", seen)
+  tab.visit("/?evening=9&ask=nearness")
+  size: List<Text> = [
+    "Size",
+    "It's too early to say.",
+    "Quicker on the bigger change: 1",
+    "Quicker on the smaller change: 1",
+    "Tied: 1",
+    "That's over 1 evening. It takes at least 10 more pairs to tell a leaning from luck.",
+  ]
+  expect standing(tab, :size) == size
+
+  tab.set_frame_rate(10)
+  tab.click("Begin the evening")
+  play_rounds(tab, [2, 3, none, 4, 2, none])
+  expect tab.is_visible(
+    "You've played these towns before, so this try isn't added to your evenings."
+  )
+  expect standing(tab, :nearness) == ["Nearness", "Not asked yet."] and standing(tab, :size) == size
+  expect tab.stored(:local, "notebook") == notebook and tab.stored(:local, "seen") == seen
 }
