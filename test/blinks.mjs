@@ -2,7 +2,7 @@
 // What's really on the screen during a hunt is a blank, the day alone, a blank and the dusk alone.
 import assert from "node:assert/strict";
 import { withTab } from "./support/chromium.mjs";
-import { begin, click, desktop, differences, look, lookAtOnly, startHunt } from "./support/player.mjs";
+import { begin, click, desktop, differences, look, lookAtOnly, startHunt, wait } from "./support/player.mjs";
 
 const phone = { width: 360, height: 700, media: { "prefers-reduced-motion": "reduce" } };
 
@@ -25,7 +25,7 @@ await withTab(async (tab) => {
     // Each is looked at in its first millisecond, and in its last.
     for (const [glimpse, ms] of [["blank", 250], ["day", viewMs], ["blank", 250], ["dusk", viewMs], ["blank", 250]]) {
       assert.equal(await showing(), glimpse, `as the ${glimpse} begins, ${device.width} pixels wide`);
-      for (let left = ms - 1; left > 0; left -= 100) await tab.pass(Math.min(left, 100));
+      await wait(tab, ms - 1);
       assert.equal(await showing(), glimpse, `as the ${glimpse} ends, ${device.width} pixels wide`);
       await tab.pass(1);
     }

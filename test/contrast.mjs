@@ -2,7 +2,7 @@
 // A high-contrast theme leaves the maps as they are, and hides nothing that's told by a color.
 import assert from "node:assert/strict";
 import { withTab } from "./support/chromium.mjs";
-import { areAlike, begin, boxOf, click, desktop, differences, look, playRounds, sideColors, startHunt } from "./support/player.mjs";
+import { areAlike, begin, boxOf, click, desktop, differences, look, playRounds, sideColors, startHunt, wait } from "./support/player.mjs";
 
 const papers = { light: 0xffffff, dark: 0x000000 };
 
@@ -75,9 +75,9 @@ await withTab(async (tab) => {
   await begin(tab, 9, desktop, "nearness");
   await checkScreen(tab, "the tracing");
   await startHunt(tab);
-  for (const [glimpse, frames] of [["the blank", 3], ["the day", 9], ["the dusk", 0]]) {
+  for (const [glimpse, ms] of [["the blank", 300], ["the day", 900], ["the dusk", 0]]) {
     await checkScreen(tab, glimpse);
-    for (let frame = 0; frame < frames; frame++) await tab.pass(100);
+    await wait(tab, ms);
   }
   await click(tab, "Give up");
   await checkScreen(tab, "the reveal");

@@ -2,7 +2,7 @@
 // The day's drawing and the dusk's differ in their light and in one passage, and in nothing else.
 import assert from "node:assert/strict";
 import { withTab } from "./support/chromium.mjs";
-import { begin, click, depthIn, desktop, differences, lookAtOnly, readOutline, startHunt } from "./support/player.mjs";
+import { begin, click, depthIn, desktop, differences, lookAtOnly, readOutline, startHunt, wait } from "./support/player.mjs";
 
 // How far past a lane its outline and its blurred edge may reach, in decimeters.
 const edge = 5;
@@ -49,7 +49,7 @@ await withTab(async (tab) => {
       const lanes = [...opened, ...closed].map(readOutline);
       if (light) await comparePixels(tab, lanes, light, where);
 
-      for (let frame = 0; frame < 12; frame++) await tab.pass(100);
+      await wait(tab, 1200);
       await click(tab, "Give up");
       await click(tab, round < 6 ? "Next town" : "See what caught your eye");
     }

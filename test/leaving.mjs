@@ -2,13 +2,11 @@
 // Chromium keeps a page that's left, and wakes it for Back or Forward. A page test always loads it afresh.
 import assert from "node:assert/strict";
 import { withTab } from "./support/chromium.mjs";
-import { click, desktop, playRound, playRounds, pressBegin, startHunt } from "./support/player.mjs";
+import { choose, click, desktop, playRound, playRounds, pressBegin, sixMisses, startHunt, words } from "./support/player.mjs";
 
 const otherPage = "/icon.svg";
-const sixMisses = Array(6).fill(null);
 const replayNotice = "this try isn't added";
 
-const words = (tab) => tab.run(() => document.body.innerText);
 const savedNumbers = (tab) => tab.run(() => JSON.parse(localStorage.notebook ?? "{}").entries?.map((it) => it.number) ?? []);
 
 async function visitOtherPage(tab) {
@@ -25,13 +23,12 @@ async function lookAndBegin(tab) {
   return { firstScreen, address: await tab.run(() => location.href), round: await words(tab), town };
 }
 
-// With nothing saved, comes to evening 8 from another page, and begins it.
-async function arrive(tab) {
+// With nothing saved, comes to an evening from another page.
+async function arrive(tab, evening) {
   await visitOtherPage(tab);
   await tab.run(() => localStorage.clear());
-  await tab.visit("/?evening=8", desktop);
-  await tab.until(() => location.search === "?evening=8" && document.readyState === "complete");
-  return lookAndBegin(tab);
+  await tab.visit(`/?evening=${evening}`, desktop);
+  await tab.until((search) => location.search === search && document.readyState === "complete", `?evening=${evening}`);
 }
 
 const trips = {
@@ -81,7 +78,9 @@ const stages = {
 await withTab(async (tab) => {
   // The next try counts only if the first hunt hadn't begun.
   for (const hasHunted of [true, false]) {
-    await arrive(tab);
+    await arrive(tab, 8);
+    await pressBegin(tab);
+    await tab.pass(0);
     if (hasHunted) await startHunt(tab);
     assert(!(await leaveAndReturn(tab)), "the evening resumed");
     assert.match(await words(tab), /Begin the evening/);
@@ -100,7 +99,8 @@ await withTab(async (tab) => {
   assert.deepEqual(await savedNumbers(tab), [8]);
 
   // Wherever an unfinished evening is left, and however, coming back is like loading the page again.
-  const afresh = await arrive(tab);
+  await arrive(tab, 8);
+  const afresh = await lookAndBegin(tab);
   for (const stage in stages) {
     for (const trip in trips) {
       await stages[stage](tab);
@@ -110,4 +110,22 @@ await withTab(async (tab) => {
       assert.deepEqual(await lookAndBegin(tab), afresh, `${stage}, ${trip}: it isn't as after a reload`);
     }
   }
+
+  // A question that was chosen gives way to the address's, and only the chosen one has been seen.
+  await arrive(tab, 7);
+  await choose(tab, "Size");
+  await choose(tab, "Gentle");
+  await pressBegin(tab);
+  await startHunt(tab);
+  assert(!(await leaveAndReturn(tab)), "the Size evening resumed");
+  assert.equal(await tab.run(() => document.querySelector(".questions [aria-pressed=true]").textContent.trim()), "Way home");
+  await pressBegin(tab);
+
+  // The pace may still be gentle, and then dusk takes two seconds to come.
+  await playRounds(tab, Array(6).fill(2100));
+  assert.match(await words(tab), /Added 11 m to your way/);
+  assert(!(await words(tab)).includes(replayNotice));
+  const [notebook, seen] = await tab.run(() => [localStorage.notebook, localStorage.seen].map((it) => JSON.parse(it)));
+  assert.deepEqual([await savedNumbers(tab), notebook.size], [[7], []]);
+  assert.deepEqual(seen, { numbers: [7], meaning: [], nearness: [], size: [7] });
 });

@@ -5,7 +5,7 @@ import { withTab } from "./support/chromium.mjs";
 import { desktop } from "./support/player.mjs";
 
 // This runs in the page. It returns how many milliseconds pass before the question shows as chosen.
-async function choose(label) {
+async function timeChoosing(label) {
   const button = [...document.querySelectorAll(".questions button")].find((it) => it.textContent.trim() === label);
   const start = performance.now();
   button.click();
@@ -25,7 +25,7 @@ await withTab(async (tab) => {
     // Other tests run beside this one, so each question gets the best of three tries.
     const times = { Meaning: [], Nearness: [], "Way home": [], Size: [] };
     for (let round = 0; round < 3; round++) {
-      for (const label in times) times[label].push(await tab.run(choose, label));
+      for (const label in times) times[label].push(await tab.run(timeChoosing, label));
     }
     for (const label in times) {
       assert(Math.min(...times[label]) < 1000, `${label} ${evening} took ${times[label].join(", ")} ms`);
@@ -38,7 +38,7 @@ await withTab(async (tab) => {
     for (let deal = 0; deal < 5; deal++) {
       await tab.visit("/?ask=nearness", desktop);
       await tab.until(isChosen, "Nearness");
-      times.push(await tab.run(choose, label));
+      times.push(await tab.run(timeChoosing, label));
     }
     assert(times.sort((a, b) => a - b)[2] < 1000, `dealing ${label} took ${times.join(", ")} ms`);
   }

@@ -2,7 +2,7 @@
 // However near a pair's changes are, their card shows both rings and all of their lanes, each in its own color.
 import assert from "node:assert/strict";
 import { withTab } from "./support/chromium.mjs";
-import { areAlike, begin, depthIn, desktop, look, playRounds, readOutline, sideColors } from "./support/player.mjs";
+import { areAlike, begin, depthIn, desktop, look, playRounds, readOutline, sideColors, sixMisses } from "./support/player.mjs";
 
 const phone = { width: 390, height: 664 };
 
@@ -64,7 +64,7 @@ const evenings = [
 await withTab(async (tab) => {
   for (const [evening, question] of evenings) {
     await begin(tab, evening, desktop, question);
-    await playRounds(tab, Array(6).fill(null));
+    await playRounds(tab, sixMisses);
     for (const device of [desktop, phone]) {
       await tab.resize(device);
       await tab.pass(0);

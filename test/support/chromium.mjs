@@ -134,11 +134,19 @@ async function tabOf(send, origin) {
       for (const type of ["keyDown", "keyUp"]) await send("Input.dispatchKeyEvent", { type, key, code: key });
     },
 
-    async clickAt({ x, y }) {
-      for (const type of ["mousePressed", "mouseReleased"]) {
-        await send("Input.dispatchMouseEvent", { type, x, y, button: "left", clickCount: 1 });
-      }
+    // Holds a button of a mouse or a pen down, and returns the function that lets it go.
+    async pressAt({ x, y }, { button = "left", pointerType = "mouse" } = {}) {
+      const dispatch = (type) => send("Input.dispatchMouseEvent", { type, x, y, button, pointerType, clickCount: 1 });
+      await dispatch("mousePressed");
+      return () => dispatch("mouseReleased");
     },
+
+    async clickAt(place, pointer) {
+      const release = await tab.pressAt(place, pointer);
+      await release();
+    },
+
+    refuse: (name) => send("Browser.setPermission", { permission: { name }, setting: "denied" }),
 
     async screenshot(clip) {
       const { data } = await send("Page.captureScreenshot", { clip: { ...clip, scale: 1 }, optimizeForSpeed: true });

@@ -5,6 +5,10 @@ export const desktop = { width: 1280, height: 900 };
 // The colors of a pair's two changes.
 export const sideColors = { featured: 0x74b6ff, foil: 0xf8c174 };
 
+export const sixMisses = Array(6).fill(null);
+
+export const words = (tab) => tab.run(() => document.body.innerText);
+
 export async function begin(tab, evening, device, question) {
   await tab.visit(`/?evening=${evening}${question ? `&ask=${question}` : ""}`, device);
   await pressBegin(tab);
@@ -17,6 +21,15 @@ export function pressBegin(tab) {
     if (!document.querySelector(".board")) document.querySelector("button.primary")?.click();
     return document.querySelector(".board") !== null;
   });
+}
+
+// Chooses a question or a pace on the first screen, once that hears clicks.
+export function choose(tab, label) {
+  return tab.until((label) => {
+    const button = [...document.querySelectorAll("[aria-pressed]")].find((it) => it.textContent.trim() === label);
+    if (button.getAttribute("aria-pressed") === "true") return true;
+    button.click();
+  }, label);
 }
 
 export async function click(tab, label) {
@@ -34,10 +47,15 @@ export async function startHunt(tab) {
   await tab.pass(0);
 }
 
+// Moves the clock on, at ten frames a second.
+export async function wait(tab, ms) {
+  for (let left = ms; left > 0; left -= 100) await tab.pass(Math.min(left, 100));
+}
+
 // Plays a round as far as its reveal. The change is clicked after so many milliseconds, or else given up on.
 export async function playRound(tab, ms) {
   await startHunt(tab);
-  for (let left = ms ?? 1200; left > 0; left -= 100) await tab.pass(100);
+  await wait(tab, ms ?? 1200);
   if (!ms) return click(tab, "Give up");
   await tab.clickAt(await tab.run(placeOfChange));
   await tab.pass(0);
@@ -53,7 +71,7 @@ export async function playRounds(tab, times) {
 }
 
 // This runs in the page. It returns where the window shows a house that only one of the maps has.
-function placeOfChange() {
+export function placeOfChange() {
   const houses = [...document.querySelectorAll(".board .infill")];
   const outlines = houses.map((house) => house.getAttribute("points"));
   const changed = houses.find((_, i) => outlines.indexOf(outlines[i]) === outlines.lastIndexOf(outlines[i]));
