@@ -9,20 +9,23 @@ import ./notebook { Notebook }
 import ./picture { Gradients }
 import ./results { Results }
 import ./reveal { Reveal }
+import ./saving
 import ./tracing { Tracing }
 import ./welcome { Welcome }
 
 // Saved evenings can't be got back, so only these write to storage, and forgetting asks first.
 claim never uses Storage.set except [
-  game.note_evening_as_seen,
-  game.finish_round,
-  game.forget_evenings,
+  saving.note_as_seen,
+  saving.add_to_notebook,
+  saving.forget_evenings,
 ]
 
-claim before game.forget_evenings() { dialog.confirm returned true }
+claim never uses saving.note_as_seen except [game.begin_hunt]
+claim never uses saving.add_to_notebook except [game.finish_and_save_evening]
+claim before saving.forget_evenings() { dialog.confirm returned true }
 
 // A notebook only grows, so the way to lose evenings is to put a new one in its place.
-claim never uses Notebook.new except [game.forget_evenings, game.stand_in]
+claim never uses Notebook.new except [saving.forget_evenings, saving.saved]
 
 // Only a link gets an evening that wasn't dealt, as the page opens or when a question is chosen.
 claim never uses Evening.new except [game.first_evening, Evening.asking]

@@ -1,13 +1,12 @@
-// The state of the game, and all that the player can do to it.
+// The state of the game, and all that the player can do to it. What's kept is in saving.stet.
 import router
-import storage
 import ./blink { Pace }
 import ./evening { Evening, Number, number_limit, round_count }
 import ./geometry { Point }
 import ./hunt { Hunt }
-import ./notebook { Entry, Notebook, Seen }
 import ./question { Question }
 import ./round { nearest_junction }
+import ./saving
 import ./scenery { Scenery }
 import ./walk { Walk }
 
@@ -25,24 +24,6 @@ pub var pace: Pace = if Window.matches_media("(prefers-reduced-motion: reduce)")
 pub var evening = first_evening()
 
 var has_begun = false
-
-live saved = storage.slot("notebook", stand_in())
-pub live is_notebook_unreadable = @saved.is_unreadable
-
-// If the text is damaged while the page is open, the slot holds on to what it last read, and saves
-// that again with the next evening. Until then, those evenings aren't counted.
-pub live notebook = if @is_notebook_unreadable { stand_in() } else { @saved.value }
-
-// Finishing an evening replaces a notebook that can't be read. If the player wasn't told of it
-// before the evening, they have to be told after.
-var was_told_unreadable = false
-pub var has_untold_loss = false
-
-// This is saved as a hunt begins, which is no time for a notice that the storage is full.
-live seen = storage.slot("seen", Seen {}, shows_notice: false)
-
-// Whether the player came to this evening knowing some of its answers. Then it isn't counted.
-pub var is_replay = false
 
 pub var walk = Walk(@evening.round(0).trial.town)
 
@@ -69,9 +50,6 @@ pub live round_index = min(@evening.rounds_played, round_count - 1)
 pub live current = @evening.round(@round_index)
 pub live town = @current.town()
 pub live scenery = Scenery.of(@town, @current.look)
-
-// What's counted while no notebook can be read. It mustn't be saved over one that can.
-fn stand_in() -> Notebook { Notebook() }
 
 fn first_evening() -> Evening {
   claim result.is_dealt or linked_number returned some(_)
@@ -108,7 +86,7 @@ pub fn set_pace(pace: Pace) {
 
 pub fn begin_evening() {
   @has_begun = true
-  @was_told_unreadable = @is_notebook_unreadable
+  saving.begin_attempt()
   begin_round()
 }
 
@@ -116,7 +94,6 @@ pub fn begin_evening() {
 pub fn leave_evening() {
   @evening = Evening.dealt(any_number(), @evening.question)
   @has_begun = false
-  @has_untold_loss = false
   router.replace("/")
 }
 
@@ -143,31 +120,12 @@ fn begin_round() {
 pub fn finish_round() {
   @evening.finish_round(@hunt?.outcome else return)
   begin_round()
-  if @evening.is_over() and not @is_replay {
-    @saved.read_again()
-    @has_untold_loss = @is_notebook_unreadable and not @was_told_unreadable
-    question = @evening.question
-    entry = Entry { number: @evening.number, scores: @evening.scores }
-    @is_replay = not @saved.change(it => it.add(question, entry))
-  }
 }
 
-pub fn note_evening_as_seen() {
-  (question, number) = (@evening.question, @evening.number)
-  @is_replay = not @seen.change(it => it.add(question, number))
-}
-
-pub fn forget_evenings() {
-  // A slot keeps copies of text that it couldn't wholly read, under keys such as "notebook.unread".
-  // Removing comes first, since it works even when the storage is full.
-  for key in Storage.keys(:local) {
-    if key.cut('.').0 is "notebook" | "seen" { _ = Storage.set(:local, key, none) }
-  }
-
-  // This also drops what a slot holds but couldn't save.
-  @saved.set(Notebook())
-  @seen.set(Seen {})
-  @has_untold_loss = false
+pub fn finish_and_save_evening() {
+  if @phase != :revealing { return }
+  finish_round()
+  if @evening.is_over() { saving.add_to_notebook(@evening) }
 }
 
 pub fn tap_toward(point: Point) {
@@ -201,7 +159,7 @@ pub fn begin_hunt() {
   claim if old @hunt is none and @hunt is some(hunt) { hunt.pace == @pace }
 
   if @phase != :tracing or not @walk.is_home() { return }
-  if @evening.rounds_played == 0 { note_evening_as_seen() }
+  if @evening.rounds_played == 0 { saving.note_as_seen(@evening) }
   @hunt = Hunt(@town, @current.trial.change, @pace)
   @is_paused = false
 }

@@ -2,15 +2,19 @@
 import fields
 import extra/data_table
 import widgets/dialog
-import ./game
+import ./notebook { Notebook }
 import ./question { Question }
+import ./saving
 import ./score { Score, Tally }
 import ./wording
 
-live asked = Question.all.filter(question => not game.notebook.entries(question).is_empty())
-
 pub view History() {
+  if saving.notebook is some(notebook) { <Standings notebook={notebook}/> }
+}
+
+view Standings(notebook: Notebook) {
   var has_opened = false
+  live asked = Question.all.filter(question => not notebook.entries(question).is_empty())
 
   if not @asked.is_empty() {
     <section class="history">
@@ -20,7 +24,7 @@ pub view History() {
           <section class="standing" data-question={question.name}>
             <h3>{question.label}</h3>
             if @asked.has(question) {
-              <Standing question={question}/>
+              <Standing notebook={notebook} question={question}/>
             } else {
               <p class="lead">"Not asked yet."</p>
             }
@@ -31,7 +35,7 @@ pub view History() {
       <details on.toggle={@has_opened = true}>
         <summary>"Every pair that you've played"</summary>
         if @has_opened {
-          for question in @asked { <PairTable question={question}/> }
+          for question in @asked { <PairTable notebook={notebook} question={question}/> }
         }
         <ForgetButton/>
       </details>
@@ -39,9 +43,9 @@ pub view History() {
   }
 }
 
-view Standing(question: Question) {
-  live evenings = game.notebook.entries(question).size.with_noun("evening", "evenings")
-  live tally = Tally.of(game.notebook.scores(question))
+view Standing(notebook: Notebook, question: Question) {
+  live evenings = notebook.entries(question).size.with_noun("evening", "evenings")
+  live tally = Tally.of(notebook.scores(question))
   live verdict = @tally.verdict()
 
   <p class="verdict">{wording.conclusion(question, @verdict)}</p>
@@ -61,13 +65,13 @@ view Standing(question: Question) {
   }
 }
 
-pub view UnreadNotice() {
-  if game.is_notebook_unreadable {
+pub view UnreadNotice(has_untold_loss: Bool = false) {
+  if saving.notebook is none {
     <div class="unread row">
       <p role="alert">"Your saved evenings couldn't be read, so they aren't counted."</p>
       <ForgetButton/>
     </div>
-  } else if game.has_untold_loss {
+  } else if has_untold_loss {
     <div class="unread">
       <p role="alert">"Your saved evenings couldn't be read, so some may no longer be counted."</p>
     </div>
@@ -109,8 +113,8 @@ fn row_of(index: Int, scored: Score) -> Row {
   }
 }
 
-view PairTable(question: Question) {
-  live scores = game.notebook.scores(question)
+view PairTable(notebook: Notebook, question: Question) {
+  live scores = notebook.scores(question)
   live columns = [
     data_table.column("pair", "Pair"),
     data_table.column("passage", "Passage"),
@@ -144,6 +148,6 @@ action ask_to_forget() {
     accept: "Forget them",
     is_destructive: true,
   ) {
-    game.forget_evenings()
+    saving.forget_evenings()
   }
 }

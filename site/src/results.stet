@@ -5,6 +5,7 @@ import widgets/toasts
 import ./game
 import ./history { History, UnreadNotice }
 import ./pair_card { PairCard }
+import ./saving
 import ./score { Tally, Tenths, average, limit_tenths }
 import ./wording
 
@@ -12,7 +13,7 @@ live asked = game.evening.question
 live scores = game.evening.scores
 
 pub view Results() {
-  <UnreadNotice/>
+  <UnreadNotice has_untold_loss={saving.has_untold_loss}/>
   <Summary/>
   <Pairs/>
   <History/>
@@ -23,7 +24,7 @@ view Summary() {
     <div class="panel">
       <h2 tabindex="-1" autofocus>{wording.evening_headline(@asked, @scores)}</h2>
       <p class="story">{wording.who_won(@asked, Tally.of(@scores))}</p>
-      if game.is_replay {
+      if saving.is_replay {
         <p class="hint">
           "You've played these towns before, so this try isn't added to your evenings."
         </p>

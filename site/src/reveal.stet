@@ -54,9 +54,13 @@ pub view Reveal(outcome: Outcome) {
     if @trial.matters() {
       <p class="hint">"The dots show the way that you had by day."</p>
     }
-    <button class="primary" on.click={game.finish_round()}>
-      if game.round_index + 1 < round_count { "Next town" } else { "See what caught your eye" }
-    </button>
+    if game.round_index + 1 < round_count {
+      <button class="primary" on.click={game.finish_round()}>"Next town"</button>
+    } else {
+      <button class="primary" on.click={game.finish_and_save_evening()}>
+        "See what caught your eye"
+      </button>
+    }
   </section>
 }
 
