@@ -58,7 +58,7 @@ view Masthead() {
     <h1>"The Alleys " <em>"at Dusk"</em></h1>
     match game.phase {
       :welcome => {}
-      :results => <button class="ghost small" on.click={game.leave_evening()}>
+      :results => <button class="ghost small" on.click={game.return_with_new_deal()}>
         "Back to the start"
       </button>
       else => <div class="row">
@@ -82,7 +82,7 @@ action ask_to_leave() {
     accept: "Leave the evening",
     decline: "Stay",
   )
-  if is_sure { game.leave_evening() }
+  if is_sure { game.return_with_new_deal() }
 }
 
 // A browser may keep a page that's left, and wake it as it was for Back or Forward. Switching tabs
@@ -93,7 +93,7 @@ task drop_what_is_left {
   window.on_pagehide(event => {
     if event.persisted {
       ask_to_leave.stop()
-      game.drop_evening()
+      game.return_as_if_reloaded()
     }
   })
 }

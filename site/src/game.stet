@@ -4,6 +4,7 @@ import ./blink { Pace }
 import ./evening { Evening, Number, number_limit, round_count }
 import ./geometry { Point }
 import ./hunt { Hunt }
+import ./links { linked_number, linked_question }
 import ./question { Question }
 import ./round { nearest_junction }
 import ./saving
@@ -54,21 +55,12 @@ pub live scenery = Scenery.of(@town, @current.look)
 fn first_evening() -> Evening {
   claim result.is_dealt or linked_number returned some(_)
 
-  question = linked_question() else :way_home
+  question = linked_question()
   number = linked_number() else return Evening.dealt(any_number(), question)
   Evening(number, question: question)
 }
 
-fn linked_number() -> Number? { Number.of(try router.query("evening")?.to_int()) }
-fn linked_question() -> Question? { Question.from_name(try router.query("ask")) }
 fn any_number() -> Number { Random.below(number_limit) }
-
-// Way home's links are as they were before there were other questions.
-pub live link = if @evening.question == :way_home {
-  "/?evening={@evening.number}"
-} else {
-  "/?evening={@evening.number}&ask={@evening.question.name}"
-}
 
 // The question is fixed once an evening begins.
 pub fn set_question(question: Question) {
@@ -90,19 +82,20 @@ pub fn begin_evening() {
   begin_round()
 }
 
-// Goes back to the first screen. The next evening has new towns, since these have been seen.
-pub fn leave_evening() {
-  @evening = Evening.dealt(any_number(), @evening.question)
-  @has_begun = false
-  router.replace("/")
-}
-
-// Goes back to the first screen as a reload would, with the evening that the address gives.
-pub fn drop_evening() {
-  @evening = first_evening()
+// Goes back to the first screen, which offers `next`. An unfinished evening is lost.
+fn return_to_start(take next: Evening) {
+  @evening = next
   @has_begun = false
   @hunt = none
 }
+
+// These towns have been seen, so the address stops giving them too.
+pub fn return_with_new_deal() {
+  return_to_start(Evening.dealt(any_number(), @evening.question))
+  router.replace("/")
+}
+
+pub fn return_as_if_reloaded() { return_to_start(first_evening()) }
 
 // An evening is only saved at its end.
 task guard_the_evening {

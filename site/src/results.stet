@@ -4,6 +4,7 @@ import icons { Icon }
 import widgets/toasts
 import ./game
 import ./history { History, UnreadNotice }
+import ./links { link_to }
 import ./pair_card { PairCard }
 import ./saving
 import ./score { Tally, Tenths, average, limit_tenths }
@@ -33,7 +34,7 @@ view Summary() {
         <button
           class="primary"
           on.click={
-            game.leave_evening()
+            game.return_with_new_deal()
             game.begin_evening()
           }
         >
@@ -61,7 +62,7 @@ view Summary() {
 action copy_link() {
   skip if running
 
-  link = "{browser.window.location.origin}{game.link}"
+  link = "{browser.window.location.origin}{link_to(game.evening)}"
   if await Clipboard.write(link) {
     toasts.show("Copied. Whoever opens it gets the same six rounds.")
   } else {
