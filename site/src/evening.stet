@@ -112,7 +112,12 @@ fn make_up(number: Number, question: Question, is_dealt: Bool = false) -> Evenin
 
   // No two evenings have one seed, and Way home's is the number itself.
   var rng = random.new(Int(question) * number_limit + number), pairs = List<Pair>()
-  var kinds: List<Kind> = if question == :meaning { [:opened, :opened, :opened] } else { Kind.all }
+  var kinds: List<Kind> = if question.needs_a_shortcut() {
+    [:opened, :opened, :opened]
+  } else {
+    Kind.all
+  }
+
   rng.shuffle(edit kinds)
   while pairs.size < pair_count {
     pair = matchmaker.find_pair(edit rng, question, kinds[pairs.size])

@@ -104,7 +104,7 @@ test "each question has its own towns for a number, and only Meaning lacks a pai
   }
 }
 
-test "the first twenty links of each new question give the rounds that they always have" {
+test "the first twenty links of Meaning, Nearness and Size give the rounds that they always have" {
   set_time_limit(120s)
   prints = [Question.meaning, :nearness, :size].map(question => {
     fingerprint(List.filled_by(20, number => Evening(number, question: question)))

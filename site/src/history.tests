@@ -136,7 +136,7 @@ test "each question has its own tally and verdict, and only Way home's has the w
   ]
 }
 
-test "when the other side wins a new question, sooner becomes later" {
+test "when the foil wins Meaning, Nearness or Size, sooner becomes later" {
   tab = open_tab("/")
   (question, verdict) = each(
     (Question.meaning, "You find a shortcut sooner than another opening that's as near your way."),

@@ -72,7 +72,7 @@ test "whichever way a device is held, a round shows all of its map and its way o
   expect fits(tab, [css(".map"), "Next town"], height)
 }
 
-test "a new question's longer reveal still shows all of its map and its way on" {
+test "Meaning's longer reveal still shows all of its map and its way on" {
   set_time_limit(180s)
   (width, height) = each(screens)
   (tab, evening) = (open_tab("/?evening=7&ask=meaning"), Evening(7, question: :meaning))

@@ -13,10 +13,11 @@ import ./trial { Trial }
 // Beyond the rules of a Pair, this is what makes one fair to play.
 pub spec fn is_fair(pair: Pair) -> Bool {
   (featured, foil) = (pair.featured, pair.foil)
+  featured_may_touch_the_way = pair.question == :way_home
   foil.town.has_no_rival(foil.town.plan, foil.day_route)
     and is_clear_cut(featured)
     and is_clear_cut(foil)
-    and (pair.question == :way_home or is_aside(featured.change, featured.day_route))
+    and (featured_may_touch_the_way or is_aside(featured.change, featured.day_route))
     and is_aside(foil.change, foil.day_route)
     and is_clear_of_markers(featured.change, featured.town)
     and is_clear_of_markers(foil.change, foil.town)
@@ -45,8 +46,8 @@ spec fn ends_at(change: Change, junction: Junction) -> Bool {
   }
 }
 
-// Nobody who asks a new question meets a change on their walk, or finds the walk longer at dusk.
-pub proof fn a_new_pair_is_off_the_way(pair: Pair) {
+// Nobody who asks one of these meets a change on their walk, or finds the walk longer at dusk.
+pub proof fn meaning_nearness_and_size_keep_off_the_way(pair: Pair) {
   require is_fair(pair) and pair.question != :way_home
 
   spec way = pair.foil.day_route
@@ -75,13 +76,18 @@ pub fn find_pair(edit rng: Rng, question: Question, kind: Kind) -> Pair {
   claim result.question == question and result.featured.change.kind() == kind and is_fair(result)
 
   // The coin is tossed before the search, which would find one order more easily than the other.
-  order: Order = match question {
-    :way_home | :nearness => :either
-    :meaning | :size => if rng.chance(0.5) { :featured_first } else { :foil_first }
+  var order = Order.either
+  if question.balances_passing_order() {
+    order = if rng.chance(0.5) { :featured_first } else { :foil_first }
   }
 
   loop {
-    town = if question == :meaning { found_promising_town(edit rng) } else { found_town(edit rng) }
+    town = if question.needs_a_shortcut() {
+      found_promising_town(edit rng)
+    } else {
+      found_town(edit rng)
+    }
+
     if pair_in(town, question, kind, order, edit rng) is some(pair) { return pair }
   }
 }
@@ -97,10 +103,11 @@ fn pair_in(town: Town, question: Question, kind: Kind, order: Order, edit rng: R
   var changes = possible_changes(town, kind).filter(change => is_in_plain_sight(town, change))
   rng.shuffle(edit changes)
 
-  // A change that's off the way home altogether can't be met while walking it. Only Way home has a
-  // use for the others, and measuring them is slow.
+  // A change that's off the way home altogether can't be met while walking it. Measuring the others
+  // is slow, so they're left out unless one may be featured.
+  must_be_aside = question.controls_distance_from_way()
   candidates = changes
-    .filter(change => question == :way_home or not touches(change, way))
+    .filter(change => not must_be_aside or not touches(change, way))
     .map(change => Candidate { change, measures: change.measures(town, way) })
   aside = candidates.filter(it => not touches(it.change, way))
   prove every it in candidates {
@@ -111,7 +118,7 @@ fn pair_in(town: Town, question: Question, kind: Kind, order: Order, edit rng: R
     it.change.kind() == kind and is_clear_of_markers(it.change, town) and is_aside(it.change, way)
   }
 
-  for featured in if question == :way_home { candidates } else { aside } {
+  for featured in if must_be_aside { aside } else { candidates } {
     for foil in aside {
       if not measure_up(question, featured.measures, foil.measures) { continue }
       if not come_in(order, featured.change, foil.change, town, way) { continue }

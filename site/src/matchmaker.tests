@@ -142,7 +142,7 @@ fn expect_a_thousand_fair_evenings(question: Question, evening_at: fn(Int) -> Ev
   if question == :meaning { expect savings.has(5) }
 }
 
-test "in a thousand evenings of a new question, every pair keeps its rules, and neither side leads" {
+test "in a thousand links of Meaning, Nearness or Size, pairs keep their rules, and no side leads" {
   set_time_limit(600s)
   question = each(Question.meaning, Question.nearness, Question.size)
   expect_a_thousand_fair_evenings(question, number => Evening(number, question: question))

@@ -11,6 +11,7 @@ pub type Pair {
   pub readonly foil: Trial,
 }
   claim @featured.town == @foil.town and @featured.day_route == @foil.day_route
+  // Only a featured change alters the way home, and only in the two questions that ask about that.
   claim @featured.matters() == (@question is :way_home | :meaning) and not @foil.matters()
   claim @featured.change != @foil.change and @featured.change.kind() == @foil.change.kind()
   claim are_matched(@question, @featured.measures(), @foil.measures())
@@ -42,8 +43,7 @@ const bigger_percent = 150
 pub fn measure_up(question: Question, featured: Measures, foil: Measures) -> Bool {
   claim result == are_matched(question, featured, foil)
 
-  if featured.kind != foil.kind { return false }
-  if (featured.from_center - foil.from_center).abs() > center_tolerance { return false }
+  if featured.kind != foil.kind or not are_as_central(featured, foil) { return false }
   match question {
     :way_home => are_as_large(featured, foil)
     :meaning =>
@@ -55,7 +55,11 @@ pub fn measure_up(question: Question, featured: Measures, foil: Measures) -> Boo
   }
 }
 
-fn are_as_large(a: Measures, b: Measures) -> Bool {
+pub fn are_as_central(a: Measures, b: Measures) -> Bool {
+  (a.from_center - b.from_center).abs() <= center_tolerance
+}
+
+pub fn are_as_large(a: Measures, b: Measures) -> Bool {
   100 * (a.area - b.area).abs() <= area_tolerance_percent * min(a.area, b.area)
 }
 
@@ -71,10 +75,11 @@ pub fn Pair.of(question: Question, town: Town, featured: Change, foil: Change) -
       and pair.foil.change == foil
   }
 
-  if question != :way_home and featured.lanes().any(lane => foil.lanes().has(lane)) { return none }
+  shares_a_lane = featured.lanes().any(lane => foil.lanes().has(lane))
+  if shares_a_lane and not question.may_share_a_lane() { return none }
   (first, second) = (try Trial.of(town, featured), try Trial.of(town, foil))
   if not measure_up(question, first.measures(), second.measures()) { return none }
-  if first.matters() != (question is :way_home | :meaning) or second.matters() { return none }
+  if first.matters() != question.featured_matters() or second.matters() { return none }
   Pair { question, featured: first, foil: second }
 }
 

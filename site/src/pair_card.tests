@@ -61,7 +61,7 @@ fn read_measures(text: Str, lanes: [List<Point>], way: [Point]) -> (F64, F64) {
   (area, distance)
 }
 
-test "a new question's cards name each side, and they and the reveals measure what's drawn" {
+test "Meaning, Nearness and Size cards name each side, and they and reveals measure what's drawn" {
   set_time_limit(180s)
   (question, names) = each(
     (Question.meaning, ["The shortcut", "The other opening"]),

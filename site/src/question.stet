@@ -8,3 +8,24 @@ pub table Question | label: Str | explanation: Str {
   nearness         | "Nearness" | "One change is near your way, and one is far."
   size             | "Size"     | "One change is bigger, and one is smaller."
 }
+
+// The rest of this file is what sets the questions apart, beyond the measures in pair.stet. Claims
+// name the questions outright, and don't call these, so that they can't share a slip here.
+
+// Whether the featured change alters the shortest way home. A foil never does.
+pub fn Question.featured_matters(self) -> Bool { self is :way_home | :meaning }
+
+// Whether it has to be a shortcut, which only an opening can be, and few towns have.
+pub fn Question.needs_a_shortcut(self) -> Bool { self == :meaning }
+
+// Whether both changes are kept off the day's way, at distances from it that are matched or
+// contrasted. If not, the featured one may lie on the way, and be found first just for that.
+pub fn Question.controls_distance_from_way(self) -> Bool { self != :way_home }
+
+// Whether each change has to be the one that's passed first about as often. That's where both are
+// as near the way, so that someone who searches along it would otherwise favor one.
+pub fn Question.balances_passing_order(self) -> Bool { self is :meaning | :size }
+
+// Whether two shifts may have a lane in common. Way home's links were shared before that was
+// ruled out, and they keep their rounds.
+pub fn Question.may_share_a_lane(self) -> Bool { self == :way_home }

@@ -4,7 +4,7 @@ import random { Rng }
 import ./change { Change }
 import ./founding { choose_gate_and_home, dig_alleys, has_one_good_way_home, lay_out_squares }
 import ./grid { Lane, lane_count }
-import ./pair { measure_up }
+import ./pair { are_as_central, are_as_large, measure_up }
 import ./routes
 import ./town { Town, clear_lead_meters }
 
@@ -41,7 +41,8 @@ fn twin_lanes(site: Town) -> List<(Lane, Lane)> {
   var twins = List<(Lane, Lane)>()
   for a in 0..lane_count {
     for b in 0..a {
-      if measure_up(:way_home, measures[a], measures[b]) { twins.push((a, b)) }
+      (first, second) = (measures[a], measures[b])
+      if are_as_central(first, second) and are_as_large(first, second) { twins.push((a, b)) }
     }
   }
 

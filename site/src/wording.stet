@@ -182,7 +182,7 @@ test "one find is enough for an evening not to have slipped past" {
     == "Tonight, it was a draw."
 }
 
-test "a new question's headline names the side that was quicker" {
+test "in Meaning, Nearness and Size, the headline names the side that was quicker" {
   (question, featured, foil) = each(
     (Question.meaning, "the shortcut", "the other opening"),
     (Question.nearness, "the nearer change", "the farther change"),
