@@ -47,9 +47,10 @@ view Standing(notebook: Notebook, question: Question) {
   live evenings = notebook.entries(question).size.with_noun("evening", "evenings")
   live tally = Tally.of(notebook.scores(question))
   live verdict = @tally.verdict()
+  live may_be_down_to_nearness = not question.controls_distance_from_way()
 
   <p class="verdict">{wording.conclusion(question, @verdict)}</p>
-  if question == :way_home and @verdict == :sooner {
+  if @may_be_down_to_nearness and @verdict == :sooner {
     <p class="caveat">
       "That may be because it matters, or because you search along your way first. "
       "These rounds can't tell which. Ask Meaning and Nearness to find out."
@@ -57,7 +58,7 @@ view Standing(notebook: Notebook, question: Question) {
   }
   <Beads question={question} tally={@tally}/>
   <p class="lead">"That's over {@evenings}. {wording.evidence(@tally, @verdict)}"</p>
-  if question == :way_home {
+  if @may_be_down_to_nearness {
     <p class="hint lead">
       "A change that alters your way usually lies near it, so searching along your way first will "
       "favor those."

@@ -24,6 +24,15 @@ table title(kind: Kind) -> Str {
   :shifted => "Two alleys shifted"
 }
 
+// Where a card says what a change did to the way home.
+type EffectPlace = in_place_of_its_name | below_its_measures | nowhere
+
+table effect_place(question: Question) -> EffectPlace {
+  :way_home          => :in_place_of_its_name
+  :meaning           => :below_its_measures
+  :nearness or :size => :nowhere
+}
+
 // `longest` is the time that fills a bar, which is the same on every card.
 pub view PairCard(pair: Pair, score: Score, longest: Tenths) {
   <article class="pair">
@@ -115,7 +124,7 @@ view Side(question: Question, side: wording.Side, trial: Trial, time: Tenths?, l
 
   <p class="result">
     <span>
-      if question == :way_home {
+      if effect_place(question) == :in_place_of_its_name {
         "{wording.effect_in_brief(trial)}"
       } else {
         "{wording.title_of(question, side)}"
@@ -130,7 +139,11 @@ view Side(question: Question, side: wording.Side, trial: Trial, time: Tenths?, l
   ></div>
   <p class="hint">
     "{wording.area(trial)}, {wording.distance(@measures.from_center)} from the center"
-    if question != :way_home { ", {wording.distance(@measures.from_way)} from your way" }
+    if question.controls_distance_from_way() {
+      ", {wording.distance(@measures.from_way)} from your way"
+    }
   </p>
-  if question == :meaning { <p class="hint">{wording.effect_in_brief(trial)}</p> }
+  if effect_place(question) == :below_its_measures {
+    <p class="hint">{wording.effect_in_brief(trial)}</p>
+  }
 }

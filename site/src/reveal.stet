@@ -45,7 +45,7 @@ pub view Reveal(outcome: Outcome) {
       }
       " {wording.what_it_did(@trial)}"
     </p>
-    if game.evening.question != :way_home {
+    if game.evening.question.controls_distance_from_way() {
       <p class="measures">
         "It covers {wording.area(@trial)}, and is {wording.distance(@trial.measures().from_way)} "
         "from your way by day."

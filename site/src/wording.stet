@@ -27,6 +27,7 @@ pub fn distance(units: Int) -> Text { "{(F64(units) / F64(units_per_meter)).to_f
 
 pub type Side = featured | foil
 
+// What a side is called in the middle of a sentence.
 table name_of(question: Question, side: Side) -> Str {
   :way_home | :featured => "change that altered your way"
   :way_home | :foil     => "other change"
@@ -39,21 +40,39 @@ table name_of(question: Question, side: Side) -> Str {
 }
 
 // What stands over a side's times.
-pub fn title_of(question: Question, side: Side) -> Text {
-  match (question, side) {
-    (:way_home, :featured) => "Altered your way"
-    (:way_home, :foil) => "Left it alone"
-    else => "The {name_of(question, side)}"
-  }
+pub table title_of(question: Question, side: Side) -> Str {
+  :way_home | :featured => "Altered your way"
+  :way_home | :foil     => "Left it alone"
+  :meaning  | :featured => "The shortcut"
+  :meaning  | :foil     => "The other opening"
+  :nearness | :featured => "The nearer change"
+  :nearness | :foil     => "The farther change"
+  :size     | :featured => "The bigger change"
+  :size     | :foil     => "The smaller change"
 }
 
 // What stands beside the beads of the pairs that a side won.
-pub fn won_by(question: Question, side: Side) -> Text {
-  match (question, side) {
-    (:way_home, :featured) => "Quicker when it altered your way"
-    (:way_home, :foil) => "Quicker when it didn't"
-    else => "Quicker on the {name_of(question, side)}"
-  }
+pub table won_by(question: Question, side: Side) -> Str {
+  :way_home | :featured => "Quicker when it altered your way"
+  :way_home | :foil     => "Quicker when it didn't"
+  :meaning  | :featured => "Quicker on the shortcut"
+  :meaning  | :foil     => "Quicker on the other opening"
+  :nearness | :featured => "Quicker on the nearer change"
+  :nearness | :foil     => "Quicker on the farther change"
+  :size     | :featured => "Quicker on the bigger change"
+  :size     | :foil     => "Quicker on the smaller change"
+}
+
+// What stands over an evening that a side won.
+table evening_won_by(question: Question, side: Side) -> Str {
+  :way_home | :featured => "Tonight, you were quicker when it altered your way."
+  :way_home | :foil     => "Tonight, you were quicker when it didn't alter your way."
+  :meaning  | :featured => "Tonight, you were quicker on the shortcut."
+  :meaning  | :foil     => "Tonight, you were quicker on the other opening."
+  :nearness | :featured => "Tonight, you were quicker on the nearer change."
+  :nearness | :foil     => "Tonight, you were quicker on the farther change."
+  :size     | :featured => "Tonight, you were quicker on the bigger change."
+  :size     | :foil     => "Tonight, you were quicker on the smaller change."
 }
 
 pub table how_matched(question: Question) -> Str {
@@ -106,12 +125,7 @@ pub fn evening_headline(question: Question, scores: [Score]) -> Text {
   head_start = average(scores.map(it => it.foil)) - average(scores.map(it => it.featured))
   if lead == 0 { return "Tonight, it was a draw." }
   if lead.sign() != head_start.sign() { return "Tonight, the signs were mixed." }
-  side: Side = if lead > 0 { :featured } else { :foil }
-  match (question, side) {
-    (:way_home, :featured) => "Tonight, you were quicker when it altered your way."
-    (:way_home, :foil) => "Tonight, you were quicker when it didn't alter your way."
-    else => "Tonight, you were quicker on the {name_of(question, side)}."
-  }
+  evening_won_by(question, if lead > 0 { :featured } else { :foil })
 }
 
 pub fn who_won(question: Question, tally: Tally) -> Text {
