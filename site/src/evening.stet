@@ -6,7 +6,7 @@ import ./geometry { Quarters }
 import ./hunt { Outcome }
 import ./matchmaker { is_fair }
 import ./pair { Pair, are_matched }
-import ./question { Question }
+import ./question { Question, Side }
 import ./round { Round }
 import ./score { Score, time_of }
 
@@ -18,7 +18,7 @@ pub const number_limit = 1_000_000_000
 pub type Number = Int where 0 <= it < number_limit
 
 // Which trial a round plays, and how its town is disguised.
-data Visit { pair: Int, is_featured: Bool, turn: Quarters, look: Int }
+data Visit { pair: Int, side: Side, turn: Quarters, look: Int }
 
 pub type Evening {
   pub readonly number: Number,
@@ -47,15 +47,14 @@ pub type Evening {
   claim not @is_dealt or every pair in @pairs { pair.is_well_apart() }
   // A change has no time until it has been played.
   claim every visit in @visits[@rounds_played..] {
-    if visit.is_featured {
-      @scores[visit.pair].featured is none
-    } else {
-      @scores[visit.pair].foil is none
+    match visit.side {
+      :featured => @scores[visit.pair].featured is none
+      :foil => @scores[visit.pair].foil is none
     }
   }
 
 spec fn are_twins(a: Visit, b: Visit) -> Bool {
-  a.pair == b.pair and a.is_featured != b.is_featured and a.turn != b.turn
+  a.pair == b.pair and a.side != b.side and a.turn != b.turn
 }
 
 // Two visits to one town play different changes, face different ways, and aren't in a row.
@@ -140,16 +139,17 @@ fn plan_visits(edit rng: Rng) -> List<Visit> {
   claim is_schedule(result)
 
   // The towns take turns over which change comes first, so that practice favors neither sort.
-  var is_featured = rng.chance(0.5), firsts = List<Visit>(), seconds = List<Visit>()
+  var side: Side = if rng.chance(0.5) { :featured } else { :foil }
+  var firsts = List<Visit>(), seconds = List<Visit>()
   for pair in 0..pair_count {
     invariant firsts.size == pair and seconds.size == pair
     invariant every i in 0..pair { firsts[i].pair == i and are_twins(firsts[i], seconds[i]) }
 
     turn = rng.below(4)
-    firsts.push(Visit { pair, is_featured, turn, look: rng.below(number_limit) })
-    is_featured = not is_featured
+    firsts.push(Visit { pair, side, turn, look: rng.below(number_limit) })
+    side = side.other()
     other_turn = (turn + 1 + rng.below(3)) % 4
-    seconds.push(Visit { pair, is_featured, turn: other_turn, look: rng.below(number_limit) })
+    seconds.push(Visit { pair, side, turn: other_turn, look: rng.below(number_limit) })
   }
 
   rng.shuffle(edit firsts)
@@ -174,9 +174,7 @@ fn plan_visits(edit rng: Rng) -> List<Visit> {
 
 pub fn Evening.round(self, index: Int) -> Round {
   visit = @visits[index]
-  pair = @pairs[visit.pair]
-  trial = if visit.is_featured { pair.featured } else { pair.foil }
-  Round { trial, turn: visit.turn, look: visit.look }
+  Round { trial: @pairs[visit.pair].trial(visit.side), turn: visit.turn, look: visit.look }
 }
 
 // Each of a pair's two changes is played in one round, and in no other.
@@ -242,7 +240,10 @@ pub fn Evening.finish_round(edit self, outcome: Outcome) {
 
   visit = @visits.get(@rounds_played) else return
   edit score = @scores[visit.pair]
-  if visit.is_featured { score.featured = time_of(outcome) } else { score.foil = time_of(outcome) }
+  match visit.side {
+    :featured => score.featured = time_of(outcome)
+    :foil => score.foil = time_of(outcome)
+  }
 
   @rounds_played += 1
 }

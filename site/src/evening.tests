@@ -28,7 +28,7 @@ test "the change that matters comes first about half the time" {
   var first = 0
   for seed in 0..400 {
     var rng = random.new(seed)
-    first += plan_visits(edit rng)[..3].count(visit => visit.is_featured)
+    first += plan_visits(edit rng)[..3].count(visit => visit.side == :featured)
   }
 
   expect 570 <= first <= 630

@@ -4,7 +4,7 @@ import ./change { Change, Kind, Measures }
 import ./founding { found_town }
 import ./grid { Junction, lane_count }
 import ./pair { Pair, measure_up }
-import ./question { Question }
+import ./question { Question, Side }
 import ./routes { Leg, total }
 import ./scout { found_promising_town }
 import ./town { Town, clear_lead_meters }
@@ -69,16 +69,14 @@ pub proof fn meaning_nearness_and_size_keep_off_the_way(pair: Pair) {
   prove pair.foil.town.leads_home(pair.foil.dusk_plan, way)
 }
 
-// Which change of a pair someone would pass first, walking from the gate.
-type Order = featured_first | foil_first | either
-
 pub fn find_pair(edit rng: Rng, question: Question, kind: Kind) -> Pair {
   claim result.question == question and result.featured.change.kind() == kind and is_fair(result)
 
-  // The coin is tossed before the search, which would find one order more easily than the other.
-  var order = Order.either
+  // Which change someone has to pass first, walking from the gate. The coin is tossed before the
+  // search, which would find one order more easily than the other.
+  var first: Side? = none
   if question.balances_passing_order() {
-    order = if rng.chance(0.5) { :featured_first } else { :foil_first }
+    first = if rng.chance(0.5) { :featured } else { :foil }
   }
 
   loop {
@@ -88,13 +86,13 @@ pub fn find_pair(edit rng: Rng, question: Question, kind: Kind) -> Pair {
       found_town(edit rng)
     }
 
-    if pair_in(town, question, kind, order, edit rng) is some(pair) { return pair }
+    if pair_in(town, question, kind, first, edit rng) is some(pair) { return pair }
   }
 }
 
 data Candidate { change: Change, measures: Measures }
 
-fn pair_in(town: Town, question: Question, kind: Kind, order: Order, edit rng: Rng) -> Pair? {
+fn pair_in(town: Town, question: Question, kind: Kind, first: Side?, edit rng: Rng) -> Pair? {
   claim if result is some(pair) {
     pair.question == question and pair.featured.change.kind() == kind and is_fair(pair)
   }
@@ -121,7 +119,7 @@ fn pair_in(town: Town, question: Question, kind: Kind, order: Order, edit rng: R
   for featured in if must_be_aside { aside } else { candidates } {
     for foil in aside {
       if not measure_up(question, featured.measures, foil.measures) { continue }
-      if not come_in(order, featured.change, foil.change, town, way) { continue }
+      if not come_in_order(first, featured.change, foil.change, town, way) { continue }
       pair = Pair.of(question, town, featured.change, foil.change) else continue
       if has_clear_effect(pair.featured)
           and has_clear_effect(pair.foil)
@@ -135,10 +133,10 @@ fn pair_in(town: Town, question: Question, kind: Kind, order: Order, edit rng: R
   none
 }
 
-fn come_in(order: Order, featured: Change, foil: Change, town: Town, way: [Leg]) -> Bool {
-  if order == :either { return true }
+fn come_in_order(first: Side?, featured: Change, foil: Change, town: Town, way: [Leg]) -> Bool {
+  side = first else return true
   lead = foil.distance_along_way(town, way) - featured.distance_along_way(town, way)
-  if order == :featured_first { lead > 0 } else { lead < 0 }
+  if side == :featured { lead > 0 } else { lead < 0 }
 }
 
 fn possible_changes(town: Town, kind: Kind) -> List<Change> {

@@ -1,7 +1,7 @@
 // Two changes to one town, which differ in what a question asks and are otherwise alike to the eye.
 import ./change { Change, Measures }
 import ./geometry { Point, Quarters, squared_distance }
-import ./question { Question }
+import ./question { Question, Side }
 import ./town { Town }
 import ./trial { Trial }
 
@@ -18,6 +18,10 @@ pub type Pair {
   // Two shifts may have a lane in common in Way home, whose links were shared before this rule.
   claim @question == :way_home
     or every lane in @featured.change.lanes() { not @foil.change.lanes().has(lane) }
+
+pub fn Pair.trial(self, side: Side) -> read Trial {
+  if side == :featured { @featured } else { @foil }
+}
 
 // A meter is 10 units.
 pub spec fn are_matched(question: Question, featured: Measures, foil: Measures) -> Bool {

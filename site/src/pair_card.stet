@@ -6,7 +6,7 @@ import ./marks { Home, RouteLine, Walker }
 import ./pair { Pair }
 import ./paths
 import ./picture { Quarter }
-import ./question { Question }
+import ./question { Question, Side }
 import ./scenery { Scenery }
 import ./score { Score, Tenths, limit_tenths }
 import ./trial { Trial }
@@ -38,24 +38,17 @@ pub view PairCard(pair: Pair, score: Score, longest: Tenths) {
   <article class="pair">
     <PairMap pair={pair}/>
     <h3>{title(score.kind)}</h3>
-    <div class="featured">
-      <Side
-        question={pair.question}
-        side={:featured}
-        trial={pair.featured}
-        time={score.featured}
-        longest={longest}
-      />
-    </div>
-    <div class="foil">
-      <Side
-        question={pair.question}
-        side={:foil}
-        trial={pair.foil}
-        time={score.foil}
-        longest={longest}
-      />
-    </div>
+    for side in Side.all {
+      <div class={side.name}>
+        <ChangeResult
+          question={pair.question}
+          side={side}
+          trial={pair.trial(side)}
+          time={score.time(side)}
+          longest={longest}
+        />
+      </div>
+    }
     <p class="hint apart">"The two changes were {whole_meters(pair.gap())} m apart."</p>
   </article>
 }
@@ -119,7 +112,7 @@ view Patches(trial: Trial) {
   }
 }
 
-view Side(question: Question, side: wording.Side, trial: Trial, time: Tenths?, longest: Tenths) {
+view ChangeResult(question: Question, side: Side, trial: Trial, time: Tenths?, longest: Tenths) {
   live measures = trial.measures()
 
   <p class="result">

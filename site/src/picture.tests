@@ -16,9 +16,9 @@ fn junction_under(tab: BrowserTab, marker: Str, junctions: [Point]) -> Int {
 }
 
 // What one round's two maps show. Its area is in square decimeters, and its distance in decimeters.
-data Seen { kind: Text, day_meters: Int, dusk_meters: Int, area: F64, distance: F64 }
+data DrawnRound { kind: Text, day_meters: Int, dusk_meters: Int, area: F64, distance: F64 }
 
-fn read_round(tab: BrowserTab) -> Seen {
+fn read_round(tab: BrowserTab) -> DrawnRound {
   junctions = drawn_junctions(tab)
   (day, dusk) = (drawn_plan(tab, "day", junctions), drawn_plan(tab, "dusk", junctions))
   (gate, home) = (junction_under(tab, "walker", junctions), junction_under(tab, "home", junctions))
@@ -33,7 +33,7 @@ fn read_round(tab: BrowserTab) -> Seen {
 
   houses = drawn_difference(tab)
   middles = houses.map(house => middle_of(house))
-  Seen {
+  DrawnRound {
     kind,
     day_meters: model_meters_home(town, day) else panic("there's no way home by day"),
     dusk_meters: model_meters_home(town, dusk) else panic("there's no way home at dusk"),
@@ -42,13 +42,13 @@ fn read_round(tab: BrowserTab) -> Seen {
   }
 }
 
-fn Seen.matters(self) -> Bool { @day_meters != @dusk_meters }
+fn DrawnRound.matters(self) -> Bool { @day_meters != @dusk_meters }
 
 test "an evening's meters, matches and times are those of the maps that it drew" {
   set_time_limit(180s)
   number = each(0, 1, 2, 3, 123_456_789, 999_999_999)
   tab = start(address: "/?evening={number}")
-  var rounds = List<Seen>()
+  var rounds = List<DrawnRound>()
   for index in 0..6 {
     walk_home(tab)
     arrival = tab.texts(css("h2"))
@@ -56,19 +56,19 @@ test "an evening's meters, matches and times are those of the maps that it drew"
 
     // Each round takes 0.1 s longer than the last, so that its time can be told from the others.
     wait(1250ms + 100ms * index)
-    seen = read_round(tab)
+    drawn = read_round(tab)
     guess_by_keys(tab, middle_of(drawn_difference(tab)[0]))
-    expect arrival == ["Home in {seen.day_meters} m"]
+    expect arrival == ["Home in {drawn.day_meters} m"]
     expect tab.texts(css("h2")) == ["Spotted in 1.{2 + index} s"]
     expect tab.has_text(
       css(".effect"),
-      if seen.matters() {
-        ": {seen.dusk_meters} m, where it was {seen.day_meters} m."
+      if drawn.matters() {
+        ": {drawn.dusk_meters} m, where it was {drawn.day_meters} m."
       } else {
-        "It left your way home alone. The shortest way is still {seen.day_meters} m."
+        "It left your way home alone. The shortest way is still {drawn.day_meters} m."
       },
     )
-    rounds.push(seen)
+    rounds.push(drawn)
     go_on(tab)
   }
 

@@ -1,5 +1,12 @@
-// What an evening asks. Each of its pairs has a featured change, which alters the way home, or is
-// nearer to it, or is bigger. The other change is its foil.
+// What an evening asks.
+
+// Each pair has a featured change, which alters the way home, or is nearer to it, or is bigger. The
+// other change is its foil.
+pub type Side = featured | foil
+
+pub fn Side.other(self) -> Side {
+  if self == :featured { :foil } else { :featured }
+}
 
 // A link names a question as it's spelled here, and a question's place in the list seeds its towns.
 pub table Question | label: Str | explanation: Str {

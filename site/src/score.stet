@@ -3,6 +3,7 @@ import json { Json }
 import ./change { Kind }
 import ./hunt { Outcome, time_limit_ms }
 import ./luck { is_rare }
+import ./question { Side }
 
 pub const limit_tenths: Int = time_limit_ms / 100
 
@@ -18,6 +19,10 @@ pub Score is Json {
   foil as "idle"
 }
 
+pub fn Score.time(self, side: Side) -> Tenths? {
+  if side == :featured { @featured } else { @foil }
+}
+
 pub fn time_of(outcome: Outcome) -> Tenths? {
   claim match outcome {
     :found(ms) => result is some(tenths) and 100 * tenths <= ms < 100 * tenths + 100
@@ -27,8 +32,6 @@ pub fn time_of(outcome: Outcome) -> Tenths? {
   if outcome is :found(ms) { ms / 100 } else { none }
 }
 
-pub type Winner = featured | foil | neither
-
 // Whether `time` is a find, and the other was found later or never.
 spec fn beats(time: Tenths?, other: Tenths?) -> Bool {
   tenths = time else return false
@@ -36,7 +39,8 @@ spec fn beats(time: Tenths?, other: Tenths?) -> Bool {
   tenths < rival
 }
 
-pub fn Score.winner(self) -> Winner {
+// It's none for a tie.
+pub fn Score.winner(self) -> Side? {
   claim (result == :featured) == beats(@featured, @foil)
   claim (result == :foil) == beats(@foil, @featured)
 
@@ -49,7 +53,7 @@ pub fn Score.winner(self) -> Winner {
     (some(first), some(second)) if second < first => :foil
     (some(_), none) => :featured
     (none, some(_)) => :foil
-    else => :neither
+    else => none
   }
 }
 
@@ -80,7 +84,7 @@ pub fn Tally.of(scores: [Score]) -> Tally {
   Tally {
     featured: scores.count(score => score.winner() == :featured),
     foil: scores.count(score => score.winner() == :foil),
-    ties: scores.count(score => score.winner() == :neither),
+    ties: scores.count(score => score.winner() is none),
   }
 }
 

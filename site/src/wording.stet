@@ -1,7 +1,7 @@
 // Sentences and figures that the page has to work out.
 import ./geometry { units_per_meter }
 import ./hunt { Outcome }
-import ./question { Question }
+import ./question { Question, Side }
 import ./round { Round }
 import ./routes
 import ./score { Score, Tally, Tenths, Verdict, average }
@@ -24,8 +24,6 @@ pub fn area(trial: Trial) -> Text {
 }
 
 pub fn distance(units: Int) -> Text { "{(F64(units) / F64(units_per_meter)).to_fixed(1)} m" }
-
-pub type Side = featured | foil
 
 // What a side is called in the middle of a sentence.
 table name_of(question: Question, side: Side) -> Str {
