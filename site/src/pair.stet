@@ -1,6 +1,6 @@
 // Two changes to one town, which differ in what a question asks and are otherwise alike to the eye.
 import ./change { Change, Measures }
-import ./geometry { Point, Quarters, squared_distance }
+import ./geometry { Quarters, squared_distance }
 import ./question { Question, Side }
 import ./town { Town }
 import ./trial { Trial }
@@ -116,15 +116,4 @@ pub proof fn turning_keeps_the_gap(pair: Pair, quarters: Quarters) {
 
   change.its_middle_turns_with_the_town(pair.featured.change, town, quarters)
   change.its_middle_turns_with_the_town(pair.foil.change, town, quarters)
-}
-
-// No spot is inside the rings of both changes. The widest that's drawn has a radius of 17.5 m.
-pub proof fn rings_never_overlap(pair: Pair, spot: Point) {
-  require pair.is_well_apart()
-
-  spec a = pair.featured.change.middle(pair.featured.town)
-  spec b = pair.foil.change.middle(pair.foil.town)
-  claim squared_distance(spot, a) >= 175 * 175 or squared_distance(spot, b) >= 175 * 175
-
-  geometry.no_spot_is_near_both(a, b, spot)
 }

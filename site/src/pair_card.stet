@@ -7,16 +7,11 @@ import ./pair { Pair }
 import ./paths
 import ./picture { Quarter }
 import ./question { Question, Side }
+import ./rings
 import ./scenery { Scenery }
 import ./score { Score, Tenths, limit_tenths }
 import ./trial { Trial }
 import ./wording
-
-// Rings of one size cross cleanly if their middles are this far apart.
-const least_crossing_gap = 60
-
-// This is twice the width of a ring's line.
-const ring_spacing = 28
 
 table title(kind: Kind) -> Str {
   :opened  => "Two alleys opened"
@@ -77,13 +72,12 @@ view PairMap(pair: Pair) {
 // Both changes are drawn a layer at a time, so that neither's shade or ring lies over the other's
 // lanes.
 view Changes(pair: Pair) {
-  live radii = ring_radii(pair)
   live shared = pair.featured.change.lanes().filter(lane => pair.foil.change.lanes().has(lane))
 
-  <Circle class="shade" trial={pair.featured} r={@radii.0}/>
-  <Circle class="shade" trial={pair.foil} r={@radii.1}/>
-  <g class="featured"><Circle class="ring" trial={pair.featured} r={@radii.0}/></g>
-  <g class="foil"><Circle class="ring" trial={pair.foil} r={@radii.1}/></g>
+  <Circle class="shade" pair={pair} side={:featured}/>
+  <Circle class="shade" pair={pair} side={:foil}/>
+  <g class="featured"><Circle class="ring" pair={pair} side={:featured}/></g>
+  <g class="foil"><Circle class="ring" pair={pair} side={:foil}/></g>
   <g class="featured"><Patches trial={pair.featured}/></g>
   <g class="foil"><Patches trial={pair.foil}/></g>
   for lane in @shared {
@@ -92,18 +86,10 @@ view Changes(pair: Pair) {
   }
 }
 
-// The featured change's, and the foil's. Where the two rings would run along each other, as for two
-// shifts round one block, the first goes round the outside of the second.
-fn ring_radii(pair: Pair) -> (Int, Int) {
-  radius = if pair.featured.change is :shifted(_, _) { 160 } else { 120 }
-  widening = if pair.gap() < least_crossing_gap { pair.gap() + ring_spacing } else { 0 }
-  (radius + widening, radius)
-}
+view Circle(pair: Pair, side: Side, ...circle) {
+  live middle = pair.trial(side).change.middle(pair.featured.town)
 
-view Circle(trial: Trial, ...circle) {
-  live middle = trial.change.middle(trial.town)
-
-  <circle cx={@middle.x} cy={@middle.y} .../>
+  <circle cx={@middle.x} cy={@middle.y} r={rings.card_radius(pair, side)} .../>
 }
 
 view Patches(trial: Trial) {

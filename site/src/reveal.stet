@@ -5,6 +5,7 @@ import ./game
 import ./hunt { Outcome }
 import ./marks { Home, RouteLine, Spotlight, Walker }
 import ./picture { Light, Quarter }
+import ./rings
 import ./wording
 
 live trial = game.current.trial
@@ -16,7 +17,7 @@ pub view Reveal(outcome: Outcome) {
       <Quarter town={game.town} plan={@trial.dusk_plan} scenery={game.scenery} light={:dusk}/>
     </Sheet>
     <Sheet class="marks">
-      <Spotlight at={@spot} radius={if @trial.change is :shifted(_, _) { 175 } else { 130 }}/>
+      <Spotlight at={@spot} radius={rings.reveal_radius(@trial.change.kind())}/>
       if @trial.matters() {
         <RouteLine town={game.town} route={@trial.day_route} style={:former}/>
       }
