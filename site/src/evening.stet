@@ -75,7 +75,9 @@ pub fn Evening.new(number: Number, question: Question = :way_home) -> Evening {
   claim result.number == number and result.question == question and result.rounds_played == 0
   claim not result.is_dealt
 
-  make_up(number, question) else panic("a link's evening is never passed over")
+  var draft = Draft(number, question)
+  while not draft.is_complete() { draft.add_pair() }
+  draft.into_evening()
 }
 
 // The first evening from this number on whose pairs are all well apart. Passing over whole numbers,
@@ -83,11 +85,16 @@ pub fn Evening.new(number: Number, question: Question = :way_home) -> Evening {
 pub fn Evening.dealt(first: Number, question: Question) -> Evening {
   claim result.is_dealt and result.question == question and result.rounds_played == 0
 
-  var number = first
-  loop {
-    if make_up(number, question, is_dealt: true) is some(evening) { return evening }
-    number = (number + 1) % number_limit
+  // A number is given up at its first pair that's too near, which saves searching for the rest.
+  var draft = Draft(first, question)
+  while not draft.is_complete() {
+    draft.add_pair()
+    if not draft.pairs.all(pair => pair.is_well_apart()) {
+      draft = Draft((draft.number + 1) % number_limit, question)
+    }
   }
+
+  Evening { ..draft.into_evening(), is_dealt: true }
 }
 
 // The evening to play in place of this one, for another question. A number that was dealt for one
@@ -99,18 +106,28 @@ pub fn Evening.asking(self, question: Question) -> Evening {
   if @is_dealt { Evening.dealt(@number, question) } else { Evening(@number, question: question) }
 }
 
-// For a deal, this gives up at the first pair that's too near, which saves searching for the rest.
-fn make_up(number: Number, question: Question, is_dealt: Bool = false) -> Evening? {
-  claim match result {
-    some(evening) => evening.number == number
-      and evening.question == question
-      and evening.is_dealt == is_dealt
-      and evening.rounds_played == 0
-    none => is_dealt
+// An evening whose pairs are still being found. There's a kind for each that it's to have.
+type Draft {
+  number: Number,
+  question: Question,
+  rng: Rng,
+  kinds: List<Kind>,
+  pairs: List<Pair> = [],
+}
+  claim @kinds.size == pair_count and @pairs.size <= pair_count
+  claim @question == :meaning or every i in 0..pair_count {
+    every j in 0..i { @kinds[i] != @kinds[j] }
+  }
+  claim every i, pair in @pairs {
+    pair.question == @question and is_fair(pair) and pair.featured.change.kind() == @kinds[i]
+  }
+  claim every i, pair in @pairs {
+    every j in 0..i { pair.featured.town != @pairs[j].featured.town }
   }
 
+fn Draft.new(number: Number, question: Question) -> Draft {
   // No two evenings have one seed, and Way home's is the number itself.
-  var rng = random.new(Int(question) * number_limit + number), pairs = List<Pair>()
+  var rng = random.new(Int(question) * number_limit + number)
   var kinds: List<Kind> = if question.needs_a_shortcut() {
     [:opened, :opened, :opened]
   } else {
@@ -118,20 +135,25 @@ fn make_up(number: Number, question: Question, is_dealt: Bool = false) -> Evenin
   }
 
   rng.shuffle(edit kinds)
-  while pairs.size < pair_count {
-    pair = matchmaker.find_pair(edit rng, question, kinds[pairs.size])
-    if is_dealt and not pair.is_well_apart() { return none }
-    if pairs.all(it => it.featured.town != pair.featured.town) { pairs.push(pair) }
-  }
+  Draft { number, question, rng, kinds }
+}
 
-  Evening {
-    number,
-    question,
-    is_dealt,
-    pairs,
-    scores: kinds.map(kind => Score { kind }),
-    visits: plan_visits(edit rng),
-  }
+fn Draft.is_complete(self) -> Bool { @pairs.size == pair_count }
+
+// Finds one more pair, and keeps it unless the evening has its town already.
+fn Draft.add_pair(edit self) {
+  require not @is_complete()
+
+  pair = matchmaker.find_pair(edit @rng, @question, @kinds[@pairs.size])
+  if @pairs.all(it => it.featured.town != pair.featured.town) { @pairs.push(pair) }
+}
+
+fn Draft.into_evening(take self) -> Evening {
+  require @is_complete()
+
+  visits = plan_visits(edit @rng)
+  scores = @kinds.map(kind => Score { kind })
+  Evening { number: @number, question: @question, is_dealt: false, pairs: @pairs, scores, visits }
 }
 
 // Every town is visited twice, turned and retiled the second time so that it seems new.
