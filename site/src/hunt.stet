@@ -1,5 +1,5 @@
 // One search for a change, against the clock.
-import ./blink { Glimpse, Pace, blank_ms, first_dusk_ms, glimpse_at }
+import ./blink { Glimpse, Pace, first_dusk_ms, glimpse_at }
 import ./change { Change }
 import ./geometry { Point, squared_distance }
 import ./town { Town }
@@ -9,6 +9,10 @@ pub const most_guesses = 3
 
 // A guess counts if it's this near the change, which is a little under half a block.
 pub const guess_radius = 75
+
+// One frame moves the clock on by at most this. A longer gap, as from a hidden tab, is time in
+// which the player couldn't search.
+const longest_clock_step_ms = 250
 
 // One frame moves the blinks on by at most this. A late one could otherwise use up nearly all of a
 // blank before it's drawn, and the change would flicker.
@@ -57,7 +61,7 @@ pub fn Hunt.takes_answers(self) -> Bool {
   @outcome is none and @blink_ms >= first_dusk_ms(@pace)
 }
 
-// Moves the clock on by one frame. A long gap, as from a hidden tab, counts as a short one.
+// Moves the clock and the blinks on by one frame.
 pub fn Hunt.advance(edit self, frame_ms: Int) {
   // However late a frame is, day and dusk never follow each other without a blank.
   claim old @glimpse() == :blank or @glimpse() == :blank or @glimpse() == old @glimpse()
@@ -80,7 +84,7 @@ pub fn Hunt.advance(edit self, frame_ms: Int) {
   claim if old @outcome is not none { identical(self, old self) }
 
   if @outcome is not none { return }
-  step_ms = min(frame_ms.clamp(0, blank_ms), time_limit_ms - @elapsed_ms)
+  step_ms = min(frame_ms.clamp(0, longest_clock_step_ms), time_limit_ms - @elapsed_ms)
   @elapsed_ms += step_ms
   @blink_ms += min(step_ms, longest_blink_step_ms)
   if @elapsed_ms == time_limit_ms { @outcome = :out_of_time }
