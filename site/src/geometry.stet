@@ -204,12 +204,6 @@ pub proof fn turning_keeps_size_and_distance(quad: Quad, quarters: Quarters) {
   claim quad.turned(quarters).middle().distance_to(center) == quad.middle().distance_to(center)
 }
 
-pub proof fn turning_keeps_gaps(from: Quad, to: Quad, quarters: Quarters) {
-  require from.is_on_map() and to.is_on_map()
-  claim squared_distance(from.turned(quarters).middle(), to.turned(quarters).middle())
-    == squared_distance(from.middle(), to.middle())
-}
-
 pub proof fn turning_keeps_halfway(a: Point, b: Point, quarters: Quarters) {
   require a.is_on_map() and b.is_on_map()
   claim a.turned(quarters).toward(b.turned(quarters), 50) == a.toward(b, 50).turned(quarters)

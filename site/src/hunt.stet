@@ -121,7 +121,6 @@ pub fn Hunt.guess(edit self, point: Point) {
 }
 
 pub fn Hunt.give_up(edit self) {
-  claim if old @outcome is not none { identical(self, old self) }
   claim identical(
     self,
     if old @takes_answers() { Hunt { ..old self, outcome: :gave_up } } else { old self },

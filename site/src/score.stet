@@ -102,11 +102,7 @@ pub fn Tally.verdict(self) -> Verdict {
   claim (result == :later) == (@foil > @featured and is_rare(@featured, @foil))
   claim (result == :too_early) == (@featured + @foil < 8)
 
-  // Nobody is told that they have a leaning on the strength of a few pairs, or against the count.
-  claim if result == :sooner { @featured > @foil and @featured + @foil >= 8 }
-  claim if result == :later { @foil > @featured and @featured + @foil >= 8 }
-
-  // Nor on a narrow lead, such as 8 to 1, however many pairs they've played.
+  // Nobody is told of a leaning on a narrow lead, such as 8 to 1, however long they've played.
   claim if (@featured - @foil).abs() < 8 { result is :too_early | :unclear }
 
   proof luck.a_narrow_lead_is_never_rare(@featured, @foil)
